@@ -1,0 +1,8 @@
+// Why a request was refused. The client gets "ERR" and the case's name.
+pub type Refusal =
+  | unknown  // There's no such command.
+  | args     // It has the wrong number of arguments.
+  | bad      // An argument is malformed.
+  | denied   // The key is wrong.
+  | later    // This address has tried too often.
+  | exists   // That name is taken.

@@ -1,0 +1,27 @@
+// Helpers for tests that run the real main on a simulated network, disk and clock.
+import server/scenarios { write_bytes }
+import ./main
+
+pub const team_token = "a-token-for-the-recovery-team"
+
+// Starts the relay, with the team signed in on the connection "team".
+pub fn with_relay(scene: fn()) {
+  settings: List<Str> = ["--listen", "127.0.0.1:8090", "TEAM_TOKENS=tess:{team_token}"]
+  scenarios.run(main.main, settings: settings, () => {
+    sign_in_team()
+    scene()
+  })
+}
+
+pub fn sign_in_team() { expect ask("team", "TEAM {team_token}") == "OK" }
+
+// Sends a line on the named connection, which stays open, and returns the reply.
+pub fn ask(connection: Str, line: Str) -> Text {
+  write_bytes(connection, "{line}\n", 10s).bytes().utf8_lossy().trim_end()
+}
+
+// Returns the key that ends an OK.
+pub fn key_in(reply: Str) -> Text {
+  expect reply.starts_with("OK ")
+  reply.words().last() else panic("a reply has a word")
+}

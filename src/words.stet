@@ -1,0 +1,10 @@
+// The kinds of text that clients send. Each one's form is part of its type, so it's checked once,
+// where it's read from a request or from the disk.
+
+// The name of an account. It has only one spelling, so two names can't be confused.
+pub type Name = Text where is_name(it)
+
+fn is_name(text: Str) -> Bool {
+  1 <= text.size <= 64
+    and text.bytes.all(c => c is 'a'..='z' | '0'..='9' | '-' | '_' | '.' | '@' | '+')
+}
