@@ -1,7 +1,8 @@
 // The kinds of text that clients send. Each one's form is part of its type, so it's checked once,
 // where it's read from a request or from the disk.
 
-// The name of an account. It has only one spelling, so two names can't be confused.
+// The name of an account, a friend, a household or a device. It has no capitals or accents, so one
+// household can't pass for two by how it's spelled.
 pub type Name = Text where is_name(it)
 
 fn is_name(text: Str) -> Bool {
