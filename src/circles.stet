@@ -10,12 +10,10 @@ pub type Seat = Int where 0 <= it < max_friends
 
 pub type Tie = household(Name) | device(Name)
 
-pub Tie is Shown {
-  fn text(self) -> Text {
-    match self {
-      :household(name) => "household {name}"
-      :device(name) => "device {name}"
-    }
+pub fn Tie.describe(self) -> Text {
+  match self {
+    :household(name) => "household {name}"
+    :device(name) => "device {name}"
   }
 }
 

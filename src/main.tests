@@ -3,21 +3,21 @@ import tasks
 import server/scenarios {
   checkpoint, close, count_writes_containing, power_loss, send_sigterm, start, write_bytes,
 }
-import ./scene { ask, key_in, sign_in_team, with_relay }
+import ./scene { ask, enroll_ann, key_in, with_relay }
 
 with scenarios
 
-test "an account is enrolled once, and outlasts a power failure" {
+test "an account and its friends outlast a power failure, and no key is saved" {
   with_relay(() => {
-    key = key_in(ask("team", "ENROLL ann"))
-    expect key.size == 32
-    expect count_writes_containing(key) == 0
+    key = enroll_ann()
+    invitation = key_in(ask("ann", "ADD bob elm-street"))
+    expect count_writes_containing("elm-street") > 0
+    expect count_writes_containing(key) == 0 and count_writes_containing(invitation) == 0
 
     power_loss()
     start([])
-    close("team")
-    sign_in_team()
-    expect ask("team", "ENROLL ann") == "ERR exists"
+    expect ask("later", "OWNER ann {key}") == "OK"
+    expect ask("later", "FRIENDS").starts_with("OK 1\nbob ")
   })
 }
 

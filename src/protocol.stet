@@ -1,16 +1,24 @@
 // Parses the lines that clients send. README.md lists them.
+import ./circles { Tie }
 import ./refusal { Refusal }
 import ./words { Name }
 
 // A connection's first line, which says who is calling.
-pub type Greeting = team(token: Text)
+pub type Greeting = team(token: Text) | owner(account: Name, key: Text)
 
 pub type TeamRequest = enroll(account: Name)
+
+pub type OwnerRequest =
+  | add(friend: Name, household: Name)
+  | remove(friend: Name)
+  | tie(friend: Name, tie: Tie)
+  | friends
 
 pub fn parse_greeting(line: Str) -> Greeting {
   match line.words().list() {
     ["TEAM", token] => :team(token)
-    ["TEAM", ..] => fail Refusal.args
+    ["OWNER", account, key] => :owner(parse_name(account), key)
+    ["TEAM" | "OWNER", ..] => fail Refusal.args
     else => fail Refusal.unknown
   }
 }
@@ -23,4 +31,23 @@ pub fn parse_team(line: Str) -> TeamRequest {
   }
 }
 
+pub fn parse_owner(line: Str) -> OwnerRequest {
+  match line.words().list() {
+    ["ADD", friend, household] => :add(parse_name(friend), parse_name(household))
+    ["REMOVE", friend] => :remove(parse_name(friend))
+    ["HOUSEHOLD", friend, name] => :tie(parse_name(friend), :household(parse_name(name)))
+    ["DEVICE", friend, name] => :tie(parse_name(friend), :device(parse_name(name)))
+    ["FRIENDS"] => :friends
+    ["ADD" | "REMOVE" | "HOUSEHOLD" | "DEVICE" | "FRIENDS", ..] => fail Refusal.args
+    else => fail Refusal.unknown
+  }
+}
+
 fn parse_name(word: Str) -> Name { Name.of(word) else fail Refusal.bad }
+
+// A reply of several lines.
+pub fn listing(lines: [Text]) -> Text {
+  var reply = "OK {lines.size}"
+  for line in lines { reply.add("\n{line}") }
+  reply
+}

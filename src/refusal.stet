@@ -3,6 +3,8 @@ pub type Refusal =
   | unknown  // There's no such command.
   | args     // It has the wrong number of arguments.
   | bad      // An argument is malformed.
-  | denied   // The key is wrong.
+  | denied   // The key is wrong, or has been replaced.
   | later    // This address has tried too often.
   | exists   // That name is taken.
+  | missing  // There's no such account or friend.
+  | full     // A limit has been reached.

@@ -25,3 +25,10 @@ pub fn key_in(reply: Str) -> Text {
   expect reply.starts_with("OK ")
   reply.words().last() else panic("a reply has a word")
 }
+
+// Enrolls the account ann, signs its owner in on the connection "ann", and returns the owner's key.
+pub fn enroll_ann() -> Text {
+  key = key_in(ask("team", "ENROLL ann"))
+  expect ask("ann", "OWNER ann {key}") == "OK"
+  key
+}

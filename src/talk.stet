@@ -4,9 +4,12 @@ import net
 import server/auth_throttle
 import server/config
 import server/listener { Connection }
-import ./protocol
+import ./access_keys
+import ./callers { Caller }
+import ./owner
+import ./protocol { Greeting }
 import ./refusal { Refusal }
-import ./state
+import ./state { database }
 import ./team
 
 const max_line_size = 2_048
@@ -35,25 +38,45 @@ pub fn handle_connection(edit connection: Connection, team_tokens: config.Tokens
 // Any failure here ends the connection.
 fn converse(edit connection: Connection, team_tokens: config.Tokens) {
   connection.mark_idle()
-  :team(token) = protocol.parse_greeting(text_of(connection.read_line(max_line_size)))
-  match auth_throttle.verify_token_text(connection.socket, token, team_tokens) {
-    :valid(_) => connection.send("OK\n")
-    :invalid => fail Refusal.denied
-    :try_later => fail Refusal.later
-  }
-
+  greeting = protocol.parse_greeting(text_of(connection.read_line(max_line_size)))
+  caller = sign_in(connection, greeting, team_tokens)
+  connection.send("OK\n")
   connection.idle_timeout = forever
   loop {
     connection.mark_idle()
     line = connection.read_line(max_line_size)
-    reply = respond(line) catch Refusal(reason) { "ERR {reason.name}" }
+    reply = respond(caller, line) catch Refusal(reason) {
+      if reason is :denied { fail reason }
+      "ERR {reason.name}"
+    }
+
     connection.send("{reply}\n")
   }
 }
 
-fn respond(line: [u8]) -> Text {
-  request = protocol.parse_team(text_of(line))
-  state.change((draft, _) => team.run(edit draft, request))
+fn sign_in(connection: Connection, greeting: Greeting, team_tokens: config.Tokens) -> Caller {
+  caller: Caller = match greeting {
+    :team(token) => match auth_throttle.verify_token_text(connection.socket, token, team_tokens) {
+      :valid(_) => :team
+      :invalid => fail Refusal.denied
+      :try_later => fail Refusal.later
+    }
+    :owner(account, key) => :owner(account, access_keys.hash(key))
+  }
+
+  caller.check(database.state())
+  caller
+}
+
+fn respond(caller: Caller, line: [u8]) -> Text {
+  request = text_of(line)
+  state.change((draft, tx) => {
+    caller.check(draft)
+    match caller {
+      :team => team.run(edit draft, protocol.parse_team(request))
+      :owner(account, _) => owner.run(edit draft, account, protocol.parse_owner(request), tx.now)
+    }
+  })
 }
 
 fn text_of(line: [u8]) -> Text { line.utf8() else fail Refusal.bad }

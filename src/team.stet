@@ -2,7 +2,8 @@
 import ./access_keys
 import ./protocol { TeamRequest }
 import ./refusal { Refusal }
-import ./state { Account, State }
+import ./accounts { Account }
+import ./state { State }
 import ./words { Name }
 
 // Returns the reply.
@@ -12,9 +13,13 @@ pub fn run(edit state: State, request: TeamRequest) -> Text {
   }
 }
 
+// Until an account has friends it can be enrolled again, in case the reply with its key was lost.
 fn enroll(edit state: State, name: Name) -> Text {
-  if state.accounts.has(name) { fail Refusal.exists }
+  if state.accounts.get(name) is some(account) and not account.friends.is_empty() {
+    fail Refusal.exists
+  }
+
   key = access_keys.generate()
-  state.accounts.insert(name, Account { owner_key: access_keys.hash(key) })
+  state.accounts.put(name, Account { owner_key: access_keys.hash(key) })
   "OK {key}"
 }

@@ -1,0 +1,17 @@
+// Who is on a connection, and whether their key is still good.
+import ./access_keys { KeyHash }
+import ./refusal { Refusal }
+import ./state { State }
+import ./words { Name }
+
+pub type Caller = team | owner(account: Name, key: KeyHash)
+
+// A connection can outlive its key, so this is checked again with every request.
+pub fn Caller.check(self, state: State) {
+  is_valid = match self {
+    :team => true  // Its tokens don't change while the relay runs.
+    :owner(account, key) => state.accounts.get(account)?.owner_key == key
+  }
+
+  if not is_valid { fail Refusal.denied }
+}
