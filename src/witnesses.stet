@@ -1,0 +1,103 @@
+// The friends in one attempt: how much they support it, and whom to ask next.
+import ./circles { Seat }
+import ./support { Policy, Voice, Weight }
+import ./words { Name }
+
+pub type Verdict = yes | no | unsure
+
+pub type Call =
+  | unasked
+  | expected(until: Moment)
+  | overdue  // The friend may still answer, but the relay no longer counts on it.
+  | answered(Verdict)
+
+pub data Witness {
+  name: Name,
+  weight: Weight,
+  circle: Seat,
+  call: Call = :unasked,
+  has_heard: Bool = false,  // Something that the claimant said has reached this friend.
+  was_heard: Bool = false,  // Something that this friend said has reached the claimant.
+}
+
+pub fn Witness.has_conversed(self) -> Bool { @has_heard and @was_heard }
+
+// Whether this friend and the claimant may talk.
+pub fn Witness.is_on_call(self) -> Bool { @call is :expected(_) | :overdue }
+
+// Three ways to count support, from the most certain to the most hopeful.
+pub type Outlook = given | promised | possible
+
+table counts(outlook: Outlook, call: Call) -> Bool {
+  _                      | :answered(:yes) => true
+  _                      | :answered(_)    => false
+  :promised or :possible | :expected(_)    => true
+  :possible              | _               => true
+  _                      | _               => false
+}
+
+fn voices(witnesses: [Witness], outlook: Outlook) -> List<Voice> {
+  witnesses.map(witness => Voice {
+    circle: witness.circle,
+    weight: if counts(outlook, witness.call) { witness.weight } else { 0 },
+  })
+}
+
+pub fn points(witnesses: [Witness], outlook: Outlook) -> Int {
+  // More than one friend's worth takes vouches from two circles.
+  claim if outlook is :given and result > 100 { has_independent_vouches(witnesses) }
+
+  support.total(voices(witnesses, outlook))
+}
+
+pub spec fn has_independent_vouches(witnesses: [Witness]) -> Bool {
+  any a in witnesses {
+    any b in witnesses {
+      a.call is :answered(:yes) and b.call is :answered(:yes) and a.circle != b.circle
+    }
+  }
+}
+
+// Returns the friend whose vouch would add the most to what's been given or promised. Among equals
+// it prefers the circle that has been troubled least, and then the friend who was named first.
+pub fn next_to_ask(witnesses: [Witness]) -> Size? {
+  claim if result is some(seat) { seat < witnesses.size and witnesses[seat].call is :unasked }
+
+  promised = voices(witnesses, :promised)
+  var best: Size? = none, best_rank = (0, 0)
+  for seat, witness in witnesses {
+    if witness.call is not :unasked { continue }
+    gain = witness.weight - support.strongest(promised, witness.circle)
+    asked = witnesses.count(other => other.circle == witness.circle and other.call is not :unasked)
+    if gain > 0 and (gain, -asked) > best_rank {
+      best = seat
+      best_rank = (gain, -asked)
+    }
+  }
+
+  best
+}
+
+// Stops counting on friends who are late, and asks just enough others to make up the shortfall.
+pub fn follow_up(edit witnesses: List<Witness>, policy: Policy, now: Moment) {
+  claim only_calls_moved(old witnesses, witnesses)
+
+  for edit witness in witnesses {
+    if witness.call is :expected(until) and now >= until { witness.call = :overdue }
+  }
+
+  while points(witnesses, :promised) < policy.points_needed() {
+    seat = next_to_ask(witnesses) else return
+    witnesses[seat].call = :expected(now + policy.patience)
+  }
+}
+
+// No verdict was given or taken back, and nothing but the calls changed.
+pub spec fn only_calls_moved(before: [Witness], after: [Witness]) -> Bool {
+  after.size == before.size and every seat, was in before {
+    after[seat] == was
+      or (was.call is not :answered(_)
+        and after[seat].is_on_call()
+        and after[seat] == Witness { ..was, call: after[seat].call })
+  }
+}
