@@ -8,3 +8,9 @@ pub type Refusal =
   | exists   // That name is taken.
   | missing  // There's no such account or friend.
   | full     // A limit has been reached.
+  | few      // The account's friends couldn't give enough independent support.
+  | ended    // The attempt has ended.
+  | closed   // That friend hasn't been asked, or has given a verdict.
+  | silent   // The friend and the claimant haven't both heard from each other.
+  | early    // The attempt has no recommendation.
+  | changed  // The recommendation isn't the one that the team named.

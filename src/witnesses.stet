@@ -44,10 +44,19 @@ fn voices(witnesses: [Witness], outlook: Outlook) -> List<Voice> {
 }
 
 pub fn points(witnesses: [Witness], outlook: Outlook) -> Int {
+  claim if outlook is :given { result == support.total(witnesses.map(vouch_of)) }
+
   // More than one friend's worth takes vouches from two circles.
   claim if outlook is :given and result > 100 { has_independent_vouches(witnesses) }
 
   support.total(voices(witnesses, outlook))
+}
+
+pub spec fn vouch_of(witness: Witness) -> Voice {
+  Voice {
+    circle: witness.circle,
+    weight: if witness.call is :answered(:yes) { witness.weight } else { 0 },
+  }
 }
 
 pub spec fn has_independent_vouches(witnesses: [Witness]) -> Bool {

@@ -1,0 +1,97 @@
+import ./access_keys
+import ./accounts { Friend }
+
+const start = Moment.epoch() + 720h
+
+// An account with a long-standing friend in each of these households.
+fn account_with(households: [Str]) -> Account {
+  var account = Account { owner_key: access_keys.hash("key") }
+  for seat, home in households {
+    account.friends.push(Friend {
+      name: "f{seat}",
+      named: Moment.epoch(),
+      ties: [:household(home)],
+      invitation: none,
+    })
+  }
+
+  account
+}
+
+fn opened() -> Attempt { open(account_with(["elm", "oak", "ash"]), Policy {}, start) }
+
+fn Attempt.vouch(edit self, seat: Seat, now: Moment) {
+  for to in Party.all { @apply(:delivered(seat, to), now) }
+  @apply(:verdict(seat, :yes), now)
+}
+
+fn waiting() -> Attempt {
+  var attempt = opened()
+  attempt.vouch(0, start)
+  attempt.vouch(1, start)
+  attempt
+}
+
+fn recommended() -> Attempt {
+  var attempt = waiting()
+  attempt.apply(:time_passed, start + 72h)
+  attempt
+}
+
+test "an attempt isn't opened if it couldn't succeed" {
+  expect open(account_with([]), Policy {}, start) fails :few
+  expect open(account_with(["elm", "elm", "elm"]), Policy {}, start) fails :few
+  expect open(account_with(["elm", "oak"]), Policy {}, start - 1ms) fails :few
+}
+
+test "a vouch needs both sides of a conversation, with that same friend" {
+  var attempt = opened()
+  for to in Party.all { attempt.apply(:delivered(1, to), start) }
+  attempt.apply(:delivered(0, each(Party.all)), start)
+  expect attempt.apply(:verdict(0, :yes), start) fails :silent
+  expect attempt.apply(:delivered(2, :friend), start) fails :closed
+  expect attempt.apply(:verdict(2, each(Verdict.all)), start) fails :closed
+}
+
+test "the recommendation comes when the wait is over, and only then can the team approve" {
+  var attempt = waiting()
+  expect attempt.next_deadline() == start + 72h
+  attempt.apply(:time_passed, start + 72h - 1ms)
+  expect attempt.apply(:approval(:restore), start + 72h - 1ms) fails :early
+  attempt.apply(:time_passed, start + 72h)
+  expect attempt.advice() == :restore and attempt.next_deadline() is none
+  attempt.apply(:approval(:restore), start + 999h)
+  expect attempt.stage is :ended(:approved, _)
+}
+
+test "a vouch that's taken back restarts the wait, and the team is told to investigate" {
+  var attempt = each(waiting(), recommended())
+  attempt.apply(:verdict(0, :no), start + 72h)
+  expect attempt.stage is :gathering
+  expect attempt.apply(:verdict(0, each(:yes, :unsure)), start + 72h) fails :closed
+
+  attempt.vouch(2, start + 150h)
+  expect attempt.stage == :waiting(start + 150h)
+  attempt.apply(:time_passed, start + 222h)
+  expect attempt.apply(:approval(:restore), start + 222h) fails :changed
+  expect attempt.advice() == :investigate
+}
+
+test "a link that comes to light between two who vouched has another friend asked" {
+  var attempt = each(waiting(), recommended())
+  attempt.apply(:regrouped(account_with(["elm", "elm", "ash"]).circles()), start + 72h)
+  expect attempt.stage is :gathering and attempt.witnesses[2].is_on_call()
+}
+
+test "an attempt ends when it can't succeed, or after a week without enough support" {
+  var hopeless = opened(), slow = opened()
+  hopeless.apply(:verdict(0, :unsure), start)
+  expect hopeless.is_open()
+  hopeless.apply(:verdict(1, :no), start)
+  expect hopeless.stage is :ended(:unsupported, _)
+
+  slow.vouch(0, start)
+  for to in Party.all { slow.apply(:delivered(1, to), start + 168h - 1ms) }
+  slow.apply(:verdict(1, :yes), start + 168h)
+  expect slow.stage is :ended(:lapsed, _)
+}
