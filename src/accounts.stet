@@ -16,6 +16,7 @@ pub data Friend {
 pub data Account {
   owner_key: KeyHash,
   friends: List<Friend> = [],  // In the order they were named.
+  attempt_count: Int = 0,
 } where friends.size <= max_friends
 
 pub fn Account.seat_of(self, name: Name) -> Seat? {

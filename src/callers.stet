@@ -2,15 +2,19 @@
 import ./access_keys { KeyHash }
 import ./refusal { Refusal }
 import ./state { State }
-import ./words { Name }
+import ./words { AttemptId, Name }
 
-pub type Caller = team | owner(account: Name, key: KeyHash)
+pub type Caller =
+  | team
+  | owner(account: Name, key: KeyHash)
+  | claimant(id: AttemptId, ticket: KeyHash)
 
 // A connection can outlive its key, so this is checked again with every request.
 pub fn Caller.check(self, state: State) {
   is_valid = match self {
     :team => true  // Its tokens don't change while the relay runs.
     :owner(account, key) => state.accounts.get(account)?.owner_key == key
+    :claimant(id, ticket) => state.cases.get(id) is some(case) and case.applicant.ticket == ticket
   }
 
   if not is_valid { fail Refusal.denied }

@@ -1,4 +1,4 @@
-// vouch --listen HOST:PORT [--data DIR]
+// vouch --listen HOST:PORT [OPTIONS]
 //
 // An account recovery relay. README.md describes its protocol.
 import cli
@@ -8,23 +8,42 @@ import tasks
 import server/config
 import server/listener
 import server/saved_state
+import ./greetings { Setup }
+import ./support { FriendsNeeded, Policy }
 import ./state { database }
 import ./talk
 
 // Lets friends vouch for someone who is locked out. TEAM_TOKENS holds the recovery team's tokens,
 // as name:token pairs with commas between them.
 data Options is cli.Cli {
-  listen: net.Address,  // where clients connect
-  data: cli.File?,      // the folder that holds the relay's data (data by default)
+  listen: net.Address,          // where clients connect
+  data: cli.File?,              // the folder that holds the relay's data (data by default)
+  needed: FriendsNeeded = 2,    // how many independent friends are enough
+  half_after: Duration = 168h,  // how long a new friend counts for nothing
+  full_after: Duration = 720h,  // how long until a new friend counts in full, and not for half
+  patience: Duration = 30m,     // how long a friend has before another is asked as well
+  wait: Duration = 72h,         // how long the owner has to object, once there's enough support
+}
+  where 0s <= half_after <= full_after, "--half-after has to be from 0s to --full-after",
+    patience > 0s and wait > 0s, "--patience and --wait have to be more than 0s"
+
+fn Options.policy(self) -> Policy {
+  Policy {
+    friends_needed: @needed,
+    half_after: @half_after,
+    full_after: @full_after,
+    patience: @patience,
+    wait: @wait,
+  }
 }
 
-fn serve(address: net.Address, team_tokens: config.Tokens) {
+fn serve(address: net.Address, setup: Setup) {
   has_listened = listener.serve(
     address.host,
     address.port,
     talk.options,
     port => Console.line("listening on {address.line_with_port(port)}"),
-    connection => talk.handle_connection(edit connection, team_tokens),
+    connection => talk.handle_connection(edit connection, setup),
     talk.send_goodbye,
   )
   if not has_listened { tasks.quit(1) }
@@ -35,9 +54,9 @@ fn serve(address: net.Address, team_tokens: config.Tokens) {
 fn main() {
   system.private_file_modes()
   options = cli.read<Options>("vouch")
-  team_tokens = config.tokens_from_env("TEAM_TOKENS")
+  setup = Setup { team_tokens: config.tokens_from_env("TEAM_TOKENS"), policy: options.policy() }
   data: Path = options.data?.path() else "data"
   with saved_state.Store = database.open_in(data, saved_state.Options {}) {
-    database.upkeep().run(() => serve(options.listen, team_tokens))
+    database.upkeep().run(() => serve(options.listen, setup))
   }
 }

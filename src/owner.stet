@@ -1,4 +1,5 @@
 // What an account's owner can do.
+import server/saved_state { Tx }
 import ./access_keys
 import ./accounts { Account, Friend }
 import ./protocol { OwnerRequest, listing }
@@ -6,25 +7,31 @@ import ./state { State }
 import ./words { Name }
 
 // Returns the reply.
-pub fn run(edit state: State, account: Name, request: OwnerRequest, now: Moment) -> Text {
+pub fn run(edit state: State, edit tx: Tx, account: Name, request: OwnerRequest) -> Text {
   match request {
+    :object => {
+      tx.allow_when_full()
+      "OK {state.apply_to_open(account, :objection, tx.now)}"
+    }
+    // An attempt is judged by the friends that it began with, so a change to them ends it.
     :add(name, household) => {
       invitation = access_keys.generate()
       state.account_to_edit(account).add_friend(Friend {
         name,
-        named: now,
+        named: tx.now,
         ties: [:household(household)],
         invitation: access_keys.hash(invitation),
       })
 
-      "OK {invitation}"
+      "OK {state.apply_to_open(account, :supersession, tx.now)} {invitation}"
     }
     :remove(name) => {
       state.account_to_edit(account).remove_friend(name)
-      "OK"
+      "OK {state.apply_to_open(account, :supersession, tx.now)}"
     }
     :tie(name, tie) => {
       state.account_to_edit(account).declare_tie(name, tie)
+      state.regroup(account, tx.now)
       "OK"
     }
     :friends => listing(describe_friends(state.account(account)))

@@ -25,7 +25,7 @@ test "the owner names friends, and sees which of them count as one" {
       "di circle bob household oak device tablet",
     ]
 
-    expect ask("ann", "REMOVE di") == "OK"
+    expect ask("ann", "REMOVE di") == "OK 0"
     expect friends() == ["bob circle bob household elm device tablet", "cy circle cy household oak"]
     expect ask("ann", "REMOVE di") == "ERR missing"
     expect ask("ann", "HOUSEHOLD di elm") == "ERR missing"

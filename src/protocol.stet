@@ -1,10 +1,14 @@
 // Parses the lines that clients send. README.md lists them.
 import ./circles { Tie }
 import ./refusal { Refusal }
-import ./words { Name }
+import ./words { AttemptId, Contact, Name }
 
 // A connection's first line, which says who is calling.
-pub type Greeting = team(token: Text) | owner(account: Name, key: Text)
+pub type Greeting =
+  | team(token: Text)
+  | owner(account: Name, key: Text)
+  | new_claim(account: Name, contact: Contact)
+  | resume(id: AttemptId, ticket: Text)
 
 pub type TeamRequest = enroll(account: Name)
 
@@ -13,12 +17,16 @@ pub type OwnerRequest =
   | remove(friend: Name)
   | tie(friend: Name, tie: Tie)
   | friends
+  | object
 
 pub fn parse_greeting(line: Str) -> Greeting {
   match line.words().list() {
     ["TEAM", token] => :team(token)
     ["OWNER", account, key] => :owner(parse_name(account), key)
-    ["TEAM" | "OWNER", ..] => fail Refusal.args
+    ["CLAIM", account, _, ..] =>
+      :new_claim(parse_name(account), Contact.of(after_two_words(line)) else fail Refusal.bad)
+    ["RESUME", account, number, ticket] => :resume(parse_id(account, number), ticket)
+    ["TEAM" | "OWNER" | "CLAIM" | "RESUME", ..] => fail Refusal.args
     else => fail Refusal.unknown
   }
 }
@@ -38,12 +46,23 @@ pub fn parse_owner(line: Str) -> OwnerRequest {
     ["HOUSEHOLD", friend, name] => :tie(parse_name(friend), :household(parse_name(name)))
     ["DEVICE", friend, name] => :tie(parse_name(friend), :device(parse_name(name)))
     ["FRIENDS"] => :friends
+    ["OBJECT", ..] => :object  // An objection is never refused for what comes after it.
     ["ADD" | "REMOVE" | "HOUSEHOLD" | "DEVICE" | "FRIENDS", ..] => fail Refusal.args
     else => fail Refusal.unknown
   }
 }
 
 fn parse_name(word: Str) -> Name { Name.of(word) else fail Refusal.bad }
+
+fn parse_number(word: Str) -> Int { word.parse_digits(10) else fail Refusal.bad }
+
+fn parse_id(account: Str, number: Str) -> AttemptId { (parse_name(account), parse_number(number)) }
+
+fn after_two_words(line: Str) -> Str {
+  var rest = line.trim()
+  for word in line.words().list().first_items(2) { rest = rest[word.size..].trim_start() }
+  rest
+}
 
 // A reply of several lines.
 pub fn listing(lines: [Text]) -> Text {

@@ -6,7 +6,7 @@ pub type Refusal =
   | denied   // The key is wrong, or has been replaced.
   | later    // This address has tried too often.
   | exists   // That name is taken.
-  | missing  // There's no such account or friend.
+  | missing  // There's no such account, friend or attempt.
   | full     // A limit has been reached.
   | few      // The account's friends couldn't give enough independent support.
   | ended    // The attempt has ended.

@@ -1,5 +1,5 @@
 // Helpers for tests that run the real main on a simulated network, disk and clock.
-import server/scenarios { write_bytes }
+import server/scenarios { move_clock, write_bytes }
 import ./main
 
 pub const team_token = "a-token-for-the-recovery-team"
@@ -32,3 +32,13 @@ pub fn enroll_ann() -> Text {
   expect ask("ann", "OWNER ann {key}") == "OK"
   key
 }
+
+// Has ann name friends, each written as "bob elm", and lets 30 days pass. Returns the invitations.
+pub fn name_friends(friends: [Str]) -> List<Text> {
+  invitations = friends.map(friend => key_in(ask("ann", "ADD {friend}")))
+  move_clock(720h)
+  invitations
+}
+
+// Opens an attempt on ann's account from the named connection, and returns its ticket.
+pub fn open_claim(connection: Str) -> Text { key_in(ask(connection, "CLAIM ann call 555 0100")) }

@@ -2,16 +2,59 @@
 import server/rules
 import server/saved_state { Tx }
 import server/store
+import ./access_keys { KeyHash }
 import ./accounts { Account }
+import ./attempts { Attempt, Event }
 import ./refusal { Refusal }
-import ./words { Name }
+import ./words { AttemptId, Contact, Name }
 
-pub type State { pub accounts: store.Table<Name, Account> = store.Table() }
+// Who is making an attempt.
+pub data Applicant {
+  ticket: KeyHash,
+  contact: Contact,
+  source: u64,  // The listener's key for the address that it was opened from.
+}
+
+pub data Case { attempt: Attempt, applicant: Applicant }
+
+pub data CaseIndexes { open: store.Index<Name> }
+
+pub CaseIndexes is store.Indexes<AttemptId, Case> {
+  fn add_keys(edit self, id: AttemptId, case: Case) {
+    if case.attempt.is_open() { @open.add(id.0) }
+  }
+}
+
+pub type State {
+  pub accounts: store.Table<Name, Account> = store.Table(),
+  pub cases: store.Table<AttemptId, Case, store.InMemory, CaseIndexes> = store.Table(),
+}
 
 pub State is store.Tables
 
 pub State is saved_state.Stored {
-  fn rules(_before: State, _after: State, edit _tx: Tx) {}
+  // This runs after every change, and nothing is saved if a rule is broken.
+  fn rules(before: State, after: State, edit tx: Tx) {
+    endings_are_final = after.cases.all_changes(
+      before.cases,
+      (_, was, now) => was is not some(case) or case.attempt.is_open() or now is none,
+    )
+    tx.guard_rule("an attempt that has ended never changes", endings_are_final)
+
+    friends_match =
+      after.accounts.all_changes(before.accounts, (name, _, _) => after.is_in_step(name))
+    tx.guard_rule("an open attempt has its account's friends and circles", friends_match)
+  }
+}
+
+fn State.is_in_step(self, name: Name) -> Bool {
+  account = @accounts.get(name) else return false
+  names = account.friends.map(friend => friend.name)
+  circles = account.circles().of_seat
+  @open_cases(name).all(((_, case)) => {
+    case.attempt.witnesses.map(witness => witness.name) == names
+      and case.attempt.witnesses.map(witness => witness.circle) == circles
+  })
 }
 
 pub const database = saved_state.Database<State>.new()
@@ -26,4 +69,30 @@ pub fn State.account(self, name: Name) -> Account { @accounts.get(name) else fai
 pub fn State.account_to_edit(edit self, name: Name) -> edit Account fails Refusal {
   edit account = @accounts.get_to_edit(name) else fail Refusal.missing
   account
+}
+
+pub fn State.case(self, id: AttemptId) -> Case { @cases.get(id) else fail Refusal.missing }
+
+pub fn State.open_cases(self, account: Name) -> List<(AttemptId, Case)> {
+  @cases.all_with_key(it => it.open, account).to_list()
+}
+
+// The row is only written if the event changes it, so that most messages never touch the disk.
+pub fn State.apply(edit self, id: AttemptId, event: Event, now: Moment) {
+  case = @case(id)
+  var attempt = copy case.attempt
+  attempt.apply(event, now)
+  if attempt != case.attempt { @cases.put(id, Case { ..case, attempt }) }
+}
+
+// Returns how many attempts were open.
+pub fn State.apply_to_open(edit self, account: Name, event: Event, now: Moment) -> ignorable Size {
+  ids = @cases.all_with_key(it => it.open, account).keys()
+  for id in ids { @apply(id, event, now) }
+  ids.size
+}
+
+// Call this after adding a tie, so that it counts in the attempts that are under way.
+pub fn State.regroup(edit self, account: Name, now: Moment) {
+  @apply_to_open(account, :regrouped(@account(account).circles()), now)
 }

@@ -1,15 +1,13 @@
 // Handles one connection: a greeting that says who is calling, and then that caller's requests.
 import error
 import net
-import server/auth_throttle
-import server/config
 import server/listener { Connection }
-import ./access_keys
 import ./callers { Caller }
+import ./greetings { Setup }
 import ./owner
-import ./protocol { Greeting }
+import ./protocol
 import ./refusal { Refusal }
-import ./state { database }
+import ./state
 import ./team
 
 const max_line_size = 2_048
@@ -22,8 +20,8 @@ pub const options: listener.Options = listener.Options {
   files_per_connection: 0,
 }
 
-pub fn handle_connection(edit connection: Connection, team_tokens: config.Tokens) {
-  converse(edit connection, team_tokens) catch e {
+pub fn handle_connection(edit connection: Connection, setup: Setup) {
+  converse(edit connection, setup) catch e {
     match e {
       Refusal(reason) => connection.send("ERR {reason.name}\n")
       error.Error(failure) => {
@@ -36,11 +34,11 @@ pub fn handle_connection(edit connection: Connection, team_tokens: config.Tokens
 }
 
 // Any failure here ends the connection.
-fn converse(edit connection: Connection, team_tokens: config.Tokens) {
+fn converse(edit connection: Connection, setup: Setup) {
   connection.mark_idle()
   greeting = protocol.parse_greeting(text_of(connection.read_line(max_line_size)))
-  caller = sign_in(connection, greeting, team_tokens)
-  connection.send("OK\n")
+  (caller, welcome) = greetings.admit(connection, greeting, setup)
+  connection.send("{welcome}\n")
   connection.idle_timeout = forever
   loop {
     connection.mark_idle()
@@ -54,27 +52,14 @@ fn converse(edit connection: Connection, team_tokens: config.Tokens) {
   }
 }
 
-fn sign_in(connection: Connection, greeting: Greeting, team_tokens: config.Tokens) -> Caller {
-  caller: Caller = match greeting {
-    :team(token) => match auth_throttle.verify_token_text(connection.socket, token, team_tokens) {
-      :valid(_) => :team
-      :invalid => fail Refusal.denied
-      :try_later => fail Refusal.later
-    }
-    :owner(account, key) => :owner(account, access_keys.hash(key))
-  }
-
-  caller.check(database.state())
-  caller
-}
-
 fn respond(caller: Caller, line: [u8]) -> Text {
   request = text_of(line)
   state.change((draft, tx) => {
     caller.check(draft)
     match caller {
       :team => team.run(edit draft, protocol.parse_team(request))
-      :owner(account, _) => owner.run(edit draft, account, protocol.parse_owner(request), tx.now)
+      :owner(account, _) => owner.run(edit draft, edit tx, account, protocol.parse_owner(request))
+      :claimant(_, _) => fail Refusal.unknown
     }
   })
 }

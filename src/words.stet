@@ -9,3 +9,14 @@ fn is_name(text: Str) -> Bool {
   1 <= text.size <= 64
     and text.bytes.all(c => c is 'a'..='z' | '0'..='9' | '-' | '_' | '.' | '@' | '+')
 }
+
+// How the team can reach a claimant.
+pub type Contact = Text where it.size <= 256 and is_one_line(it)
+
+// With a control character, such as CR, a text could pass for a line from the relay.
+fn is_one_line(text: Str) -> Bool {
+  not text.is_blank() and not text.chars.any(c => c.is_unsafe_to_print())
+}
+
+// An account's attempts are numbered from 1.
+pub type AttemptId = (Name, Int)

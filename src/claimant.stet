@@ -1,0 +1,29 @@
+// What someone who is locked out can do.
+import ./attempts
+import ./refusal { Refusal }
+import ./state { Applicant, Case, State }
+import ./support { Policy }
+import ./words { AttemptId, Name }
+
+// Attempts run side by side, so that an impostor's can't keep the real owner's from starting.
+const max_open_per_account = 30
+const max_open_per_source = 3
+
+pub fn open_case(
+  edit state: State,
+  account: Name,
+  applicant: Applicant,
+  policy: Policy,
+  now: Moment,
+) -> AttemptId {
+  others = state.open_cases(account)
+  from_source = others.count(((_, case)) => case.applicant.source == applicant.source)
+  if others.size >= max_open_per_account or from_source >= max_open_per_source { fail Refusal.full }
+
+  edit claimed = state.account_to_edit(account)
+  attempt = attempts.open(claimed, policy, now)
+  claimed.attempt_count += 1
+  id = (account, claimed.attempt_count)
+  state.cases.insert(id, Case { attempt, applicant })
+  id
+}

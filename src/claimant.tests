@@ -1,0 +1,66 @@
+import tasks
+import server/scenarios
+import ./scene { ask, enroll_ann, key_in, name_friends, open_claim, with_relay }
+
+with scenarios
+
+test "a claim is refused if it couldn't succeed" {
+  with_relay(() => {
+    _ = enroll_ann()
+    _ = name_friends(["bob elm", "cy elm"])
+    _ = key_in(ask("ann", "ADD di oak"))
+    for (line, refusal) in [
+      ("CLAIM zed call me", "missing"),
+      ("CLAIM ann", "args"),
+      ("CLAIM ann call\rme", "bad"),
+      ("CLAIM ann call me", "few"),
+    ] {
+      expect ask(refusal, line) == "ERR {refusal}"
+    }
+  })
+}
+
+test "a claimant comes back with the ticket, which is good for nothing else" {
+  with_relay(() => {
+    _ = enroll_ann()
+    _ = name_friends(["bob elm", "cy oak"])
+    ticket = open_claim("first")
+    _ = open_claim("second")
+    expect ask("back", "RESUME ann 1 {ticket}") == "OK"
+    expect ask("back", "OBJECT") == "ERR unknown"
+    for line in ["RESUME ann 2 {ticket}", "RESUME ann 3 {ticket}", "OWNER ann {ticket}"] {
+      expect ask(line, line) == "ERR denied"
+    }
+  })
+}
+
+test "an objection, or a change of friends, stops every open attempt" {
+  with_relay(() => {
+    _ = enroll_ann()
+    _ = name_friends(["bob elm", "cy oak"])
+    for connection in ["first", "second"] { _ = open_claim(connection) }
+    expect ask("ann", each("OBJECT", "ADD di ash", "REMOVE cy")).starts_with("OK 2")
+    expect ask("ann", "OBJECT") == "OK 0"
+  })
+}
+
+test "of five claims at once from one address, three are opened" {
+  with_relay(() => {
+    _ = enroll_ann()
+    _ = name_friends(["bob elm", "cy oak"])
+    replies = simulate(only: [], () => tasks.map_index(5, i => ask("c{i}", "CLAIM ann call me")))
+    expect replies.map(reply => reply.first_bytes(4)).sorted()
+      == ["ERR ", "ERR ", "OK 1", "OK 2", "OK 3"]
+    expect replies.count(reply => reply == "ERR full") == 2
+  })
+}
+
+test "an address that tries too many accounts has to wait" {
+  with_relay(() => {
+    for i in 0..60 {
+      expect ask("c{i}", "CLAIM guess-{i} call me") == "ERR missing"
+    }
+
+    expect ask("last", "CLAIM ann call me") == "ERR later"
+  })
+}

@@ -1,0 +1,47 @@
+// Decides who a new connection is, from its first line.
+import server/auth_throttle
+import server/config
+import server/listener { Connection }
+import server/rate
+import ./access_keys
+import ./callers { Caller }
+import ./claimant
+import ./protocol { Greeting }
+import ./refusal { Refusal }
+import ./state { Applicant, database }
+import ./support { Policy }
+
+// A claim needs no key, so this slows down anyone who is fishing for accounts.
+const claims = rate.Rate { name: "claims", n: 60, per: 1h }
+
+pub data Setup { team_tokens: config.Tokens, policy: Policy }
+
+// Returns the caller, and the reply to the greeting.
+pub fn admit(connection: Connection, greeting: Greeting, setup: Setup) -> (Caller, Text) {
+  match greeting {
+    :team(token) => match auth_throttle.verify_token_text(
+      connection.socket, token, setup.team_tokens,
+    ) {
+      :valid(_) => (:team, "OK")
+      :invalid => fail Refusal.denied
+      :try_later => fail Refusal.later
+    }
+    :owner(account, key) => sign_in(:owner(account, access_keys.hash(key)))
+    :resume(id, ticket) => sign_in(:claimant(id, access_keys.hash(ticket)))
+    :new_claim(account, contact) => {
+      source = connection.source()
+      if not rate.spend(claims, "{source}", 1) { fail Refusal.later }
+      ticket = access_keys.generate()
+      applicant = Applicant { ticket: access_keys.hash(ticket), contact, source }
+      id = state.change(
+        (draft, tx) => claimant.open_case(edit draft, account, applicant, setup.policy, tx.now)
+      )
+      (:claimant(id, applicant.ticket), "OK {id.1} {ticket}")
+    }
+  }
+}
+
+fn sign_in(caller: Caller) -> (Caller, Text) {
+  caller.check(database.state())
+  (caller, "OK")
+}
