@@ -4,13 +4,16 @@ import ./circles { Circles, Seat, Tie, max_friends }
 import ./refusal { Refusal }
 import ./words { Name }
 
+// A friend's own devices stop short of the limit, so they can't crowd out what the owner declares.
 const max_ties = 48
+const max_ties_by_sign_in = 32
 
 pub data Friend {
   name: Name,
   named: Moment,
   ties: List<Tie>,  // None is ever removed, since that could part friends who are linked.
   invitation: KeyHash?,
+  key: KeyHash? = none,
 }
 
 pub data Account {
@@ -39,6 +42,24 @@ pub fn Account.remove_friend(edit self, name: Name) {
 pub fn Account.declare_tie(edit self, name: Name, tie: Tie) {
   seat = @seat_of(name) else fail Refusal.missing
   @friends[seat].add_tie(tie, max_ties)
+}
+
+// A friend trades the invitation, which the owner has seen, for a key that nobody else has. That
+// can be repeated until the key is used, in case the reply is lost.
+pub fn Account.join(edit self, name: Name, invitation: KeyHash, key: KeyHash) {
+  edit friend = @friends[@seat_of(name) else fail Refusal.denied]
+  if friend.invitation != invitation { fail Refusal.denied }
+  friend.key = key
+}
+
+pub fn Account.has_friend_key(self, name: Name, key: KeyHash) -> Bool {
+  @friends.any(friend => friend.name == name and friend.key == key)
+}
+
+pub fn Account.record_sign_in(edit self, name: Name, device: Name) {
+  edit friend = @friends[@seat_of(name) else fail Refusal.missing]
+  friend.add_tie(:device(device), max_ties_by_sign_in)
+  friend.invitation = none
 }
 
 fn Friend.add_tie(edit self, tie: Tie, limit: Size) {

@@ -7,6 +7,7 @@ import ./words { AttemptId, Name }
 pub type Caller =
   | team
   | owner(account: Name, key: KeyHash)
+  | friend(account: Name, name: Name, key: KeyHash)
   | claimant(id: AttemptId, ticket: KeyHash)
 
 // A connection can outlive its key, so this is checked again with every request.
@@ -14,6 +15,8 @@ pub fn Caller.check(self, state: State) {
   is_valid = match self {
     :team => true  // Its tokens don't change while the relay runs.
     :owner(account, key) => state.accounts.get(account)?.owner_key == key
+    :friend(account, name, key) =>
+      state.accounts.get(account) is some(found) and found.has_friend_key(name, key)
     :claimant(id, ticket) => state.cases.get(id) is some(case) and case.applicant.ticket == ticket
   }
 

@@ -6,6 +6,7 @@ import server/rate
 import ./access_keys
 import ./callers { Caller }
 import ./claimant
+import ./friend
 import ./protocol { Greeting }
 import ./refusal { Refusal }
 import ./state { Applicant, database }
@@ -16,17 +17,30 @@ const claims = rate.Rate { name: "claims", n: 60, per: 1h }
 
 pub data Setup { team_tokens: config.Tokens, policy: Policy }
 
-// Returns the caller, and the reply to the greeting.
-pub fn admit(connection: Connection, greeting: Greeting, setup: Setup) -> (Caller, Text) {
+// Returns the reply to the greeting, and the caller if the connection is to stay open.
+pub fn admit(connection: Connection, greeting: Greeting, setup: Setup) -> (Text, Caller?) {
   match greeting {
     :team(token) => match auth_throttle.verify_token_text(
       connection.socket, token, setup.team_tokens,
     ) {
-      :valid(_) => (:team, "OK")
+      :valid(_) => ("OK", :team)
       :invalid => fail Refusal.denied
       :try_later => fail Refusal.later
     }
     :owner(account, key) => sign_in(:owner(account, access_keys.hash(key)))
+    :join(account, name, invitation) => {
+      key = state.change((draft, _) => friend.join(edit draft, account, name, invitation))
+      ("OK {key}", none)
+    }
+    :friend(account, name, key, device) => {
+      caller = Caller.friend(account, name, access_keys.hash(key))
+      state.change((draft, tx) => {
+        caller.check(draft)
+        friend.record_sign_in(edit draft, account, name, device, tx.now)
+      })
+
+      ("OK", caller)
+    }
     :resume(id, ticket) => sign_in(:claimant(id, access_keys.hash(ticket)))
     :new_claim(account, contact) => {
       source = connection.source()
@@ -36,12 +50,12 @@ pub fn admit(connection: Connection, greeting: Greeting, setup: Setup) -> (Calle
       id = state.change(
         (draft, tx) => claimant.open_case(edit draft, account, applicant, setup.policy, tx.now)
       )
-      (:claimant(id, applicant.ticket), "OK {id.1} {ticket}")
+      ("OK {id.1} {ticket}", :claimant(id, applicant.ticket))
     }
   }
 }
 
-fn sign_in(caller: Caller) -> (Caller, Text) {
+fn sign_in(caller: Caller) -> (Text, Caller?) {
   caller.check(database.state())
-  (caller, "OK")
+  ("OK", caller)
 }

@@ -44,6 +44,7 @@ fn describe_friends(account: Account) -> List<Text> {
     friend = account.friends[seat]
     circle = account.friends[circles.of_seat[seat]].name
     ties = friend.ties.map(tie => tie.describe()).join(" ")
-    "{friend.name} named {friend.named} circle {circle} {ties}"
+    status = if friend.invitation is none { "joined" } else { "invited" }
+    "{friend.name} {status} named {friend.named} circle {circle} {ties}"
   })
 }

@@ -3,11 +3,11 @@ import ./scene { ask, enroll_ann, key_in, with_relay }
 
 with scenarios
 
-// The list of friends, without the times at which they were named.
+// The list of friends, with just their circles and ties.
 fn friends() -> List<Text> {
   ask("ann", "FRIENDS").lines()[1..].map(line => {
     fields = line.words().list()
-    "{fields[0]} {fields[3..].join(" ")}"
+    "{fields[0]} {fields[4..].join(" ")}"
   })
 }
 

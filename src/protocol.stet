@@ -7,6 +7,8 @@ import ./words { AttemptId, Contact, Name }
 pub type Greeting =
   | team(token: Text)
   | owner(account: Name, key: Text)
+  | join(account: Name, friend: Name, invitation: Text)
+  | friend(account: Name, friend: Name, key: Text, device: Name)
   | new_claim(account: Name, contact: Contact)
   | resume(id: AttemptId, ticket: Text)
 
@@ -23,10 +25,14 @@ pub fn parse_greeting(line: Str) -> Greeting {
   match line.words().list() {
     ["TEAM", token] => :team(token)
     ["OWNER", account, key] => :owner(parse_name(account), key)
+    ["JOIN", account, friend, invitation] =>
+      :join(parse_name(account), parse_name(friend), invitation)
+    ["FRIEND", account, friend, key, device] =>
+      :friend(parse_name(account), parse_name(friend), key, parse_name(device))
     ["CLAIM", account, _, ..] =>
       :new_claim(parse_name(account), Contact.of(after_two_words(line)) else fail Refusal.bad)
     ["RESUME", account, number, ticket] => :resume(parse_id(account, number), ticket)
-    ["TEAM" | "OWNER" | "CLAIM" | "RESUME", ..] => fail Refusal.args
+    ["TEAM" | "OWNER" | "JOIN" | "FRIEND" | "CLAIM" | "RESUME", ..] => fail Refusal.args
     else => fail Refusal.unknown
   }
 }

@@ -1,5 +1,5 @@
 // Helpers for tests that run the real main on a simulated network, disk and clock.
-import server/scenarios { move_clock, write_bytes }
+import server/scenarios { close, move_clock, write_bytes }
 import ./main
 
 pub const team_token = "a-token-for-the-recovery-team"
@@ -42,3 +42,10 @@ pub fn name_friends(friends: [Str]) -> List<Text> {
 
 // Opens an attempt on ann's account from the named connection, and returns its ticket.
 pub fn open_claim(connection: Str) -> Text { key_in(ask(connection, "CLAIM ann call 555 0100")) }
+
+// Has a friend of ann's take up an invitation, and returns their key.
+pub fn accept_invitation(name: Str, invitation: Str) -> Text {
+  key = key_in(ask("joining", "JOIN ann {name} {invitation}"))
+  close("joining")
+  key
+}

@@ -37,8 +37,9 @@ pub fn handle_connection(edit connection: Connection, setup: Setup) {
 fn converse(edit connection: Connection, setup: Setup) {
   connection.mark_idle()
   greeting = protocol.parse_greeting(text_of(connection.read_line(max_line_size)))
-  (caller, welcome) = greetings.admit(connection, greeting, setup)
+  (welcome, admitted) = greetings.admit(connection, greeting, setup)
   connection.send("{welcome}\n")
+  caller = admitted else return
   connection.idle_timeout = forever
   loop {
     connection.mark_idle()
@@ -59,7 +60,7 @@ fn respond(caller: Caller, line: [u8]) -> Text {
     match caller {
       :team => team.run(edit draft, protocol.parse_team(request))
       :owner(account, _) => owner.run(edit draft, edit tx, account, protocol.parse_owner(request))
-      :claimant(_, _) => fail Refusal.unknown
+      :friend(_, _, _) | :claimant(_, _) => fail Refusal.unknown
     }
   })
 }
