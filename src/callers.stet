@@ -12,13 +12,20 @@ pub type Caller =
 
 // A connection can outlive its key, so this is checked again with every request.
 pub fn Caller.check(self, state: State) {
-  is_valid = match self {
+  if not @is_valid(state) { fail Refusal.denied }
+}
+
+pub fn Caller.is_valid(self, state: State) -> Bool {
+  match self {
     :team => true  // Its tokens don't change while the relay runs.
     :owner(account, key) => state.accounts.get(account)?.owner_key == key
     :friend(account, name, key) =>
       state.accounts.get(account) is some(found) and found.has_friend_key(name, key)
     :claimant(id, ticket) => state.cases.get(id) is some(case) and case.applicant.ticket == ticket
   }
+}
 
-  if not is_valid { fail Refusal.denied }
+// A claimant has nothing more to do or to hear once the attempt has ended.
+pub fn Caller.is_finished(self, state: State) -> Bool {
+  self is :claimant(id, _) and state.cases.get(id) is some(case) and not case.attempt.is_open()
 }

@@ -12,6 +12,7 @@ import ./greetings { Setup }
 import ./support { FriendsNeeded, Policy }
 import ./state { database }
 import ./talk
+import ./timers
 
 // Lets friends vouch for someone who is locked out. TEAM_TOKENS holds the recovery team's tokens,
 // as name:token pairs with commas between them.
@@ -45,6 +46,7 @@ fn serve(address: net.Address, setup: Setup) {
     port => Console.line("listening on {address.line_with_port(port)}"),
     connection => talk.handle_connection(edit connection, setup),
     talk.send_goodbye,
+    background: timers.run,
   )
   if not has_listened { tasks.quit(1) }
 }

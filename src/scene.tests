@@ -1,5 +1,5 @@
 // Helpers for tests that run the real main on a simulated network, disk and clock.
-import server/scenarios { close, move_clock, write_bytes }
+import server/scenarios { close, move_clock, write_bytes, write_bytes_until }
 import ./main
 
 pub const team_token = "a-token-for-the-recovery-team"
@@ -15,9 +15,25 @@ pub fn with_relay(scene: fn()) {
 
 pub fn sign_in_team() { expect ask("team", "TEAM {team_token}") == "OK" }
 
-// Sends a line on the named connection, which stays open, and returns the reply.
+// Sends a line on the named connection, which stays open, and returns every line that arrives.
+pub fn send(connection: Str, line: Str) -> List<Text> {
+  lines_of(write_bytes(connection, "{line}\n", 10s))
+}
+
+// Returns the lines that have arrived unasked.
+pub fn receive(connection: Str) -> List<Text> { lines_of(write_bytes(connection, "", 100ms)) }
+
+fn lines_of(reply: scenarios.Reply) -> List<Text> {
+  reply.bytes().utf8_lossy().lines().map(line => copy line)
+}
+
+// Like `send`, but returns just the reply.
 pub fn ask(connection: Str, line: Str) -> Text {
-  write_bytes(connection, "{line}\n", 10s).bytes().utf8_lossy().trim_end()
+  reply_in(write_bytes_until(connection, "{line}\n", 10s, arrived => reply_in(arrived) != ""))
+}
+
+fn reply_in(arrived: scenarios.Reply) -> Text {
+  lines_of(arrived).filter(line => not line.starts_with("* ")).join("\n")
 }
 
 // Returns the key that ends an OK.

@@ -8,6 +8,8 @@ import ./attempts { Attempt, Event }
 import ./refusal { Refusal }
 import ./words { AttemptId, Contact, Name }
 
+const keep_ended_for = 2_160h  // 90 days
+
 // Who is making an attempt.
 pub data Applicant {
   ticket: KeyHash,
@@ -17,11 +19,13 @@ pub data Applicant {
 
 pub data Case { attempt: Attempt, applicant: Applicant }
 
-pub data CaseIndexes { open: store.Index<Name> }
+pub data CaseIndexes { open: store.Index<Name>, due: store.Due }
 
 pub CaseIndexes is store.Indexes<AttemptId, Case> {
   fn add_keys(edit self, id: AttemptId, case: Case) {
-    if case.attempt.is_open() { @open.add(id.0) }
+    if case.attempt.stage is :ended(_, at) { return @due.add(at + keep_ended_for) }
+    @open.add(id.0)
+    @due.add(case.attempt.next_deadline())
   }
 }
 

@@ -4,10 +4,11 @@ import net
 import server/listener { Connection }
 import ./callers { Caller }
 import ./greetings { Setup }
+import ./notices { Board }
 import ./owner
 import ./protocol
 import ./refusal { Refusal }
-import ./state
+import ./state { database }
 import ./team
 
 const max_line_size = 2_048
@@ -41,9 +42,16 @@ fn converse(edit connection: Connection, setup: Setup) {
   connection.send("{welcome}\n")
   caller = admitted else return
   connection.idle_timeout = forever
+  serve(edit connection, caller)
+}
+
+fn serve(edit connection: Connection, caller: Caller) {
+  var shown = Board()
   loop {
+    if not send_news(edit connection, caller, edit shown) { return }
+    news = database.watch(now => not caller.is_valid(now) or notices.board(now, caller) != shown)
     connection.mark_idle()
-    line = connection.read_line(max_line_size)
+    line = connection.read_line_or(max_line_size, news.key, () => news.is_due()) else continue
     reply = respond(caller, line) catch Refusal(reason) {
       if reason is :denied { fail reason }
       "ERR {reason.name}"
@@ -51,6 +59,17 @@ fn converse(edit connection: Connection, setup: Setup) {
 
     connection.send("{reply}\n")
   }
+}
+
+// Returns false if there will be no more.
+fn send_news(edit connection: Connection, caller: Caller, edit shown: Board) -> Bool {
+  saved = database.state()
+  caller.check(saved)
+  current = notices.board(saved, caller)
+  is_finished = caller.is_finished(saved)
+  connection.send(notices.changes(shown, current))
+  shown = current
+  not is_finished
 }
 
 fn respond(caller: Caller, line: [u8]) -> Text {
