@@ -1,13 +1,23 @@
 // What someone who is locked out can do.
 import ./attempts
+import ./calls
+import ./protocol { ClaimantRequest }
 import ./refusal { Refusal }
 import ./state { Applicant, Case, State }
 import ./support { Policy }
+import ./switchboard { Message }
 import ./words { AttemptId, Name }
 
 // Attempts run side by side, so that an impostor's can't keep the real owner's from starting.
 const max_open_per_account = 30
 const max_open_per_source = 3
+
+// Returns the reply.
+pub fn run(edit state: State, id: AttemptId, request: ClaimantRequest) -> Text {
+  :say(seat, text) = request
+  calls.say(edit state, :friend, Message { attempt: id, seat, text })
+  "OK"
+}
 
 pub fn open_case(
   edit state: State,

@@ -1,8 +1,33 @@
 // What a named friend can do.
+import server/saved_state { Tx }
 import ./access_keys
+import ./calls
+import ./protocol { FriendRequest }
 import ./refusal { Refusal }
 import ./state { State }
+import ./switchboard { Message }
 import ./words { Name }
+
+// Returns the reply.
+pub fn run(
+  edit state: State,
+  edit tx: Tx,
+  account: Name,
+  name: Name,
+  request: FriendRequest,
+) -> Text {
+  seat = state.account(account).seat_of(name) else fail Refusal.denied
+  match request {
+    :say(number, text) =>
+      calls.say(edit state, :claimant, Message { attempt: (account, number), seat, text })
+    :verdict(number, verdict) => {
+      tx.allow_when_full()
+      state.apply((account, number), :verdict(seat, verdict), tx.now)
+    }
+  }
+
+  "OK"
+}
 
 // Returns the friend's new key.
 pub fn join(edit state: State, account: Name, name: Name, invitation: Str) -> Text {

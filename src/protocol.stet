@@ -1,7 +1,10 @@
 // Parses the lines that clients send. README.md lists them.
-import ./circles { Tie }
+import ./circles { Seat, Tie }
 import ./refusal { Refusal }
-import ./words { AttemptId, Contact, Name }
+import ./witnesses { Verdict }
+import ./words { AttemptId, Contact, Name, Speech }
+
+pub const max_line_size = 2_048
 
 // A connection's first line, which says who is calling.
 pub type Greeting =
@@ -20,6 +23,12 @@ pub type OwnerRequest =
   | tie(friend: Name, tie: Tie)
   | friends
   | object
+
+pub type FriendRequest = say(attempt: Int, text: Speech) | verdict(attempt: Int, verdict: Verdict)
+
+pub type ClaimantRequest = say(seat: Seat, text: Speech)
+
+pub fn text_of(line: [u8]) -> Text { line.utf8() else fail Refusal.bad }
 
 pub fn parse_greeting(line: Str) -> Greeting {
   match line.words().list() {
@@ -57,6 +66,27 @@ pub fn parse_owner(line: Str) -> OwnerRequest {
     else => fail Refusal.unknown
   }
 }
+
+pub fn parse_friend(line: Str) -> FriendRequest {
+  match line.words().list() {
+    ["SAY", attempt, _, ..] => :say(parse_number(attempt), parse_speech(line))
+    ["VERDICT", attempt, verdict] =>
+      :verdict(parse_number(attempt), Verdict.from_name(verdict) else fail Refusal.bad)
+    ["SAY" | "VERDICT", ..] => fail Refusal.args
+    else => fail Refusal.unknown
+  }
+}
+
+pub fn parse_claimant(line: Str) -> ClaimantRequest {
+  match line.words().list() {
+    ["SAY", call, _, ..] =>
+      :say(Seat.of(parse_number(call) - 1) else fail Refusal.bad, parse_speech(line))
+    ["SAY", ..] => fail Refusal.args
+    else => fail Refusal.unknown
+  }
+}
+
+fn parse_speech(line: Str) -> Speech { Speech.of(after_two_words(line)) else fail Refusal.bad }
 
 fn parse_name(word: Str) -> Name { Name.of(word) else fail Refusal.bad }
 

@@ -1,16 +1,18 @@
 // Why a request was refused. The client gets "ERR" and the case's name.
 pub type Refusal =
-  | unknown  // There's no such command.
-  | args     // It has the wrong number of arguments.
-  | bad      // An argument is malformed.
-  | denied   // The key is wrong, or has been replaced.
-  | later    // This address has tried too often.
-  | exists   // That name is taken.
-  | missing  // There's no such account, friend or attempt.
-  | full     // A limit has been reached.
-  | few      // The account's friends couldn't give enough independent support.
-  | ended    // The attempt has ended.
-  | closed   // That friend hasn't been asked, or has given a verdict.
-  | silent   // The friend and the claimant haven't both heard from each other.
-  | early    // The attempt has no recommendation.
-  | changed  // The recommendation isn't the one that the team named.
+  | unknown   // There's no such command.
+  | args      // It has the wrong number of arguments.
+  | bad       // An argument is malformed.
+  | denied    // The key is wrong, or has been replaced.
+  | later     // This address has tried too often, or the other side of the call is far behind.
+  | exists    // That name is taken.
+  | missing   // There's no such account, friend or attempt.
+  | full      // A limit has been reached.
+  | few       // The account's friends couldn't give enough independent support.
+  | ended     // The attempt has ended.
+  | closed    // That friend hasn't been asked, or has given a verdict.
+  | silent    // The friend and the claimant haven't both heard from each other.
+  | early     // The attempt has no recommendation.
+  | changed   // The recommendation isn't the one that the team named.
+  | away      // The other side of the call isn't connected.
+  | replaced  // A newer connection has signed in with the same key.

@@ -65,3 +65,27 @@ pub fn accept_invitation(name: Str, invitation: Str) -> Text {
   close("joining")
   key
 }
+
+// Enrolls ann, with long-standing friends who are each signed in on a connection of their own name.
+// Returns the friends' keys.
+pub fn gather(friends: [Str]) -> List<Text> {
+  _ = enroll_ann()
+  invitations = name_friends(friends)
+  List.filled_by(friends.size, seat => {
+    (name, _) = friends[seat].cut(' ')
+    key = accept_invitation(name, invitations[seat])
+    expect ask(name, "FRIEND ann {name} {key} {name}-phone") == "OK"
+    key
+  })
+}
+
+// Has a friend and the claimant of attempt 1 talk on the given call.
+pub fn converse(name: Str, call: Int) {
+  expect ask(name, "SAY 1 Where did we meet?") == "OK"
+  expect ask("claimant", "SAY {call} On the night ferry.") == "OK"
+}
+
+pub fn vouch(name: Str, call: Int) {
+  converse(name, call)
+  expect ask(name, "VERDICT 1 yes") == "OK"
+}

@@ -6,6 +6,7 @@ import ./access_keys { KeyHash }
 import ./accounts { Account }
 import ./attempts { Attempt, Event }
 import ./refusal { Refusal }
+import ./switchboard { Switchboard }
 import ./words { AttemptId, Contact, Name }
 
 const keep_ended_for = 2_160h  // 90 days
@@ -32,6 +33,7 @@ pub CaseIndexes is store.Indexes<AttemptId, Case> {
 pub type State {
   pub accounts: store.Table<Name, Account> = store.Table(),
   pub cases: store.Table<AttemptId, Case, store.InMemory, CaseIndexes> = store.Table(),
+  pub switchboard: Switchboard = Switchboard(),
 }
 
 pub State is store.Tables

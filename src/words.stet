@@ -13,6 +13,9 @@ fn is_name(text: Str) -> Bool {
 // How the team can reach a claimant.
 pub type Contact = Text where it.size <= 256 and is_one_line(it)
 
+// One message in a conversation.
+pub type Speech = Text where it.size <= 2_000 and is_one_line(it)
+
 // With a control character, such as CR, a text could pass for a line from the relay.
 fn is_one_line(text: Str) -> Bool {
   not text.is_blank() and not text.chars.any(c => c.is_unsafe_to_print())

@@ -1,0 +1,105 @@
+// Serves a caller who has signed in: it answers their requests, and sends them what's new.
+import server/listener { Connection }
+import ./access_keys
+import ./attempts { Party }
+import ./callers { Caller }
+import ./calls
+import ./claimant
+import ./friend
+import ./notices { Board }
+import ./owner
+import ./protocol { max_line_size, text_of }
+import ./refusal { Refusal }
+import ./state { State, database }
+import ./switchboard { Message, Session }
+import ./team
+
+// Friends and claimants have a place on the switchboard for as long as they're connected.
+unique type Presence { session: Session, side: Party } cleanup hang_up(session)
+
+fn pick_up(caller: Caller) -> Presence? {
+  (key, side) = try caller.as_party()
+  presence = Presence { session: Session { key, id: access_keys.generate() }, side }
+  state.change((draft, _) => draft.switchboard.connect(presence.session))
+  presence
+}
+
+fn hang_up(session: Session) {
+  state.change((draft, tx) => {
+    tx.allow_when_full()
+    draft.switchboard.disconnect(session)
+  }) catch e {
+    Log.line("can't record that a caller has hung up: {e}")
+  }
+}
+
+pub fn serve(edit connection: Connection, caller: Caller, welcome: Str) {
+  presence = pick_up(caller)
+  connection.send("{welcome}\n")
+  var shown = Board()
+  loop {
+    is_last = send_notices(edit connection, caller, edit shown)
+    if presence is some(present) { deliver_messages(edit connection, present) }
+    if is_last { return }
+
+    news = database.watch(saved => {
+      not caller.is_valid(saved)
+        or notices.board(saved, caller) != shown
+        or (presence is some(present) and saved.switchboard.undelivered(present.session) != [])
+    })
+
+    connection.mark_idle()
+    line = connection.read_line_or(max_line_size, news.key, () => news.is_due()) else continue
+    reply = respond(caller, line) catch Refusal(reason) {
+      if reason is :denied { fail reason }
+      "ERR {reason.name}"
+    }
+
+    connection.send("{reply}\n")
+  }
+}
+
+// Returns true if there will be no more.
+fn send_notices(edit connection: Connection, caller: Caller, edit shown: Board) -> Bool {
+  saved = database.state()
+  caller.check(saved)
+  current = notices.board(saved, caller)
+  is_last = caller.is_finished(saved)
+  connection.send(notices.changes(shown, current))
+  shown = current
+  is_last
+}
+
+fn deliver_messages(edit connection: Connection, presence: Presence) {
+  messages = database.state().switchboard.undelivered(presence.session) else fail Refusal.replaced
+  if messages.is_empty() { return }
+  for message in messages {
+    number = calls.number_for(presence.side, message.attempt, message.seat)
+    connection.send("* FROM {number} {message.text}\n")
+  }
+
+  connection.flush()
+  state.change(
+    (draft, tx) => calls.confirm_delivery(
+      edit draft,
+      presence.session,
+      presence.side,
+      messages,
+      tx.now,
+    )
+  )
+}
+
+fn respond(caller: Caller, line: [u8]) -> Text {
+  request = text_of(line)
+  state.change((draft, tx) => {
+    caller.check(draft)
+    match caller {
+      :team => team.run(edit draft, protocol.parse_team(request))
+      :owner(account, _) => owner.run(edit draft, edit tx, account, protocol.parse_owner(request))
+      :friend(account, name, _) =>
+        friend.run(edit draft, edit tx, account, name, protocol.parse_friend(request))
+      :claimant(id, _) => claimant.run(edit draft, id, protocol.parse_claimant(request))
+    }
+  })
+}
