@@ -79,10 +79,14 @@ pub fn open(account: Account, policy: Policy, now: Moment) -> Attempt {
 
 pub fn Attempt.is_open(self) -> Bool { @stage is not :ended(_, _) }
 
+pub fn Attempt.is_disputed(self) -> Bool {
+  @witnesses.any(witness => witness.call is :answered(:no))
+}
+
 // A friend's "no" isn't a veto, but the team is told to look into it.
 pub fn Attempt.advice(self) -> Advice? {
   if @stage is not :recommended(_) { return none }
-  if @witnesses.any(witness => witness.call is :answered(:no)) { :investigate } else { :restore }
+  if @is_disputed() { :investigate } else { :restore }
 }
 
 pub fn Attempt.apply(edit self, event: Event, now: Moment) {

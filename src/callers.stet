@@ -6,7 +6,7 @@ import ./state { State }
 import ./words { AttemptId, Name }
 
 pub type Caller =
-  | team
+  | team(member: Text)
   | owner(account: Name, key: KeyHash)
   | friend(account: Name, name: Name, key: KeyHash)
   | claimant(id: AttemptId, ticket: KeyHash)
@@ -18,7 +18,7 @@ pub fn Caller.check(self, state: State) {
 
 pub fn Caller.is_valid(self, state: State) -> Bool {
   match self {
-    :team => true  // Its tokens don't change while the relay runs.
+    :team(_) => true  // Its tokens don't change while the relay runs.
     :owner(account, key) => state.accounts.get(account)?.owner_key == key
     :friend(account, name, key) =>
       state.accounts.get(account) is some(found) and found.has_friend_key(name, key)
@@ -34,7 +34,7 @@ pub fn Caller.is_finished(self, state: State) -> Bool {
 // Returns the key and the side of someone who can be on a call.
 pub fn Caller.as_party(self) -> (KeyHash, Party)? {
   match self {
-    :team | :owner(_, _) => none
+    :team(_) | :owner(_, _) => none
     :friend(_, _, key) => (key, :friend)
     :claimant(_, ticket) => (ticket, :claimant)
   }

@@ -1,5 +1,5 @@
 import server/scenarios { checkpoint, close, count_writes_containing, move_clock, wait }
-import ./scene { ask, converse, gather, open_claim, receive, send, vouch, with_relay }
+import ./scene { ask, converse, gather, open_claim, pass, receive, send, vouch, with_relay }
 
 with scenarios
 
@@ -100,11 +100,9 @@ test "when a friend doesn't answer in half an hour, another is asked" {
     _ = gather(["bob elm", "cy oak", "di ash"])
     _ = open_claim("claimant")
     vouch("bob", 1)
-    move_clock(29m)
-    wait(3s)
+    pass(29m)
     expect receive("di") == []
-    move_clock(1m)
-    wait(3s)
+    pass(1m)
     expect receive("di") == ["* CALL 1 here"]
     vouch("cy", 2)
     expect receive("ann").last() is some(line) and line.starts_with("* ATTEMPT 1 waiting until ")

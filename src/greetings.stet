@@ -23,7 +23,7 @@ pub fn admit(connection: Connection, greeting: Greeting, setup: Setup) -> (Text,
     :team(token) => match auth_throttle.verify_token_text(
       connection.socket, token, setup.team_tokens,
     ) {
-      :valid(_) => ("OK", :team)
+      :valid(member) => ("OK", :team(member))
       :invalid => fail Refusal.denied
       :try_later => fail Refusal.later
     }

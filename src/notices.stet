@@ -9,11 +9,13 @@ import ./circles { Seat }
 import ./state { State }
 import ./words { AttemptId, Name }
 
+const max_recommendations_shown = 100
+
 pub type Board = Map<Text, Text>
 
 pub fn board(state: State, caller: Caller) -> Board {
   match caller {
-    :team => Board()
+    :team(_) => team_board(state)
     :owner(account, _) => Map.of(
       state.open_cases(account),
       ((id, case)) => ("ATTEMPT {id.1}", describe_stage(case.attempt)),
@@ -21,6 +23,18 @@ pub fn board(state: State, caller: Caller) -> Board {
     :friend(account, name, _) => friend_board(state, account, name)
     :claimant(id, _) => claimant_board(state, id)
   }
+}
+
+// The team sees the oldest recommendations, and later ones as it deals with those.
+fn team_board(state: State) -> Board {
+  var statuses = Board()
+  for row in state.cases.all_by(it => it.recommended).limit(max_recommendations_shown) {
+    (account, number) = row.key()
+    advice = row.value().attempt.advice() else panic("a recommended attempt has advice")
+    statuses["RECOMMENDED {account} {number}"] = advice.name
+  }
+
+  statuses
 }
 
 // A friend sees only their own calls, and nothing of what other friends have said.

@@ -1,5 +1,5 @@
 import server/scenarios { kill, move_clock, start, wait, write_bytes }
-import ./scene { ask, enroll_ann, name_friends, open_claim, receive, send, with_relay }
+import ./scene { ask, enroll_ann, name_friends, open_claim, pass, receive, send, with_relay }
 
 with scenarios
 
@@ -27,15 +27,12 @@ test "an attempt lapses after a week, even across a restart, and is forgotten 90
     move_clock(167h)
     start([])
     expect send("back", "RESUME ann 1 {ticket}").has("* ATTEMPT 1 gathering")
-    move_clock(1h)
-    wait(3s)
+    pass(1h)
     expect receive("back").has("* ATTEMPT 1 ended lapsed")
 
-    move_clock(2_159h)
-    wait(3s)
+    pass(2_159h)
     expect send("late", "RESUME ann 1 {ticket}") == ["OK", "* ATTEMPT 1 ended lapsed"]
-    move_clock(1h)
-    wait(3s)
+    pass(1h)
     expect ask("too late", "RESUME ann 1 {ticket}") == "ERR denied"
   })
 }

@@ -1,4 +1,5 @@
 // Parses the lines that clients send. README.md lists them.
+import ./attempts { Advice }
 import ./circles { Seat, Tie }
 import ./refusal { Refusal }
 import ./witnesses { Verdict }
@@ -15,7 +16,12 @@ pub type Greeting =
   | new_claim(account: Name, contact: Contact)
   | resume(id: AttemptId, ticket: Text)
 
-pub type TeamRequest = enroll(account: Name)
+pub type TeamRequest =
+  | enroll(account: Name)
+  | attempts(account: Name)
+  | report(id: AttemptId)
+  | approve(id: AttemptId, advice: Advice)
+  | reject(id: AttemptId)
 
 pub type OwnerRequest =
   | add(friend: Name, household: Name)
@@ -49,7 +55,12 @@ pub fn parse_greeting(line: Str) -> Greeting {
 pub fn parse_team(line: Str) -> TeamRequest {
   match line.words().list() {
     ["ENROLL", account] => :enroll(parse_name(account))
-    ["ENROLL", ..] => fail Refusal.args
+    ["ATTEMPTS", account] => :attempts(parse_name(account))
+    ["REPORT", account, number] => :report(parse_id(account, number))
+    ["APPROVE", account, number, advice] =>
+      :approve(parse_id(account, number), Advice.from_name(advice) else fail Refusal.bad)
+    ["REJECT", account, number] => :reject(parse_id(account, number))
+    ["ENROLL" | "ATTEMPTS" | "REPORT" | "APPROVE" | "REJECT", ..] => fail Refusal.args
     else => fail Refusal.unknown
   }
 }

@@ -1,5 +1,5 @@
 // Helpers for tests that run the real main on a simulated network, disk and clock.
-import server/scenarios { close, move_clock, write_bytes, write_bytes_until }
+import server/scenarios { close, move_clock, wait, write_bytes, write_bytes_until }
 import ./main
 
 pub const team_token = "a-token-for-the-recovery-team"
@@ -88,4 +88,10 @@ pub fn converse(name: Str, call: Int) {
 pub fn vouch(name: Str, call: Int) {
   converse(name, call)
   expect ask(name, "VERDICT 1 yes") == "OK"
+}
+
+// Moves the date on, and gives the relay time to notice.
+pub fn pass(time: Duration) {
+  move_clock(time)
+  wait(3s)
 }

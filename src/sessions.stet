@@ -95,7 +95,7 @@ fn respond(caller: Caller, line: [u8]) -> Text {
   state.change((draft, tx) => {
     caller.check(draft)
     match caller {
-      :team => team.run(edit draft, protocol.parse_team(request))
+      :team(member) => team.run(edit draft, edit tx, member, protocol.parse_team(request))
       :owner(account, _) => owner.run(edit draft, edit tx, account, protocol.parse_owner(request))
       :friend(account, name, _) =>
         friend.run(edit draft, edit tx, account, name, protocol.parse_friend(request))

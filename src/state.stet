@@ -20,11 +20,12 @@ pub data Applicant {
 
 pub data Case { attempt: Attempt, applicant: Applicant }
 
-pub data CaseIndexes { open: store.Index<Name>, due: store.Due }
+pub data CaseIndexes { open: store.Index<Name>, recommended: store.Index<Moment>, due: store.Due }
 
 pub CaseIndexes is store.Indexes<AttemptId, Case> {
   fn add_keys(edit self, id: AttemptId, case: Case) {
     if case.attempt.stage is :ended(_, at) { return @due.add(at + keep_ended_for) }
+    if case.attempt.stage is :recommended(at) { @recommended.add(at) }
     @open.add(id.0)
     @due.add(case.attempt.next_deadline())
   }
@@ -50,7 +51,21 @@ pub State is saved_state.Stored {
     friends_match =
       after.accounts.all_changes(before.accounts, (name, _, _) => after.is_in_step(name))
     tx.guard_rule("an open attempt has its account's friends and circles", friends_match)
+
+    keys_are_earned = after.accounts.all_changes(
+      before.accounts,
+      (name, _, now) => now is some(account) and before.may_be_owner(name, account.owner_key),
+    )
+    tx.guard_rule("an account with friends only passes to a recommended claimant", keys_are_earned)
   }
+}
+
+fn State.may_be_owner(self, name: Name, key: KeyHash) -> Bool {
+  account = @accounts.get(name) else return true
+  account.owner_key == key
+    or account.friends.is_empty()
+    or @open_cases(name)
+      .any(((_, case)) => case.applicant.ticket == key and case.attempt.stage is :recommended(_))
 }
 
 fn State.is_in_step(self, name: Name) -> Bool {

@@ -1,15 +1,39 @@
 // What the recovery team can do.
+import server/saved_state { Tx }
 import ./access_keys
-import ./protocol { TeamRequest }
-import ./refusal { Refusal }
 import ./accounts { Account }
+import ./notices { describe_stage }
+import ./protocol { TeamRequest, listing }
+import ./refusal { Refusal }
+import ./report
 import ./state { State }
 import ./words { Name }
 
 // Returns the reply.
-pub fn run(edit state: State, request: TeamRequest) -> Text {
+pub fn run(edit state: State, edit tx: Tx, member: Str, request: TeamRequest) -> Text {
   match request {
     :enroll(account) => enroll(edit state, account)
+    :attempts(account) => {
+      if not state.accounts.has(account) { fail Refusal.missing }
+      listing(
+        state.open_cases(account).map(((id, case)) => "{id.1} {describe_stage(case.attempt)}")
+      )
+    }
+    :report(id) => listing(report.explain(state, id))
+    // The claimant's ticket becomes the owner's key, which signs out anyone who has the old one.
+    :approve(id, advice) => {
+      state.apply(id, :approval(advice), tx.now)
+      state.apply_to_open(id.0, :supersession, tx.now)
+      ticket = state.case(id).applicant.ticket
+      state.account_to_edit(id.0).owner_key = ticket
+      tx.log_after_commit("{member} approved attempt {id.1} on {id.0}")
+      "OK"
+    }
+    :reject(id) => {
+      state.apply(id, :rejection, tx.now)
+      tx.log_after_commit("{member} rejected attempt {id.1} on {id.0}")
+      "OK"
+    }
   }
 }
 

@@ -1,0 +1,84 @@
+// Explains an attempt to the recovery team. Each line begins with a word that says what it's about.
+import ./attempts { Advice }
+import ./notices { describe_stage }
+import ./state { State }
+import ./support { Weight }
+import ./witnesses { Witness, points }
+import ./words { AttemptId }
+
+pub fn explain(state: State, id: AttemptId) -> List<Text> {
+  case = state.case(id)
+  attempt = case.attempt
+  friends = attempt.witnesses
+  var lines: List<Text> = [
+    "advice {describe_advice(attempt.advice())}",
+    "stage {describe_stage(attempt)}",
+    "opened {attempt.opened}",
+    "contact {case.applicant.contact}",
+    "support {points(friends, :given)} of the {attempt.policy.points_needed()} points needed",
+  ]
+
+  for seat, friend in friends {
+    (counted, reason) = contribution(friends, seat)
+    lines.push("friend {friend.name} {counted} {reason}{describe_weight(friend.weight)}")
+  }
+
+  for link in attempt.links {
+    lines.push(
+      "link {friends[link.first].name} and {friends[link.second].name} share {link.tie.describe()}"
+    )
+  }
+
+  lines.push("history {describe_history(state, id)}")
+  lines
+}
+
+table describe_advice(advice: Advice?) -> Str {
+  some(:restore)     => "restore - independent friends vouched, and the owner hasn't objected in the wait"
+  some(:investigate) => "investigate - independent friends vouched, but a friend says it isn't the owner"
+  none               => "none"
+}
+
+// Returns the points that this friend adds to the support, and why.
+fn contribution(friends: [Witness], seat: Size) -> (Weight, Text) {
+  friend = friends[seat]
+  match friend.call {
+    :unasked => (0, "wasn't asked")
+    :expected(_) | :overdue => (0, "was asked, and hasn't given a verdict")
+    :answered(:no) => (0, "says that it isn't the owner")
+    :answered(:unsure) => (0, "couldn't tell")
+    :answered(:yes) => {
+      speaker = speaker_for(friends, friend.circle)
+      if speaker.name == friend.name {
+        (friend.weight, "vouched after a two-way conversation")
+      } else {
+        (0, "vouched, but counts as one with {speaker.name}")
+      }
+    }
+  }
+}
+
+fn speaker_for(friends: [Witness], circle: Int) -> Witness {
+  vouchers = friends.filter(friend => friend.circle == circle and friend.call is :answered(:yes))
+  vouchers.min_by(friend => -friend.weight) else panic("somebody in this circle vouched")
+}
+
+table describe_weight(weight: Weight) -> Str {
+  0                   => " (named too recently to count)"
+  support.full_weight => ""
+  else                => " (named recently, so counts for half)"
+}
+
+// An impostor who is found out can try again, so the team is shown how other attempts went.
+fn describe_history(state: State, id: AttemptId) -> Text {
+  var others = 0, objected = 0, denied = 0
+  for row in state.cases.all().under(id.0) {
+    if row.key() == id { continue }
+    attempt = row.value().attempt
+    others += 1
+    if attempt.stage is :ended(:objected, _) { objected += 1 }
+    if attempt.is_disputed() { denied += 1 }
+  }
+
+  "{others.with_noun("other attempt", "other attempts")}, {objected} stopped by the owner, {denied} denied by a friend"
+}

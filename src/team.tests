@@ -1,0 +1,109 @@
+import tasks
+import server/scenarios
+import ./scene {
+  accept_invitation, ask, gather, key_in, open_claim, pass, receive, send, vouch, with_relay,
+}
+
+with scenarios
+
+// Takes attempt 1 as far as its recommendation, and returns its ticket.
+fn recommend() -> Text {
+  _ = gather(["bob elm", "cy oak", "di ash"])
+  ticket = open_claim("claimant")
+  vouch("bob", 1)
+  vouch("cy", 2)
+  pass(72h - 1m)
+  expect receive("team") == []
+  expect ask("team", "APPROVE ann 1 restore") == "ERR early"
+  pass(1m)
+  expect receive("team") == ["* RECOMMENDED ann 1 restore"]
+  ticket
+}
+
+test "an approved claimant becomes the owner, and other attempts end" {
+  with_relay(() => {
+    ticket = recommend()
+    _ = open_claim("impostor")
+    expect ask("team", "ATTEMPTS ann") == "OK 2\n1 recommended\n2 gathering"
+    expect send("team", "APPROVE ann 1 restore") == ["OK", "* RECOMMENDED ann 1 closed"]
+    expect receive("claimant").last() == "* ATTEMPT 1 ended approved"
+    expect receive("impostor").last() == "* ATTEMPT 2 ended superseded"
+    expect receive("ann").last() == "ERR denied"
+    expect ask("recovered", "OWNER ann {ticket}") == "OK"
+  })
+}
+
+test "a recommendation is withdrawn by an objection, a rejection, a new link or a change of mind" {
+  with_relay(() => {
+    ticket = recommend()
+    (connection, line, refusal) = each(
+      ("ann", "OBJECT", "ended"),
+      ("colleague", "REJECT ann 1", "ended"),
+      ("ann", "HOUSEHOLD cy elm", "early"),
+      ("cy", "VERDICT 1 unsure", "early"),
+    )
+    expect ask("colleague", "TEAM {scene.team_token}") == "OK"
+    expect ask(connection, line).starts_with("OK")
+    expect receive("team") == ["* RECOMMENDED ann 1 closed"]
+    expect ask("team", "APPROVE ann 1 restore") == "ERR {refusal}"
+    expect ask("thief", "OWNER ann {ticket}") == "ERR denied"
+  })
+}
+
+test "of an objection and an approval at the same time, exactly one takes effect" {
+  with_relay(() => {
+    ticket = recommend()
+    (objection, approval) = simulate(
+      only: [],
+      () => tasks.all(() => ask("ann", "OBJECT"), () => ask("team", "APPROVE ann 1 restore")),
+    )
+    sign_in = ask("recovered", "OWNER ann {ticket}")
+    expect (objection, approval, sign_in) is ("OK 1", "ERR ended", "ERR denied")
+      | ("ERR denied", "OK", "OK")
+  })
+}
+
+test "the report says what each friend counted for, and why" {
+  with_relay(() => {
+    _ = gather(["bob elm", "cy oak", "di ash", "ed ash"])
+    for name in ["flo", "gus"] {
+      key = accept_invitation(name, key_in(ask("ann", "ADD {name} {name}-flat")))
+      expect ask(name, "FRIEND ann {name} {key} {name}-phone") == "OK"
+    }
+
+    pass(168h)
+    _ = key_in(ask("ann", "ADD hal yew"))
+    _ = open_claim("claimant")
+    vouch("bob", 1)
+    vouch("cy", 2)
+    expect ask("ann", "DEVICE cy bob-phone") == "OK"
+    expect ask("di", "VERDICT 1 no") == "OK"
+    expect ask("ed", "VERDICT 1 unsure") == "OK"
+    vouch("flo", 5)
+    vouch("gus", 6)
+    _ = open_claim("impostor")
+    expect ask("bob", "VERDICT 2 no") == "OK"
+    pass(72h)
+
+    expect ask("team", "APPROVE ann 1 restore") == "ERR changed"
+    expect ask("team", "REPORT ann 3") == "ERR missing"
+    expect ask("team", "REPORT ann 1").lines().filter(line => not line.starts_with("opened 2027-"))
+      == [
+        "OK 15",
+        "advice investigate - independent friends vouched, but a friend says it isn't the owner",
+        "stage recommended",
+        "contact call 555 0100",
+        "support 200 of the 200 points needed",
+        "friend bob 100 vouched after a two-way conversation",
+        "friend cy 0 vouched, but counts as one with bob",
+        "friend di 0 says that it isn't the owner",
+        "friend ed 0 couldn't tell",
+        "friend flo 50 vouched after a two-way conversation (named recently, so counts for half)",
+        "friend gus 50 vouched after a two-way conversation (named recently, so counts for half)",
+        "friend hal 0 wasn't asked (named too recently to count)",
+        "link bob and cy share device bob-phone",
+        "link di and ed share household ash",
+        "history 1 other attempt, 0 stopped by the owner, 1 denied by a friend",
+      ]
+  })
+}
