@@ -1,0 +1,155 @@
+// Plays random recoveries against a slow model, which is written from the rules' words and shares
+// no code with the relay.
+import sim
+import server/saved_state
+import ./access_keys
+import ./accounts { Account }
+import ./attempts { Party }
+import ./claimant
+import ./friend
+import ./owner
+import ./report
+import ./state { Applicant, State }
+import ./support { Policy }
+import ./witnesses { Verdict }
+
+const friend_count = 6
+const opening = Moment.epoch() + 2_400h
+
+data Person {
+  days_known: Int,
+  things: Set<Text>,
+  has_listened: Bool = false,
+  has_spoken: Bool = false,
+  vouches: Bool = false,
+}
+
+fn are_linked(people: [Person], a: Int, b: Int) -> Bool {
+  var things = copy people[a].things
+  for _ in people {
+    for person in people {
+      if person.things.has_any(things) { things.add_all(person.things) }
+    }
+  }
+
+  people[b].things.has_any(things)
+}
+
+// The most that any set of vouchers is worth, if no two of them are linked.
+fn independent_support(people: [Person], chosen: [Int] = [], next: Int = 0) -> Int {
+  if next == people.size { return 0 }
+  without = independent_support(people, chosen, next + 1)
+  person = people[next]
+  if not person.vouches or chosen.any(other => are_linked(people, other, next)) { return without }
+
+  worth = if person.days_known >= 30 { 100 } else if person.days_known >= 7 { 50 } else { 0 }
+  max(without, worth + independent_support(people, (copy chosen) + [next], next + 1))
+}
+
+type World {
+  state: State = State {},
+  people: List<Person> = [],
+  now: Moment = opening,
+  enough_since: Moment? = none,
+}
+
+fn World.name_friends(edit self) {
+  @state.accounts.put("ann", Account { owner_key: access_keys.hash("key") })
+  for seat in 0..friend_count {
+    (days_known, home) = (sim.one_of([0, 6, 7, 29, 30, 30, 99, 99]), Sim.below(8))
+    var tx = saved_state.fake_tx("", opening - 24h * days_known)
+    _ = owner.run(edit @state, edit tx, "ann", :add("f{seat}", "home-{home}"))
+    @people.push(Person { days_known, things: Set.of(["household {home}"]) })
+  }
+}
+
+// Does one thing, and notes it in the model if the relay accepts it.
+fn World.step(edit self) {
+  seat = Sim.below(friend_count)
+  edit person = @people[seat]
+  var tx = saved_state.fake_tx("", @now)
+  match Sim.below(20) {
+    0 => {
+      device = Sim.below(4)
+      friend.record_sign_in(edit @state, "ann", "f{seat}", "device-{device}", @now)
+      person.things.add("device {device}")
+    }
+    1 => {
+      @now += sim.one_of([1m, 31m, 12h, 36h - 1ms, 36h])
+      @state.apply(("ann", 1), :time_passed, @now)
+    }
+    2..=12 => {
+      to = sim.one_of(Party.all)
+      @state.apply(("ann", 1), :delivered(seat, to), @now)
+      if to is :friend { person.has_listened = true } else { person.has_spoken = true }
+    }
+    else => {
+      verdict = if Sim.below(16) > 0 { Verdict.yes } else { sim.one_of(Verdict.all) }
+      _ = friend.run(edit @state, edit tx, "ann", "f{seat}", :verdict(1, verdict))
+      person.vouches = verdict is :yes
+      expect not person.vouches or (person.has_listened and person.has_spoken)
+    }
+  }
+}
+
+// Returns the stage that the model expects, after checking the report against it.
+fn World.check(edit self, lines: [Text]) -> Text {
+  support = independent_support(@people)
+  expect lines.has("support {support} of the 200 points needed")
+  counted =
+    lines.filter(line => line.starts_with("friend ")).map(line => line.words().get(2)?.to_int())
+  expect counted.sum(points => points else panic("a friend's line has points")) == support
+
+  @enough_since = if support >= 200 { @enough_since else @now } else { none }
+  since = @enough_since else return "gathering"
+  if @now - since >= 72h { "recommended" } else { "waiting until {since + 72h}" }
+}
+
+test "support and stages match the model, and an objection is final" {
+  simulate(() => {
+    var world = World {}
+    world.name_friends()
+    applicant = Applicant { ticket: access_keys.hash("ticket"), contact: "call me", source: 1 }
+    id = claimant.open_case(edit world.state, "ann", applicant, Policy {}, opening) catch e {
+      expect e is :few
+      expect independent_support(world.people.map(person => Person { ..person, vouches: true }))
+        < 200
+      return
+    }
+
+    for _ in 0..Sim.below(300) {
+      world.step() catch e { expect e is :closed | :silent }
+      lines = report.explain(world.state, id)
+      if lines.has("stage ended lapsed") { return expect_lapsed(world) }
+      expected = world.check(lines)
+      if lines.has("stage ended unsupported") { return expect_hopeless(world, lines) }
+      expect lines.has("stage {expected}")
+    }
+
+    var tx = saved_state.fake_tx("", world.now)
+    expect owner.run(edit world.state, edit tx, "ann", :object) == "OK 1"
+    for _ in 0..20 {
+      world.step() catch e { expect e is :ended }
+    }
+
+    expect report.explain(world.state, id).has("stage ended objected")
+  })
+}
+
+fn expect_lapsed(world: World) {
+  expect world.now - opening >= 168h
+  expect world.enough_since is none or independent_support(world.people) < 200
+}
+
+// Even if everyone who hasn't declined were to vouch, it wouldn't be enough.
+fn expect_hopeless(world: World, lines: [Text]) {
+  var people = copy world.people
+  for seat, edit person in people {
+    person.vouches = not lines.any(
+      line => line.starts_with("friend f{seat} 0 says")
+        or line.starts_with("friend f{seat} 0 couldn't")
+    )
+  }
+
+  expect independent_support(people) < 200
+}
