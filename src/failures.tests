@@ -1,0 +1,111 @@
+// What the relay has confirmed has to hold through crashes, a bad disk and races.
+import tasks
+import server/scenarios { close, move_clock, power_loss, set_disk_fault, start, wait }
+import ./scene { ask, converse, gather, open_claim, pass, team_token, vouch, with_relay }
+
+with scenarios
+
+// Returns the report on attempt 1, from a new connection, since a crash ends the old ones.
+fn report() -> List<Text> {
+  close("team")
+  expect ask("team", "TEAM {team_token}") == "OK"
+  ask("team", "REPORT ann 1").lines().map(line => copy line)
+}
+
+// Takes attempt 1 to the start of its wait, and returns its ticket.
+fn begin_waiting() -> Text {
+  _ = gather(["bob elm", "cy oak"])
+  ticket = open_claim("claimant")
+  vouch("bob", 1)
+  vouch("cy", 2)
+  ticket
+}
+
+test "whatever fails, a confirmed objection is kept" {
+  with_relay(() => {
+    _ = begin_waiting()
+    reply = simulate(() => ask("ann", "OBJECT"))
+    pass(72h)
+    lines = report()
+    expect lines.has("stage ended objected") or (lines.has("stage recommended") and reply != "OK 1")
+  })
+}
+
+test "whatever fails, the account changes hands exactly if the approval is saved" {
+  with_relay(() => {
+    ticket = begin_waiting()
+    pass(72h)
+    reply = simulate(() => ask("team", "APPROVE ann 1 restore"))
+    is_approved = report().has("stage ended approved")
+    expect is_approved or reply != "OK"
+    expect (ask("recovered", "OWNER ann {ticket}") == "OK") == is_approved
+  })
+}
+
+// This fault fails every write, even one to the space that the store reserves for objections.
+test "an objection that can't be saved isn't confirmed, and can be sent again" {
+  with_relay(() => {
+    key = scene.enroll_ann()
+    _ = scene.name_friends(["bob elm", "cy oak"])
+    _ = open_claim("claimant")
+    set_disk_fault(:full)
+    expect ask("impostor", "CLAIM ann call me") == "ERR down"
+    expect ask("laptop", "OWNER ann {key}") == "OK"
+    expect ask("laptop", "OBJECT") == "ERR down"
+    set_disk_fault(:ok)
+    expect ask("ann", "OBJECT") == "OK 1"
+    expect report().has("stage ended objected")
+  })
+}
+
+test "conversations, vouches and the wait outlast a power failure" {
+  with_relay(() => {
+    keys = gather(["bob elm", "cy oak"])
+    _ = open_claim("claimant")
+    vouch("bob", 1)
+    converse("cy", 2)
+    power_loss()
+    start([])
+    expect scene.send("cy again", "FRIEND ann cy {keys[1]} cy-phone")
+      == ["OK", "* CALL 1 away", "* VERDICT 1 wanted"]
+    expect ask("cy again", "VERDICT 1 yes") == "OK"
+
+    power_loss()
+    move_clock(72h)
+    start([])
+    wait(3s)
+    expect report().has("stage recommended")
+  })
+}
+
+test "when the last vouch and an objection come at once, the objection stands" {
+  with_relay(() => {
+    _ = gather(["bob elm", "cy oak"])
+    _ = open_claim("claimant")
+    vouch("bob", 1)
+    converse("cy", 2)
+    (verdict, objection) = simulate(
+      only: [],
+      () => tasks.all(() => ask("cy", "VERDICT 1 yes"), () => ask("ann", "OBJECT")),
+    )
+    expect verdict is "OK" | "ERR ended" and objection == "OK 1"
+    pass(72h)
+    expect report().has("stage ended objected")
+  })
+}
+
+test "friends who talk and vouch at the same time are each heard and counted" {
+  with_relay(() => {
+    names: List<Text> = ["bob", "cy"]
+    _ = gather(["bob elm", "cy oak"])
+    _ = open_claim("claimant")
+    simulate(only: [], () => {
+      _ = tasks.map(names, name => ask(name, "SAY 1 This is {name}"))
+      expect scene.receive("claimant").sorted() == ["* FROM 1 This is bob", "* FROM 2 This is cy"]
+      expect ask("claimant", "SAY 1 Hello\nSAY 2 Hello") == "OK\nOK"
+      expect tasks.map(names, name => ask(name, "VERDICT 1 yes")) == ["OK", "OK"]
+    })
+
+    expect report().has("support 200 of the 200 points needed")
+  })
+}
