@@ -5,6 +5,7 @@ import cli
 import net
 import system
 import tasks
+import tls
 import server/config
 import server/listener
 import server/saved_state
@@ -19,13 +20,16 @@ import ./timers
 data Options is cli.Cli {
   listen: net.Address,          // where clients connect
   data: cli.File?,              // the folder that holds the relay's data (data by default)
+  cert: cli.File?,              // a certificate chain in PEM, to serve over TLS
+  key: cli.File?,               // that certificate's private key
   needed: FriendsNeeded = 2,    // how many independent friends are enough
   half_after: Duration = 168h,  // how long a new friend counts for nothing
   full_after: Duration = 720h,  // how long until a new friend counts in full, and not for half
   patience: Duration = 30m,     // how long a friend has before another is asked as well
   wait: Duration = 72h,         // how long the owner has to object, once there's enough support
 }
-  where 0s <= half_after <= full_after, "--half-after has to be from 0s to --full-after",
+  where (cert is none) == (key is none), "--cert and --key go together",
+    0s <= half_after <= full_after, "--half-after has to be from 0s to --full-after",
     patience > 0s and wait > 0s, "--patience and --wait have to be more than 0s"
 
 fn Options.policy(self) -> Policy {
@@ -38,13 +42,17 @@ fn Options.policy(self) -> Policy {
   }
 }
 
-fn serve(address: net.Address, setup: Setup) {
+fn Options.load_identity(self) -> tls.Identity? {
+  config.load_identity((try @cert).path(), (try @key).path())
+}
+
+fn serve(address: net.Address, setup: Setup, identity: tls.Identity?) {
   has_listened = listener.serve(
     address.host,
     address.port,
     talk.options,
     port => Console.line("listening on {address.line_with_port(port)}"),
-    connection => talk.handle_connection(edit connection, setup),
+    connection => talk.handle_connection(edit connection, setup, identity),
     talk.send_goodbye,
     background: timers.run,
   )
@@ -57,8 +65,9 @@ fn main() {
   system.private_file_modes()
   options = cli.read<Options>("vouch")
   setup = Setup { team_tokens: config.tokens_from_env("TEAM_TOKENS"), policy: options.policy() }
+  identity = options.load_identity()
   data: Path = options.data?.path() else "data"
   with saved_state.Store = database.open_in(data, saved_state.Options {}) {
-    database.upkeep().run(() => serve(options.listen, setup))
+    database.upkeep().run(() => serve(options.listen, setup, identity))
   }
 }

@@ -1,6 +1,7 @@
 // Handles one connection: a greeting that says who is calling, and then that caller's session.
 import error
 import net
+import tls
 import server/listener { Connection }
 import ./greetings { Setup }
 import ./protocol { max_line_size, text_of }
@@ -13,9 +14,14 @@ pub const options: listener.Options = listener.Options {
   request_read_timeout: 30s,
   shutdown_timeout: 4s,
   files_per_connection: 0,
+  memory_per_connection: 64 << 10,  // This allows for TLS.
 }
 
-pub fn handle_connection(edit connection: Connection, setup: Setup) {
+pub fn handle_connection(edit connection: Connection, setup: Setup, identity: tls.Identity?) {
+  if identity is some(own) {
+    connection.start_tls(socket => Tls.accept(socket, own, [], none) is :secured)
+  }
+
   converse(edit connection, setup) catch e {
     match e {
       Refusal(reason) => connection.send("ERR {reason.name}\n")
