@@ -1,0 +1,83 @@
+#!/usr/bin/env python3
+"""Runs the largest account that the limits allow, beside many ordinary recoveries."""
+import time
+from concurrent.futures import ThreadPoolExecutor
+
+from relay import Client, running
+
+ACCOUNTS = 120
+
+
+def longest(name):
+    return name.rjust(64, "x")
+
+
+def sign_in(owner, account, name, home):
+    invitation = owner.key(f"ADD {name} {home}")
+    key = Client(f"JOIN {account} {name} {invitation}").welcome[-1]
+    return key, Client(f"FRIEND {account} {name} {key} {name}")
+
+
+def vouch(friend, attempt, claimant, call, text):
+    friend.ask(f"SAY {attempt} {text}")
+    claimant.await_notice(f"FROM {call} {text}")
+    claimant.ask(f"SAY {call} {text}")
+    friend.await_notice(f"VERDICT {attempt} wanted")
+    friend.ask(f"VERDICT {attempt} yes")
+
+
+def timed(label, action):
+    start = time.monotonic()
+    result = action()
+    print(f"{label}: {time.monotonic() - start:.3f} s")
+    return result
+
+
+def ordinary(number, key):
+    account = f"user-{number}"
+    owner = Client(f"OWNER {account} {key}")
+    friends = [sign_in(owner, account, f"f{i}", f"home-{i}")[1] for i in range(2)]
+    claimant = Client(f"CLAIM {account} call me", source=f"127.0.1.{number % 250 + 1}")
+    for seat, friend in enumerate(friends):
+        vouch(friend, 1, claimant, seat + 1, "Hello")
+    return owner, friends, claimant  # They stay connected.
+
+
+def largest(team):
+    account = longest("ann")
+    owner = Client(f"OWNER {account} {team.key(f'ENROLL {account}')}")
+    names = [longest(f"f{seat}") for seat in range(16)]
+    friends = [sign_in(owner, account, name, name)[1] for name in names]
+    for seat, name in enumerate(names):
+        for tie in range(45):
+            owner.ask(f"DEVICE {name} {longest(f'{seat}-{tie}')}")
+
+    claim = f"CLAIM {account} {'c' * 256}"
+    claimants = [Client(claim, source=f"127.0.2.{i // 3 + 1}") for i in range(30)]
+    Client(claim, source="127.0.3.1", expected="ERR full")
+    for attempt, claimant in enumerate(claimants, 1):
+        for seat in range(2):
+            vouch(friends[seat], attempt, claimant, seat + 1, "é" * 1000)
+
+    assert len(timed("FRIENDS", lambda: owner.listing("FRIENDS"))) == 16
+    assert len(timed("REPORT", lambda: team.listing(f"REPORT {account} 30"))) == 22
+    timed("DEVICE", lambda: owner.ask(f"DEVICE {names[0]} {names[1]}"))
+    assert team.listing(f"ATTEMPTS {account}") == [f"{n} gathering" for n in range(1, 31)]
+    timed("OBJECT", lambda: owner.ask("OBJECT", "OK 30"))
+
+
+with running("--half-after 0s --full-after 0s --wait 1s".split()) as relay:
+    team = Client(f"TEAM {relay.token}")
+    keys = [team.key(f"ENROLL user-{number}") for number in range(ACCOUNTS)]
+    with ThreadPoolExecutor(20) as pool:
+        connected = timed("recoveries", lambda: list(pool.map(ordinary, range(ACCOUNTS), keys)))
+    timed("the largest account", lambda: largest(team))
+
+    # There are more recommendations than the team is shown at once.
+    approved = set()
+    while len(approved) < ACCOUNTS:
+        notice = team.notices.pop(0) if team.notices else team.read_line().removeprefix("* ")
+        _, account, attempt, advice = notice.split()
+        if account.startswith("user-") and advice == "restore":
+            team.ask(f"APPROVE {account} {attempt} restore")
+            approved.add(account)
