@@ -1,4 +1,5 @@
 // Decides who a new connection is, from its first line.
+import addr
 import server/auth_throttle
 import server/config
 import server/listener { Connection }
@@ -43,8 +44,8 @@ pub fn admit(connection: Connection, greeting: Greeting, setup: Setup) -> (Text,
     }
     :resume(id, ticket) => sign_in(:claimant(id, access_keys.hash(ticket)))
     :new_claim(account, contact) => {
-      source = connection.source()
-      if not rate.spend(claims, "{source}", 1) { fail Refusal.later }
+      source = source_of(connection.address() else fail listener.EndReason.closed)
+      if not rate.spend(claims, source, 1) { fail Refusal.later }
       ticket = access_keys.generate()
       applicant = Applicant { ticket: access_keys.hash(ticket), contact, source }
       id = state.change(
@@ -59,3 +60,15 @@ fn sign_in(caller: Caller) -> (Text, Caller?) {
   caller.check(database.state())
   ("OK", caller)
 }
+
+// One client often has a whole IPv6 /48. The listener's own key for that changes with each restart,
+// so it can't be saved.
+fn source_of(address: addr.Addr) -> Text {
+  match address.unmapped() {
+    :v4(bits) => "{addr.Addr.v4(bits)}"
+    :v6(high, _) => "{addr.Addr.v6(high & 0xffff_ffff_ffff_0000, 0)}/48"
+  }
+}
+
+expect source_of(addr.parse("2001:db8:1:2::9") else panic("it's valid")) == "2001:db8:1::/48"
+expect source_of(addr.parse("::ffff:192.0.2.7") else panic("it's valid")) == "192.0.2.7"

@@ -109,7 +109,12 @@ test "support and stages match the model, and an objection is final" {
   simulate(() => {
     var world = World {}
     world.name_friends()
-    applicant = Applicant { ticket: access_keys.hash("ticket"), contact: "call me", source: 1 }
+    applicant = Applicant {
+      ticket: access_keys.hash("ticket"),
+      contact: "call me",
+      source: "192.0.2.7",
+    }
+
     id = claimant.open_case(edit world.state, "ann", applicant, Policy {}, opening) catch e {
       expect e is :few
       expect independent_support(world.people.map(person => Person { ..person, vouches: true }))

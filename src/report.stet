@@ -13,7 +13,7 @@ pub fn explain(state: State, id: AttemptId) -> List<Text> {
   var lines: List<Text> = [
     "advice {describe_advice(attempt.advice())}",
     "stage {describe_stage(attempt)}",
-    "opened {attempt.opened}",
+    "opened {attempt.opened} from {case.applicant.source}",
     "contact {case.applicant.contact}",
     "support {points(friends, :given)} of the {attempt.policy.points_needed()} points needed",
   ]

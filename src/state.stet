@@ -15,7 +15,7 @@ const keep_ended_for = 2_160h  // 90 days
 pub data Applicant {
   ticket: KeyHash,
   contact: Contact,
-  source: u64,  // The listener's key for the address that it was opened from.
+  source: Text,  // The network that it was opened from.
 }
 
 pub data Case { attempt: Attempt, applicant: Applicant }

@@ -17,7 +17,7 @@ fn is_allowed(make_edit: fn(edit State) fails Refusal) -> Bool {
   })
 
   before.accounts.put("ann", Account { owner_key: hash("owner"), friends })
-  applicant = Applicant { ticket: hash("ticket"), contact: "call me", source: 1 }
+  applicant = Applicant { ticket: hash("ticket"), contact: "call me", source: "192.0.2.7" }
   for _ in 0..2 {
     _ = claimant.open_case(edit before, "ann", applicant, Policy {}, now)
   }

@@ -6,6 +6,7 @@ from concurrent.futures import ThreadPoolExecutor
 from relay import Client, running
 
 ACCOUNTS = 120
+FLAGS = "--half-after 0s --full-after 0s --wait 1s".split()
 
 
 def longest(name):
@@ -66,7 +67,7 @@ def largest(team):
     timed("OBJECT", lambda: owner.ask("OBJECT", "OK 30"))
 
 
-with running("--half-after 0s --full-after 0s --wait 1s".split()) as relay:
+with running(FLAGS) as relay:
     team = Client(f"TEAM {relay.token}")
     keys = [team.key(f"ENROLL user-{number}") for number in range(ACCOUNTS)]
     with ThreadPoolExecutor(20) as pool:
@@ -81,3 +82,13 @@ with running("--half-after 0s --full-after 0s --wait 1s".split()) as relay:
         if account.startswith("user-") and advice == "restore":
             team.ask(f"APPROVE {account} {attempt} restore")
             approved.add(account)
+
+    owner = Client(f"OWNER zed {team.key('ENROLL zed')}")
+    for name in ["bob", "cy"]:
+        owner.ask(f"ADD {name} {name}")
+    for _ in range(3):
+        Client("CLAIM zed call me")
+
+# A restart doesn't give an address more attempts.
+with running(FLAGS):
+    Client("CLAIM zed call me", expected="ERR full")
