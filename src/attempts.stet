@@ -58,6 +58,7 @@ pub fn open(account: Account, policy: Policy, now: Moment) -> Attempt {
       and result.witnesses.size == account.friends.size
       and every seat, witness in result.witnesses {
         witness.weight == policy.weight(account.friends[seat].named, now)
+          and witness.circle == account.circles().of_seat[seat]
           and witness.call is not :answered(_)
           and not witness.has_heard
           and not witness.was_heard
@@ -91,14 +92,28 @@ pub fn Attempt.advice(self) -> Advice? {
 
 pub fn Attempt.apply(edit self, event: Event, now: Moment) {
   // **Objections.** One stops an attempt at any stage, and nothing revives an attempt that's ended.
-  claim if event is :objection and old @is_open() { succeeds and @stage == :ended(:objected, now) }
-  claim if not old @is_open() { fails }
+  claim if old @stage is :ended(_, _) {
+    fails
+  } else if event is :objection {
+    succeeds and @stage == :ended(:objected, now)
+  }
+
   claim if fails { identical(self, old self) }
 
   // **Waiting.** It only goes on while there's enough support, and so from at least two circles.
   claim if succeeds and @stage is :waiting(_) | :recommended(_) {
     points(@witnesses, :given) >= @policy.friends_needed * 100
       and has_independent_vouches(@witnesses)
+  }
+
+  // An attempt that has enough support isn't kept gathering, or waiting for longer than it should.
+  claim if succeeds and @stage is :gathering | :ended(:unsupported, _) {
+    points(@witnesses, :given) < @policy.friends_needed * 100
+  }
+
+  claim if event is :time_passed and old @stage is :waiting(since) and now >= since + @policy.wait {
+    succeeds
+      and (@stage is :recommended(_) or points(@witnesses, :given) < @policy.friends_needed * 100)
   }
 
   // No step is skipped, and the wait is never backdated or cut short.
@@ -114,6 +129,9 @@ pub fn Attempt.apply(edit self, event: Event, now: Moment) {
   // **Witnesses.** Only its own event makes a vouch or a side of a conversation.
   claim @policy == old @policy and @witnesses.size == old @witnesses.size
   claim every seat, was in old @witnesses { follows_from(event, seat, was, @witnesses[seat]) }
+  claim if succeeds and event is :regrouped(circles) {
+    every seat, witness in @witnesses { circles.of_seat.get(seat) == witness.circle }
+  }
 
   if not @is_open() { fail Refusal.ended }
   match event {
