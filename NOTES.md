@@ -11,6 +11,8 @@
   so they're flags. README.md has the defaults.
 - **When is it too late to object?** Only once the team has approved. An objection also withdraws a
   recommendation that the team has already been given.
+- **What if a thief has the owner's key?** The spec lets any signed-in owner object, so the thief can
+  stop every recovery. Each objection shows in the team's reports, but the team can't overrule one.
 
 ## Rules that must always hold
 1. Friends who share a household or a device, even through others, count as one, so no one household
@@ -21,3 +23,32 @@
 5. Only friends whom I named before the attempt count, and recent ones count for less.
 6. What a friend and the claimant say reaches only the two of them.
 7. Nobody acts as me, my friend, the claimant or the team without the key.
+
+## Other rules
+- The relay asks just enough friends to make up the shortfall. It picks the one who would add the
+  most, then one from the circle that it has asked least, then the one who was named first.
+- A friend who is late can still talk and answer. One who would add nothing is never asked.
+- A message counts once the relay has written it to the other side's connection. It isn't saved, so
+  it's refused while they're away, and may be lost if they hang up. A call holds 16 undelivered ones.
+- A friend can take back a `yes` until the attempt ends, and turn `unsure` into `no`. Neither `no`
+  nor `unsure` can become `yes`.
+- If support falls short, as when a link comes to light, the attempt goes back to gathering, and the
+  wait starts again from the beginning.
+- An attempt ends if it's short of support 7 days or more after it opened, or as soon as it can't get
+  enough. One that couldn't from the start is refused. An ended attempt is forgotten after 90 days.
+- An attempt keeps the flags that it was opened under. Its times follow the machine's clock.
+- An approval ends the account's other attempts, and signs out the old owner key.
+- A claimant is never told the friends' names or verdicts, though the stage may give a verdict away.
+- A friend's households and devices are only forgotten when the friend is removed. Adding them again
+  makes them recent.
+- An invitation works until the key that it was traded for is first used.
+- An account can be enrolled again, with a new key, only while it has no friends.
+- A friend or a claimant has one connection, and a newer one replaces it.
+- The team is shown the 100 oldest recommendations, and later ones as it deals with those.
+- Names of accounts, friends, households and devices are 1 to 64 of `a-z 0-9 - _ . @ +`. A message is
+  at most 2,000 bytes and a contact 256, with no control characters.
+- An account has at most 16 friends, with 48 households and devices each. A friend who has 32 can't
+  sign in from a new device.
+- An account has at most 30 open attempts, and 3 from one address (or IPv6 /48), which may try 60
+  claims an hour. Behind a TCP proxy all claimants share one address. The team can reject attempts to
+  make room.
