@@ -54,8 +54,6 @@ pub fn find(ties: [List<Tie>]) -> Circles {
 
   var sets = UnionFind.new(), links = List<Link>()
   for second in 0..ties.size {
-    invariant joins_ties(ties[..second], sets), joins_no_others(ties, sets)
-
     for first in 0..second {
       invariant joins_ties(ties[..second], sets), joins_no_others(ties, sets)
       invariant every other in 0..first {

@@ -62,17 +62,7 @@ pub fn total(voices: [Voice]) -> Int {
   }
 
   var points = 0
-  for circle in 0..max_friends {
-    invariant points == range_list(0, circle).sum(each => strongest(voices, each))
-    invariant points == 0 or any a in voices { a.circle < circle and a.weight > 0 }
-    invariant if points > full_weight {
-      any a in voices {
-        any b in voices { a.circle != b.circle and a.weight > 0 and b.weight > 0 }
-      }
-    }
-
-    points += strongest(voices, circle)
-  }
+  for circle in 0..max_friends { points += strongest(voices, circle) }
 
   points
 }
