@@ -1,5 +1,5 @@
-import server/scenarios { write_bytes }
-import ./scene { ask, enroll_ann, key_in, with_relay }
+import server/scenarios { close, write_bytes }
+import ./scene { ask, enroll_ann, key_in, name_friends, open_claim, with_relay }
 
 with scenarios
 
@@ -66,5 +66,20 @@ test "enrolling again signs the owner out, and is refused once there's a friend"
     expect ask("again", "OWNER ann {key}") == "OK"
     _ = key_in(ask("again", "ADD bob elm"))
     expect ask("team", "ENROLL ann") == "ERR exists"
+  })
+}
+
+test "an account that's enrolled again can be claimed while its earlier attempts are still kept" {
+  with_relay(() => {
+    _ = enroll_ann()
+    _ = name_friends(["bob elm", "cy oak"])
+    _ = open_claim("first")
+    for name in ["bob", "cy"] { expect ask("ann", "REMOVE {name}").starts_with("OK") }
+    close("ann")
+
+    _ = enroll_ann()
+    _ = name_friends(["bob elm", "cy oak"])
+    expect ask("second", "CLAIM ann call me").starts_with("OK 2 ")
+    expect ask("team", "REPORT ann 1").contains("stage ended superseded")
   })
 }

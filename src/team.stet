@@ -43,7 +43,9 @@ fn enroll(edit state: State, name: Name) -> Text {
     fail Refusal.exists
   }
 
+  // Its earlier attempts may still be kept, so their numbers aren't used again.
+  attempt_count = state.accounts.get(name)?.attempt_count else 0
   key = access_keys.generate()
-  state.accounts.put(name, Account { owner_key: access_keys.hash(key) })
+  state.accounts.put(name, Account { owner_key: access_keys.hash(key), attempt_count })
   "OK {key}"
 }
