@@ -52,12 +52,15 @@ pub type Attempt {
 pub Attempt is store.Row, Equal
 
 pub fn open(account: Account, policy: Policy, now: Moment) -> Attempt {
+  claim if succeeds { result.policy == policy and result.opened == now }
+
   // An attempt starts from nothing, with the friends who have been named by then.
   claim if succeeds {
     result.stage is :gathering
       and result.witnesses.size == account.friends.size
       and every seat, witness in result.witnesses {
-        witness.weight == policy.weight(account.friends[seat].named, now)
+        witness.name == account.friends[seat].name
+          and witness.weight == policy.weight(account.friends[seat].named, now)
           and witness.circle == account.circles().of_seat[seat]
           and witness.call is not :answered(_)
           and not witness.has_heard

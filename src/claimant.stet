@@ -26,6 +26,14 @@ pub fn open_case(
   policy: Policy,
   now: Moment,
 ) -> AttemptId {
+  claim if succeeds {
+    result.0 == account
+      and state.cases.row(result) is some(case)
+      and case.applicant == applicant
+      and case.attempt.policy == policy
+      and case.attempt.opened == now
+  }
+
   others = state.open_cases(account)
   from_source = others.count(((_, case)) => case.applicant.source == applicant.source)
   if others.size >= max_open_per_account or from_source >= max_open_per_source { fail Refusal.full }

@@ -9,6 +9,7 @@ import tls
 import server/config
 import server/listener
 import server/saved_state
+import ./attempts
 import ./greetings { Setup }
 import ./support { FriendsNeeded, Policy }
 import ./state { database }
@@ -31,6 +32,17 @@ data Options is cli.Cli {
   where (cert is none) == (key is none), "--cert and --key go together",
     0s <= half_after <= full_after, "--half-after has to be from 0s to --full-after",
     patience > 0s and wait > 0s, "--patience and --wait have to be more than 0s"
+
+// Every attempt is opened under the flags that the relay was started with.
+claim before attempts.open(_, policy, _) {
+  any cli.read<Options>(_, _, _, _, _) returned options {
+    policy.friends_needed == options.needed
+      and policy.half_after == options.half_after
+      and policy.full_after == options.full_after
+      and policy.patience == options.patience
+      and policy.wait == options.wait
+  }
+}
 
 fn Options.policy(self) -> Policy {
   Policy {

@@ -5,8 +5,11 @@ import ./main
 pub const team_token = "a-token-for-the-recovery-team"
 
 // Starts the relay, with the team signed in on the connection "team".
-pub fn with_relay(scene: fn()) {
-  settings: List<Str> = ["--listen", "127.0.0.1:8090", "TEAM_TOKENS=tess:{team_token}"]
+pub fn with_relay(scene: fn()) { with_flags("", scene) }
+
+pub fn with_flags(flags: Str, scene: fn()) {
+  line = "--listen 127.0.0.1:8090 TEAM_TOKENS=tess:{team_token} {flags}"
+  settings = line.words().list()
   scenarios.run(main.main, settings: settings, () => {
     sign_in_team()
     scene()
