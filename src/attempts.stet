@@ -4,7 +4,7 @@ import server/store
 import ./accounts { Account }
 import ./circles { Circles, Link, Seat }
 import ./refusal { Refusal }
-import ./support { Policy }
+import ./support { Policy, Voice }
 import ./witnesses { Verdict, Witness, follow_up, has_independent_vouches, points }
 
 const time_to_gather = 168h
@@ -54,6 +54,9 @@ pub Attempt is store.Row, Equal
 pub fn open(account: Account, policy: Policy, now: Moment) -> Attempt {
   claim if succeeds { result.policy == policy and result.opened == now }
 
+  // It's only refused if it wouldn't have enough support even with every friend's vouch.
+  claim fails == (support.total(everyone_of(account, policy, now)) < policy.friends_needed * 100)
+
   // An attempt starts from nothing, with the friends who have been named by then.
   claim if succeeds {
     result.stage is :gathering
@@ -81,6 +84,13 @@ pub fn open(account: Account, policy: Policy, now: Moment) -> Attempt {
   Attempt { policy, opened: now, witnesses: friends, links }
 }
 
+spec fn everyone_of(account: Account, policy: Policy, now: Moment) -> [Voice] {
+  range_list(0, account.friends.size).map(seat => Voice {
+    circle: account.circles().of_seat[seat],
+    weight: policy.weight(account.friends[seat].named, now),
+  })
+}
+
 pub fn Attempt.is_open(self) -> Bool { @stage is not :ended(_, _) }
 
 pub fn Attempt.is_disputed(self) -> Bool {
@@ -89,6 +99,11 @@ pub fn Attempt.is_disputed(self) -> Bool {
 
 // A friend's "no" isn't a veto, but the team is told to look into it.
 pub fn Attempt.advice(self) -> Advice? {
+  claim (result is not none) == (@stage is :recommended(_))
+  claim if result is some(advice) {
+    (advice is :investigate) == any witness in @witnesses { witness.call is :answered(:no) }
+  }
+
   if @stage is not :recommended(_) { return none }
   if @is_disputed() { :investigate } else { :restore }
 }
@@ -129,9 +144,49 @@ pub fn Attempt.apply(edit self, event: Event, now: Moment) {
     }
   }
 
-  // **Witnesses.** Only its own event makes a vouch or a side of a conversation.
-  claim @policy == old @policy and @witnesses.size == old @witnesses.size
+  // While the support stands, the wait doesn't start again and a recommendation isn't withdrawn.
+  claim if not is_decision(event) and points(@witnesses, :given) >= @policy.friends_needed * 100 {
+    match old @stage {
+      :waiting(_) => @stage == old @stage or @stage is :recommended(_)
+      :recommended(_) => @stage == old @stage
+      :gathering | :ended(_, _) => true
+    }
+  }
+
+  // **Endings.** Each has its own cause, and an attempt only gathers while it has time and hope.
+  claim if succeeds and @stage is :ended(ending, at) {
+    at == now and match ending {
+      :objected => event is :objection
+      :superseded => event is :supersession
+      :rejected => event is :rejection
+      :approved => event is :approval(_)
+      :lapsed => now >= @opened + 168h
+      :unsupported => points(@witnesses, :possible) < @policy.friends_needed * 100
+    }
+  }
+
+  claim if succeeds and is_decision(event) { @stage is :ended(_, _) }
+  claim if succeeds and @stage is :gathering {
+    now < @opened + 168h and points(@witnesses, :possible) >= @policy.friends_needed * 100
+  }
+
+  // **Refusals.** An open attempt accepts everything that it should, and nothing else.
+  claim if old @stage is not :ended(_, _) { succeeds == is_acceptable(old self, event) }
+
+  // **Witnesses.** Only its own event makes a vouch or a side of a conversation, and none is lost.
+  claim @policy == old @policy and @opened == old @opened
+  claim @witnesses.size == old @witnesses.size
   claim every seat, was in old @witnesses { follows_from(event, seat, was, @witnesses[seat]) }
+  claim every seat, was in old @witnesses { keeps_record(event, seat, was, @witnesses[seat]) }
+  claim if succeeds {
+    match event {
+      :delivered(seat, :friend) => @witnesses[seat].has_heard
+      :delivered(seat, :claimant) => @witnesses[seat].was_heard
+      :verdict(seat, verdict) => @witnesses[seat].call == :answered(verdict)
+      else => true
+    }
+  }
+
   claim if succeeds and event is :regrouped(circles) {
     every seat, witness in @witnesses { circles.of_seat.get(seat) == witness.circle }
   }
@@ -168,6 +223,46 @@ spec fn follows_from(event: Event, seat: Int, was: Witness, witness: Witness) ->
       or (event is :verdict(at, :yes) and at == seat and was.has_heard and was.was_heard))
 }
 
+// A call stays open, and a verdict stands, until that friend gives one. A "no" stands for good.
+spec fn keeps_record(event: Event, seat: Int, was: Witness, witness: Witness) -> Bool {
+  is_own_verdict = event is :verdict(at, _) and at == seat
+  witness.name == was.name
+    and (witness.has_heard or not was.has_heard)
+    and (witness.was_heard or not was.was_heard)
+    and match was.call {
+      :unasked => witness.call is not :answered(_)
+      :expected(_) | :overdue => witness.call is :expected(_) | :overdue or is_own_verdict
+      :answered(:no) => witness.call is :answered(:no)
+      :answered(_) => witness.call == was.call or (is_own_verdict and witness.call is :answered(_))
+    }
+}
+
+spec fn is_decision(event: Event) -> Bool {
+  event is :objection | :supersession | :rejection | :approval(_)
+}
+
+// Whether an open attempt has to accept this event.
+spec fn is_acceptable(attempt: Attempt, event: Event) -> Bool {
+  match event {
+    :delivered(seat, _) =>
+      attempt.witnesses.get(seat) is some(witness) and witness.call is :expected(_) | :overdue
+    :verdict(seat, verdict) =>
+      attempt.witnesses.get(seat) is some(witness) and may_answer(witness, verdict)
+    :approval(advice) => attempt.advice() == advice
+    :time_passed | :regrouped(_) | :objection | :supersession | :rejection => true
+  }
+}
+
+spec fn may_answer(witness: Witness, verdict: Verdict) -> Bool {
+  match witness.call {
+    :unasked => false
+    :expected(_) | :overdue => verdict is not :yes or (witness.has_heard and witness.was_heard)
+    :answered(:yes) => true
+    :answered(:unsure) => verdict is not :yes
+    :answered(:no) => verdict is :no
+  }
+}
+
 fn Attempt.end(edit self, ending: Ending, now: Moment) { @stage = :ended(ending, now) }
 
 // Support can fall as well as rise, when a vouch is taken back or a link comes to light. If it
@@ -191,6 +286,17 @@ fn Attempt.next_stage(self, now: Moment) -> Stage {
 
 // Returns the next time at which `time_passed` would change something.
 pub fn Attempt.next_deadline(self) -> Moment? {
+  // It's never later than the end of the stage, or than a friend's time runs out.
+  claim match @stage {
+    :gathering => result is some(time) and time <= @opened + 168h
+    :waiting(since) => result is some(time) and time <= since + @policy.wait
+    :recommended(_) | :ended(_, _) => true
+  }
+
+  claim every witness in @witnesses {
+    if @is_open() and witness.call is :expected(until) { result is some(time) and time <= until }
+  }
+
   var deadlines: List<Moment> = match @stage {
     :gathering => [@opened + time_to_gather]
     :waiting(since) => [since + @policy.wait]
@@ -198,7 +304,11 @@ pub fn Attempt.next_deadline(self) -> Moment? {
     :ended(_, _) => return none
   }
 
-  for witness in @witnesses {
+  for seat, witness in @witnesses {
+    invariant every earlier in @witnesses[..seat] {
+      if earlier.call is :expected(until) { deadlines.has(until) }
+    }
+
     if witness.call is :expected(until) { deadlines.push(until) }
   }
 

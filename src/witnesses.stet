@@ -45,6 +45,7 @@ fn voices(witnesses: [Witness], outlook: Outlook) -> List<Voice> {
 
 pub fn points(witnesses: [Witness], outlook: Outlook) -> Int {
   claim if outlook is :given { result == support.total(witnesses.map(vouch_of)) }
+  claim if outlook is :possible { result == support.total(witnesses.map(hope_of)) }
 
   // More than one friend's worth takes vouches from two circles.
   claim if outlook is :given and result > 100 { has_independent_vouches(witnesses) }
@@ -56,6 +57,14 @@ pub spec fn vouch_of(witness: Witness) -> Voice {
   Voice {
     circle: witness.circle,
     weight: if witness.call is :answered(:yes) { witness.weight } else { 0 },
+  }
+}
+
+// Anyone who hasn't declined may yet vouch.
+pub spec fn hope_of(witness: Witness) -> Voice {
+  Voice {
+    circle: witness.circle,
+    weight: if witness.call is :answered(:no | :unsure) { 0 } else { witness.weight },
   }
 }
 
