@@ -1,6 +1,6 @@
 // An account, and the friends whom its owner has named.
 import ./access_keys { KeyHash }
-import ./circles { Circles, Seat, Tie, max_friends }
+import ./circles { Circles, Seat, Tie, keeps_ties, max_friends }
 import ./refusal { Refusal }
 import ./words { Name }
 
@@ -23,10 +23,31 @@ pub data Account {
 } where friends.size <= max_friends
 
 pub fn Account.seat_of(self, name: Name) -> Seat? {
+  claim match result {
+    some(seat) => @friends.get(seat)?.name == name
+    none => every friend in @friends { friend.name != name }
+  }
+
   Seat(try @friends.find_where(friend => friend.name == name))
 }
 
-pub fn Account.circles(self) -> Circles { circles.find(@friends.map(friend => friend.ties)) }
+pub fn Account.circles(self) -> Circles {
+  // The circles come from all of each friend's households and devices, and from nothing else.
+  claim keeps_ties(ties_of(self), result.of_seat)
+  claim every group: List<Seat> {
+    if keeps_ties(ties_of(self), group) {
+      every seat in 0..@friends.size { group[seat] == group[result.of_seat[seat]] }
+    }
+  }
+
+  circles.find(@friends.map(friend => friend.ties))
+}
+
+spec fn ties_of(account: Account) -> [List<Tie>] { account.friends.map(friend => friend.ties) }
+
+pub spec fn Account.has_tie(self, name: Name, tie: Tie) -> Bool {
+  any friend in @friends { friend.name == name and friend.ties.has(tie) }
+}
 
 pub fn Account.add_friend(edit self, take friend: Friend) {
   if @seat_of(friend.name) is not none { fail Refusal.exists }
@@ -40,6 +61,8 @@ pub fn Account.remove_friend(edit self, name: Name) {
 
 // Records a household or a device that the owner knows of.
 pub fn Account.declare_tie(edit self, name: Name, tie: Tie) {
+  claim if succeeds { @has_tie(name, tie) }
+
   seat = @seat_of(name) else fail Refusal.missing
   @friends[seat].add_tie(tie, max_ties)
 }
@@ -57,12 +80,17 @@ pub fn Account.has_friend_key(self, name: Name, key: KeyHash) -> Bool {
 }
 
 pub fn Account.record_sign_in(edit self, name: Name, device: Name) {
+  claim if succeeds { @has_tie(name, :device(device)) }
+
   edit friend = @friends[@seat_of(name) else fail Refusal.missing]
   friend.add_tie(:device(device), max_ties_by_sign_in)
   friend.invitation = none
 }
 
 fn Friend.add_tie(edit self, tie: Tie, limit: Size) {
+  claim fails == (not (old @ties).has(tie) and old @ties.size >= limit)
+  claim @ties == if succeeds and not (old @ties).has(tie) { old @ties + [tie] } else { old @ties }
+
   if @ties.has(tie) { return }
   if @ties.size >= limit { fail Refusal.full }
   @ties.push(tie)

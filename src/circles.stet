@@ -25,12 +25,12 @@ pub data Circles {
   links: List<Link>,    // Just enough links to explain them.
 }
 
-spec fn share_a_tie(first: [Tie], second: [Tie]) -> Bool {
+pub spec fn share_a_tie(first: [Tie], second: [Tie]) -> Bool {
   any tie in first { second.has(tie) }
 }
 
 // Whether this way of sorting friends into groups never parts two who share something.
-spec fn keeps_ties(ties: [List<Tie>], group: [Seat]) -> Bool {
+pub spec fn keeps_ties(ties: [List<Tie>], group: [Seat]) -> Bool {
   group.size == ties.size and every a in 0..ties.size {
     every b in 0..a {
       if share_a_tie(ties[a], ties[b]) { group[a] == group[b] }

@@ -38,10 +38,11 @@ pub fn open_case(
   from_source = others.count(((_, case)) => case.applicant.source == applicant.source)
   if others.size >= max_open_per_account or from_source >= max_open_per_source { fail Refusal.full }
 
-  edit claimed = state.account_to_edit(account)
+  var claimed = state.account(account)
   attempt = attempts.open(claimed, policy, now)
   claimed.attempt_count += 1
   id = (account, claimed.attempt_count)
+  state.accounts.put(account, claimed)
   state.cases.insert(id, Case { attempt, applicant })
   id
 }

@@ -31,13 +31,16 @@ pub fn run(
 
 // Returns the friend's new key.
 pub fn join(edit state: State, account: Name, name: Name, invitation: Str) -> Text {
-  edit inviter = state.accounts.get_to_edit(account) else fail Refusal.denied
+  var inviter = state.accounts.get(account) else fail Refusal.denied
   key = access_keys.generate()
   inviter.join(name, access_keys.hash(invitation), access_keys.hash(key))
+  state.accounts.put(account, inviter)
   key
 }
 
 pub fn record_sign_in(edit state: State, account: Name, name: Name, device: Name, now: Moment) {
+  claim if succeeds { state.has_tie(account, name, :device(device)) }
+
   before = state.account(account)
   var after = copy before
   after.record_sign_in(name, device)

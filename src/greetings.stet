@@ -20,6 +20,11 @@ pub data Setup { team_tokens: config.Tokens, policy: Policy }
 
 // Returns the reply to the greeting, and the caller if the connection is to stay open.
 pub fn admit(connection: Connection, greeting: Greeting, setup: Setup) -> (Text, Caller?) {
+  // A friend is only let in once the device that they named has been saved.
+  claim if succeeds and greeting is :friend(account, name, _, device) {
+    friend.record_sign_in(account: account, name: name, device: device) returned _
+  }
+
   match greeting {
     :team(token) => match auth_throttle.verify_token_text(
       connection.socket, token, setup.team_tokens,

@@ -8,6 +8,13 @@ import ./words { Name }
 
 // Returns the reply.
 pub fn run(edit state: State, edit tx: Tx, account: Name, request: OwnerRequest) -> Text {
+  // A household or a device that the owner declares is recorded for that friend.
+  claim if succeeds and request is :add(name, home) {
+    state.has_tie(account, name, :household(home))
+  }
+
+  claim if succeeds and request is :tie(name, tie) { state.has_tie(account, name, tie) }
+
   match request {
     :object => {
       tx.allow_when_full()
@@ -16,21 +23,22 @@ pub fn run(edit state: State, edit tx: Tx, account: Name, request: OwnerRequest)
     // An attempt is judged by the friends that it began with, so a change to them ends it.
     :add(name, household) => {
       invitation = access_keys.generate()
-      state.account_to_edit(account).add_friend(Friend {
+      friend = Friend {
         name,
         named: tx.now,
         ties: [:household(household)],
         invitation: access_keys.hash(invitation),
-      })
+      }
 
+      state.edit_account(account, own => own.add_friend(friend))
       "OK {state.apply_to_open(account, :supersession, tx.now)} {invitation}"
     }
     :remove(name) => {
-      state.account_to_edit(account).remove_friend(name)
+      state.edit_account(account, own => own.remove_friend(name))
       "OK {state.apply_to_open(account, :supersession, tx.now)}"
     }
     :tie(name, tie) => {
-      state.account_to_edit(account).declare_tie(name, tie)
+      state.edit_account(account, own => own.declare_tie(name, tie))
       state.regroup(account, tx.now)
       "OK"
     }

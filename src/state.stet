@@ -5,6 +5,7 @@ import server/store
 import ./access_keys { KeyHash }
 import ./accounts { Account }
 import ./attempts { Attempt, Event }
+import ./circles { Tie }
 import ./refusal { Refusal }
 import ./switchboard { Switchboard }
 import ./words { AttemptId, Contact, Name }
@@ -87,9 +88,12 @@ pub fn change<T: Copy + Owned>(apply: fn(edit State, edit Tx) -> T fails Refusal
 
 pub fn State.account(self, name: Name) -> Account { @accounts.get(name) else fail Refusal.missing }
 
-pub fn State.account_to_edit(edit self, name: Name) -> edit Account fails Refusal {
-  edit account = @accounts.get_to_edit(name) else fail Refusal.missing
-  account
+pub fn State.edit_account(edit self, name: Name, make_edit: fn(edit Account) fails Refusal) {
+  if not @accounts.update(name, account => make_edit(edit account)) { fail Refusal.missing }
+}
+
+pub spec fn State.has_tie(self, account: Name, friend: Name, tie: Tie) -> Bool {
+  @accounts.row(account) is some(found) and found.has_tie(friend, tie)
 }
 
 pub fn State.case(self, id: AttemptId) -> Case { @cases.get(id) else fail Refusal.missing }

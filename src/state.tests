@@ -39,14 +39,18 @@ test "an attempt that has ended can be forgotten, but not replaced" {
 }
 
 test "an account's friends can't change behind an open attempt's back" {
-  expect not is_allowed(state => state.account_to_edit("ann").remove_friend("cy"))
-  expect not is_allowed(state => state.account_to_edit("ann").declare_tie("cy", :household("bob")))
+  expect not is_allowed(state => state.edit_account("ann", ann => ann.remove_friend("cy")))
+  expect not is_allowed(
+    state => state.edit_account("ann", ann => ann.declare_tie("cy", :household("bob")))
+  )
   expect is_allowed(state => {
-    state.account_to_edit("ann").declare_tie("cy", :household("bob"))
+    state.edit_account("ann", ann => ann.declare_tie("cy", :household("bob")))
     state.regroup("ann", now)
   })
 }
 
 test "a claimant who hasn't been recommended can't be given the account" {
-  expect not is_allowed(state => { state.account_to_edit("ann").owner_key = hash("ticket") })
+  expect not is_allowed(state => state.edit_account("ann", ann => {
+    ann.owner_key = hash("ticket")
+  }))
 }

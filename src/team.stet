@@ -25,7 +25,7 @@ pub fn run(edit state: State, edit tx: Tx, member: Str, request: TeamRequest) ->
       state.apply(id, :approval(advice), tx.now)
       state.apply_to_open(id.0, :supersession, tx.now)
       ticket = state.case(id).applicant.ticket
-      state.account_to_edit(id.0).owner_key = ticket
+      state.edit_account(id.0, account => { account.owner_key = ticket })
       tx.log_after_commit("{member} approved attempt {id.1} on {id.0}")
       "OK"
     }
