@@ -4,10 +4,21 @@ import ./access_keys
 import ./accounts { Account, Friend }
 import ./protocol { OwnerRequest, listing }
 import ./state { State }
-import ./words { Name }
+import ./words { AttemptId, Name }
 
 // Returns the reply.
 pub fn run(edit state: State, edit tx: Tx, account: Name, request: OwnerRequest) -> Text {
+  // An objection is never refused. It ends each of this account's open attempts, and no other's.
+  claim if request is :object {
+    succeeds and every id: AttemptId {
+      if id.0 == account and (old state).cases.row(id) is some(was) and was.attempt.is_open() {
+        state.cases.row(id) is some(case) and case.attempt.stage is :ended(:objected, _)
+      } else {
+        state.cases.row(id) == (old state).cases.row(id)
+      }
+    }
+  }
+
   // A household or a device that the owner declares is recorded for that friend.
   claim if succeeds and request is :add(name, home) {
     state.has_tie(account, name, :household(home))

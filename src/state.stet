@@ -21,6 +21,13 @@ pub data Applicant {
 
 pub data Case { attempt: Attempt, applicant: Applicant }
 
+// Returns what the event makes of this case, or none if it's refused. Only claims call it.
+fn Case.after(self, event: Event, now: Moment) -> Case? {
+  var attempt = copy @attempt
+  attempt.apply(event, now) catch _ { return none }
+  Case { ..self, attempt }
+}
+
 pub data CaseIndexes { open: store.Index<Name>, recommended: store.Index<Moment>, due: store.Due }
 
 pub CaseIndexes is store.Indexes<AttemptId, Case> {
@@ -104,6 +111,19 @@ pub fn State.open_cases(self, account: Name) -> List<(AttemptId, Case)> {
 
 // The row is only written if the event changes it, so that most messages never touch the disk.
 pub fn State.apply(edit self, id: AttemptId, event: Event, now: Moment) {
+  // The event reaches this attempt, and nothing else changes.
+  claim identical(self, State { ..old self, cases: @cases })
+  claim every other: AttemptId {
+    other == id or identical(@cases.row(other), (old @cases).row(other))
+  }
+
+  claim if succeeds {
+    (old @cases).row(id) is some(was) and @cases.row(id) == was.after(event, now)
+  }
+
+  claim if fails { identical(self, old self) }
+  claim if (old @cases).row(id) is some(was) and was.after(event, now) is not none { succeeds }
+
   case = @case(id)
   var attempt = copy case.attempt
   attempt.apply(event, now)
@@ -112,8 +132,33 @@ pub fn State.apply(edit self, id: AttemptId, event: Event, now: Moment) {
 
 // Returns how many attempts were open.
 pub fn State.apply_to_open(edit self, account: Name, event: Event, now: Moment) -> ignorable Size {
+  claim identical(self, State { ..old self, cases: @cases })
+  claim if event is :objection { succeeds }
+  claim if succeeds {
+    every id: AttemptId {
+      if id.0 == account and (old @cases).row(id) is some(was) and was.attempt.is_open() {
+        @cases.row(id) is some(case) and was.after(event, now) == case
+      } else {
+        identical(@cases.row(id), (old @cases).row(id))
+      }
+    }
+  }
+
   ids = @cases.all_with_key(it => it.open, account).keys()
-  for id in ids { @apply(id, event, now) }
+  for done, id in ids {
+    invariant every other: AttemptId {
+      if ids[..done].has(other) {
+        (old @cases).row(other) is some(was)
+          and @cases.row(other) is some(case)
+          and was.after(event, now) == case
+      } else {
+        identical(@cases.row(other), (old @cases).row(other))
+      }
+    }
+
+    @apply(id, event, now)
+  }
+
   ids.size
 }
 
