@@ -1,9 +1,11 @@
-// The stored data, and the rules that every change to it has to follow.
+// The stored data. state_rules.stet has the rules that every change to it has to follow.
+part state_rules
+
 import server/rules
 import server/saved_state { Tx }
 import server/store
 import ./access_keys { KeyHash }
-import ./accounts { Account }
+import ./accounts { Account, Friend }
 import ./attempts { Attempt, Event }
 import ./circles { Tie }
 import ./refusal { Refusal }
@@ -47,45 +49,6 @@ pub type State {
 
 pub State is store.Tables
 
-pub State is saved_state.Stored {
-  // This runs after every change, and nothing is saved if a rule is broken.
-  fn rules(before: State, after: State, edit tx: Tx) {
-    endings_are_final = after.cases.all_changes(
-      before.cases,
-      (_, was, now) => was is not some(case) or case.attempt.is_open() or now is none,
-    )
-    tx.guard_rule("an attempt that has ended never changes", endings_are_final)
-
-    friends_match =
-      after.accounts.all_changes(before.accounts, (name, _, _) => after.is_in_step(name))
-    tx.guard_rule("an open attempt has its account's friends and circles", friends_match)
-
-    keys_are_earned = after.accounts.all_changes(
-      before.accounts,
-      (name, _, now) => now is some(account) and before.may_be_owner(name, account.owner_key),
-    )
-    tx.guard_rule("an account with friends only passes to a recommended claimant", keys_are_earned)
-  }
-}
-
-fn State.may_be_owner(self, name: Name, key: KeyHash) -> Bool {
-  account = @accounts.get(name) else return true
-  account.owner_key == key
-    or account.friends.is_empty()
-    or @open_cases(name)
-      .any(((_, case)) => case.applicant.ticket == key and case.attempt.stage is :recommended(_))
-}
-
-fn State.is_in_step(self, name: Name) -> Bool {
-  account = @accounts.get(name) else return false
-  names = account.friends.map(friend => friend.name)
-  circles = account.circles().of_seat
-  @open_cases(name).all(((_, case)) => {
-    case.attempt.witnesses.map(witness => witness.name) == names
-      and case.attempt.witnesses.map(witness => witness.circle) == circles
-  })
-}
-
 pub const database = saved_state.Database<State>.new()
 
 // Makes one change, and returns once it's on disk. If it's refused, none of its edits are kept.
@@ -106,6 +69,16 @@ pub spec fn State.has_tie(self, account: Name, friend: Name, tie: Tie) -> Bool {
 pub fn State.case(self, id: AttemptId) -> Case { @cases.get(id) else fail Refusal.missing }
 
 pub fn State.open_cases(self, account: Name) -> List<(AttemptId, Case)> {
+  claim every (id, case) in result {
+    id.0 == account and @cases.row(id) == case and case.attempt.is_open()
+  }
+
+  claim every id: AttemptId {
+    if id.0 == account and @cases.row(id) is some(case) and case.attempt.is_open() {
+      result.has((id, case))
+    }
+  }
+
   @cases.all_with_key(it => it.open, account).to_list()
 }
 
@@ -165,4 +138,25 @@ pub fn State.apply_to_open(edit self, account: Name, event: Event, now: Moment) 
 // Call this after adding a tie, so that it counts in the attempts that are under way.
 pub fn State.regroup(edit self, account: Name, now: Moment) {
   @apply_to_open(account, :regrouped(@account(account).circles()), now)
+}
+
+pub fn State.forget_if_expired(edit self, id: AttemptId, now: Moment) {
+  if @cases.get(id) is some(case)
+      and case.attempt.stage is :ended(_, at)
+      and now >= at + keep_ended_for {
+    @cases.remove(id)
+  }
+}
+
+// Whether every case is as it was, or was open and has only moved on, with the same friends.
+pub spec fn State.has_moved_on_from(self, before: State) -> Bool {
+  every id: AttemptId {
+    @cases.row(id) == before.cases.row(id)
+      or (before.cases.row(id) is some(was)
+        and was.attempt.is_open()
+        and @cases.row(id) is some(case)
+        and case.applicant == was.applicant
+        and case.attempt.opened == was.attempt.opened
+        and case.attempt.policy == was.attempt.policy)
+  }
 }

@@ -1,41 +1,86 @@
 // These tests break each rule in `State.rules` on purpose, which the commands never do.
 import ./access_keys { hash }
-import ./accounts { Friend }
+import ./attempts { Party }
 import ./claimant
 import ./support { Policy }
 
-const now = Moment.epoch() + 720h
+const start = Moment.epoch() + 720h
+const now = start + 72h
+const ended: AttemptId = ("ann", 1)
+const gathering: AttemptId = ("ann", 2)
+const recommended: AttemptId = ("ann", 3)
 
-// Returns whether the rules allow this edit, when attempt 1 has ended and attempt 2 is open.
-fn is_allowed(make_edit: fn(edit State) fails Refusal) -> Bool {
-  var before = State {}
-  friends = ["bob", "cy"].map(name => Friend {
-    name,
-    named: Moment.epoch(),
-    ties: [:household(name)],
-    invitation: none,
-  })
+fn friend_named(name: Name, named: Moment) -> Friend {
+  Friend { name, named, ties: [:household(name)], invitation: none, key: hash(name) }
+}
 
-  before.accounts.put("ann", Account { owner_key: hash("owner"), friends })
-  applicant = Applicant { ticket: hash("ticket"), contact: "call me", source: "192.0.2.7" }
-  for _ in 0..2 {
-    _ = claimant.open_case(edit before, "ann", applicant, Policy {}, now)
+fn State.open(edit self, ticket: Str, at: Moment) -> ignorable AttemptId {
+  applicant = Applicant { ticket: hash(ticket), contact: "call me", source: ticket }
+  claimant.open_case(edit self, "ann", applicant, Policy {}, at)
+}
+
+// Ann's account, with an attempt in each of three stages.
+fn sample() -> State {
+  var state = State {}
+  friends = ["bob", "cy"].map(name => friend_named(name, Moment.epoch()))
+  state.accounts.put("ann", Account { owner_key: hash("owner"), friends })
+  for ticket in ["ended", "gathering", "recommended"] { state.open(ticket, start) }
+
+  state.apply(ended, :objection, start)
+  for seat in 0..2 {
+    for to in Party.all { state.apply(recommended, :delivered(seat, to), start) }
+    state.apply(recommended, :verdict(seat, :yes), start)
   }
 
-  before.apply(("ann", 1), :objection, now)
+  state.apply(recommended, :time_passed, now)
+  state
+}
 
-  var after = copy before, tx = saved_state.fake_tx("", now)
+fn is_allowed(at: Moment = now, make_edit: fn(edit State) fails Refusal) -> Bool {
+  before = sample()
+  var after = copy before, tx = saved_state.fake_tx("", at)
   make_edit(edit after)
   saved_state.run_rules(before, after, edit tx)
   tx.broken_rule is none
 }
 
-test "an attempt that has ended can be forgotten, but not replaced" {
-  expect is_allowed(state => state.cases.remove(("ann", 1)))
-  expect not is_allowed(state => {
-    open = state.case(("ann", 2))
-    state.cases.put(("ann", 1), open)
-  })
+fn State.copy_case(edit self, from: AttemptId, to: AttemptId) {
+  case = @case(from)
+  @cases.put(to, case)
+}
+
+test "an attempt can only be forgotten 90 days after it has ended" {
+  expect is_allowed(start + 2_160h, state => state.cases.remove(ended))
+  expect not is_allowed(start + 2_160h - 1ms, state => state.cases.remove(ended))
+  expect not is_allowed(start + 9_999h, state => state.cases.remove(gathering))
+}
+
+test "an attempt can't be revived, handed to another claimant or begun with vouches" {
+  expect not is_allowed(state => state.copy_case(gathering, ended))
+  expect not is_allowed(state => state.copy_case(recommended, gathering))
+  expect not is_allowed(start, state => state.copy_case(recommended, ("ann", 4)))
+  expect not is_allowed(state => { state.open("backdated", start) })
+  expect is_allowed(state => { state.open("new", now) })
+}
+
+test "a friend can't lose a tie, be backdated, or be given another key once they've signed in" {
+  for (friend, is_fair) in [
+    (
+      Friend { ..friend_named("cy", Moment.epoch()), ties: [:household("cy"), :device("pc")] },
+      true,
+    ),
+    (Friend { ..friend_named("cy", Moment.epoch()), ties: [:device("pc")] }, false),
+    (Friend { ..friend_named("cy", Moment.epoch()), key: hash("thief") }, false),
+    (Friend { ..friend_named("cy", Moment.epoch()), invitation: hash("thief") }, false),
+    (friend_named("cy", Moment.epoch() - 1ms), false),
+    (friend_named("di", now - 1ms), false),
+    (friend_named("di", now), true),
+  ] {
+    expect is_fair == is_allowed(state => {
+      state.apply_to_open("ann", :supersession, now)
+      state.edit_account("ann", ann => { ann.friends[1] = friend })
+    })
+  }
 }
 
 test "an account's friends can't change behind an open attempt's back" {
@@ -49,8 +94,15 @@ test "an account's friends can't change behind an open attempt's back" {
   })
 }
 
-test "a claimant who hasn't been recommended can't be given the account" {
-  expect not is_allowed(state => state.edit_account("ann", ann => {
-    ann.owner_key = hash("ticket")
-  }))
+test "an account only passes to a claimant whom the team approves in that change" {
+  (ticket, is_approved) = (each("ended", "gathering", "recommended"), each(true, false))
+  expect (ticket == "recommended" and is_approved) == is_allowed(state => {
+    if is_approved { state.apply(recommended, :approval(:restore), now) }
+    state.edit_account("ann", ann => { ann.owner_key = hash(ticket) })
+  })
+}
+
+test "an account can't be removed, or number its attempts afresh" {
+  expect not is_allowed(state => state.accounts.remove("ann"))
+  expect not is_allowed(state => state.edit_account("ann", ann => { ann.attempt_count = 0 }))
 }

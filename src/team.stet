@@ -2,12 +2,13 @@
 import server/saved_state { Tx }
 import ./access_keys
 import ./accounts { Account }
+import ./attempts { Advice }
 import ./notices { describe_stage }
 import ./protocol { TeamRequest, listing }
 import ./refusal { Refusal }
 import ./report
 import ./state { State }
-import ./words { Name }
+import ./words { AttemptId, Name }
 
 // Returns the reply.
 pub fn run(edit state: State, edit tx: Tx, member: Str, request: TeamRequest) -> Text {
@@ -20,12 +21,8 @@ pub fn run(edit state: State, edit tx: Tx, member: Str, request: TeamRequest) ->
       )
     }
     :report(id) => listing(report.explain(state, id))
-    // The claimant's ticket becomes the owner's key, which signs out anyone who has the old one.
     :approve(id, advice) => {
-      state.apply(id, :approval(advice), tx.now)
-      state.apply_to_open(id.0, :supersession, tx.now)
-      ticket = state.case(id).applicant.ticket
-      state.edit_account(id.0, account => { account.owner_key = ticket })
+      approve(edit state, id, advice, tx.now)
       tx.log_after_commit("{member} approved attempt {id.1} on {id.0}")
       "OK"
     }
@@ -35,6 +32,22 @@ pub fn run(edit state: State, edit tx: Tx, member: Str, request: TeamRequest) ->
       "OK"
     }
   }
+}
+
+// The claimant's ticket becomes the owner's key, which signs out anyone who has the old one.
+fn approve(edit state: State, id: AttemptId, advice: Advice, now: Moment) {
+  claim if succeeds {
+    (old state).cases.row(id) is some(was)
+      and was.attempt.advice() == advice
+      and (old state).open_cases(id.0).has((id, was))
+      and state.cases.row(id)?.attempt.stage == :ended(:approved, now)
+      and state.accounts.row(id.0)?.owner_key == was.applicant.ticket
+  }
+
+  state.apply(id, :approval(advice), now)
+  state.apply_to_open(id.0, :supersession, now)
+  ticket = state.case(id).applicant.ticket
+  state.edit_account(id.0, account => { account.owner_key = ticket })
 }
 
 // Until an account has friends it can be enrolled again, in case the reply with its key was lost.

@@ -10,7 +10,7 @@ pub fn run() {
 
 fn step(edit state: State, edit tx: Tx, id: AttemptId) {
   case = state.cases.get(id) else panic("a row that's due is there")
-  if not case.attempt.is_open() { return state.cases.remove(id) }
+  if not case.attempt.is_open() { return state.forget_if_expired(id, tx.now) }
 
   state.apply(id, :time_passed, tx.now) catch _ { panic("time can pass for any open attempt") }
 }

@@ -1,0 +1,89 @@
+// The rules that every change to the stored data has to follow. Each is proved for every command
+// and timer. They're also checked after every change, and nothing is saved if one is broken.
+part of state
+
+pub State is saved_state.Stored {
+  fn rules(before: State, after: State, edit tx: Tx) {
+    cases_follow =
+      after.cases.all_changes(before.cases, (_, was, case) => may_become(was, case, tx.now))
+    kept_cases_follow =
+      tx.keeps_rule("an attempt is never swapped, revived or forgotten early", cases_follow)
+    proved require kept_cases_follow
+
+    friends_follow = after.accounts.all_changes(before.accounts, (_, was, account) => {
+      account is some(kept) and kept.friends.all(friend => may_be_friend(was, friend, tx.now))
+    })
+
+    kept_friends_follow =
+      tx.keeps_rule("a friend's ties, date and spent invitation are never undone", friends_follow)
+    proved require kept_friends_follow
+
+    keys_are_earned = after.accounts.all_changes(before.accounts, (name, _, account) => {
+      account is some(kept) and may_be_owner(before, after, name, kept.owner_key)
+    })
+
+    kept_keys_are_earned =
+      tx.keeps_rule("an account with friends only passes to an approved claimant", keys_are_earned)
+    proved require kept_keys_are_earned
+
+    numbers_rise = after.accounts.all_changes(
+      before.accounts,
+      (_, was, account) => (account?.attempt_count else 0) >= (was?.attempt_count else 0),
+    )
+    kept_numbers_rise = tx.keeps_rule("an account's count of attempts never falls", numbers_rise)
+    proved require kept_numbers_rise
+
+    friends_match =
+      after.accounts.all_changes(before.accounts, (name, _, _) => after.is_in_step(name))
+    tx.guard_rule("an open attempt has its account's friends and circles", friends_match)
+  }
+}
+
+fn may_become(before: Case?, after: Case?, now: Moment) -> Bool {
+  was = before else return after is some(case) and case.is_fresh(now)
+  if was.attempt.stage is :ended(_, at) { return after is none and now >= at + 2_160h }
+  after is some(case)
+    and case.applicant == was.applicant
+    and case.attempt.opened == was.attempt.opened
+    and case.attempt.policy == was.attempt.policy
+}
+
+fn Case.is_fresh(self, now: Moment) -> Bool {
+  @attempt.opened == now
+    and @attempt.stage is :gathering
+    and @attempt.witnesses.all(witness => not witness.has_heard and not witness.was_heard)
+}
+
+// A friend is either named just now, or follows from the one who had that name before.
+fn may_be_friend(before: Account?, friend: Friend, now: Moment) -> Bool {
+  account = before else return friend.named == now
+  if account.friends.all(was => was.name != friend.name) { return friend.named == now }
+  account.friends.any(was => {
+    was.name == friend.name
+      and was.named == friend.named
+      and was.ties.all(tie => friend.ties.has(tie))
+      and (was.invitation is not none or (friend.invitation is none and friend.key == was.key))
+  })
+}
+
+fn may_be_owner(before: State, after: State, name: Name, key: KeyHash) -> Bool {
+  account = before.accounts.get(name) else return true
+  account.owner_key == key
+    or account.friends.is_empty()
+    or before.open_cases(name).any(((id, was)) => {
+      was.applicant.ticket == key
+        and was.attempt.stage is :recommended(_)
+        and after.cases.get(id) is some(case)
+        and case.attempt.stage is :ended(:approved, _)
+    })
+}
+
+fn State.is_in_step(self, name: Name) -> Bool {
+  account = @accounts.get(name) else return false
+  names = account.friends.map(friend => friend.name)
+  circles = account.circles().of_seat
+  @open_cases(name).all(((_, case)) => {
+    case.attempt.witnesses.map(witness => witness.name) == names
+      and case.attempt.witnesses.map(witness => witness.circle) == circles
+  })
+}
