@@ -36,6 +36,7 @@ pub fn confirm_delivery(
   state.switchboard.remove_oldest(session, messages.size)
   for message in messages {
     invariant state.has_moved_on_from(old state)
+    invariant if (old state).is_valid() { state.is_valid() }
 
     // The call may have closed while the message was on its way.
     state.apply(message.attempt, :delivered(message.seat, to), now) catch e {

@@ -10,6 +10,7 @@ import ./attempts { Attempt, Event }
 import ./circles { Tie }
 import ./refusal { Refusal }
 import ./switchboard { Switchboard }
+import ./witnesses { has_independent_vouches }
 import ./words { AttemptId, Contact, Name }
 
 const keep_ended_for = 2_160h  // 90 days
@@ -96,6 +97,7 @@ pub fn State.apply(edit self, id: AttemptId, event: Event, now: Moment) {
 
   claim if fails { identical(self, old self) }
   claim if (old @cases).row(id) is some(was) and was.after(event, now) is not none { succeeds }
+  claim if (old self).is_valid() and event is not :regrouped(_) { @is_valid() }
 
   case = @case(id)
   var attempt = copy case.attempt

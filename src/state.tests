@@ -94,6 +94,17 @@ test "an account's friends can't change behind an open attempt's back" {
   })
 }
 
+test "an attempt's circles can't part from its account's" {
+  swapped = circles.Circles { of_seat: [1, 0], links: [] }
+  expect not is_allowed(state => state.apply(gathering, :regrouped(swapped), now))
+  expect not is_allowed(state => {
+    account = state.account("ann")
+    state.edit_account("ann", ann => ann.friends.reverse())
+    state.open("mixed up", now)
+    state.accounts.put("ann", account)
+  })
+}
+
 test "an account only passes to a claimant whom the team approves in that change" {
   (ticket, is_approved) = (each("ended", "gathering", "recommended"), each(true, false))
   expect (ticket == "recommended" and is_approved) == is_allowed(state => {

@@ -33,10 +33,71 @@ pub State is saved_state.Stored {
     kept_numbers_rise = tx.keeps_rule("an account's count of attempts never falls", numbers_rise)
     proved require kept_numbers_rise
 
-    friends_match =
-      after.accounts.all_changes(before.accounts, (name, _, _) => after.is_in_step(name))
+    // Finding circles is slow, so they're found once for an account that changed, and not at all
+    // for an attempt whose friends are as they were.
+    friends_match = after.accounts.all_changes(
+      before.accounts,
+      (name, _, _) => after.is_in_step(name),
+    )
+      and after.cases.all_changes(before.cases, ((name, _), was, case) => {
+        keeps_friends(was, case)
+          or after.accounts.get(name) != before.accounts.get(name)
+          or after.is_in_step(name)
+      })
+
     tx.guard_rule("an open attempt has its account's friends and circles", friends_match)
+    if not tx.skips_proof {
+      proved require if before.is_valid() { after.is_valid() }
+      proved require if before.is_valid() { friends_match }
+    }
   }
+}
+
+// Each open attempt has its account's friends, in their present circles and with the weights that
+// they had when it opened. One that's past gathering has vouches from two of those circles.
+pub spec fn State.is_valid(self) -> Bool {
+  every id: AttemptId {
+    if @cases.row(id) is some(case) and case.attempt.is_open() {
+      @accounts.row(id.0) is some(account)
+        and has_friends_of(case.attempt, account)
+        and (case.attempt.stage is :gathering or has_independent_vouches(case.attempt.witnesses))
+    }
+  }
+}
+
+pub spec fn has_friends_of(attempt: Attempt, account: Account) -> Bool {
+  attempt.witnesses.size == account.friends.size and every seat, witness in attempt.witnesses {
+    witness.name == account.friends[seat].name
+      and witness.weight == attempt.policy.weight(account.friends[seat].named, attempt.opened)
+      and account.circles().of_seat.get(seat) == witness.circle
+  }
+}
+
+pub proof fn new_state_is_valid() { claim State {}.is_valid() }
+
+// No one household or device can take an account, and nor can friends who were only just named.
+pub proof fn takes_two_strangers(state: State, id: AttemptId, attempt: Attempt, account: Account) {
+  require state.is_valid()
+  require state.cases.row(id)?.attempt == attempt and state.accounts.row(id.0) == account
+  require attempt.stage is :waiting(_) | :recommended(_)
+
+  claim any a, first in account.friends {
+    any b, second in account.friends {
+      a != b
+        and has_vouched(attempt, a, first)
+        and has_vouched(attempt, b, second)
+        and every tie in first.ties { not second.ties.has(tie) }
+    }
+  }
+}
+
+spec fn has_vouched(attempt: Attempt, seat: Int, friend: Friend) -> Bool {
+  attempt.witnesses.get(seat) is some(witness)
+    and witness.name == friend.name
+    and witness.call is :answered(:yes)
+    and witness.has_heard
+    and witness.was_heard
+    and attempt.opened - friend.named >= attempt.policy.half_after
 }
 
 fn may_become(before: Case?, after: Case?, now: Moment) -> Bool {
@@ -78,7 +139,18 @@ fn may_be_owner(before: State, after: State, name: Name, key: KeyHash) -> Bool {
     })
 }
 
+fn keeps_friends(before: Case?, after: Case?) -> Bool {
+  case = after else return true
+  earlier = before else return false
+  (was, now) = (earlier.attempt.witnesses, case.attempt.witnesses)
+  was.size == now.size and every seat, witness in now {
+    witness.name == was[seat].name and witness.circle == was[seat].circle
+  }
+}
+
 fn State.is_in_step(self, name: Name) -> Bool {
+  claim if @is_valid() and @accounts.row(name) is not none { result }
+
   account = @accounts.get(name) else return false
   names = account.friends.map(friend => friend.name)
   circles = account.circles().of_seat

@@ -71,7 +71,11 @@ pub spec fn hope_of(witness: Witness) -> Voice {
 pub spec fn has_independent_vouches(witnesses: [Witness]) -> Bool {
   any a in witnesses {
     any b in witnesses {
-      a.call is :answered(:yes) and b.call is :answered(:yes) and a.circle != b.circle
+      a.call is :answered(:yes)
+        and b.call is :answered(:yes)
+        and a.circle != b.circle
+        and a.weight > 0
+        and b.weight > 0
     }
   }
 }
