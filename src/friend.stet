@@ -16,6 +16,21 @@ pub fn run(
   name: Name,
   request: FriendRequest,
 ) -> Text {
+  // A verdict is recorded as given, for this friend and in the attempt that they named.
+  claim before State.apply(current, id, event, _) {
+    request is :verdict(number, given)
+      and id == (account, number)
+      and event is :verdict(seat, verdict)
+      and verdict == given
+      and current.accounts.row(account) is some(found)
+      and found.friends.get(seat)?.name == name
+  }
+
+  claim if succeeds and request is :verdict(_, _) { State.apply returned _ }
+
+  claim if succeeds { state.may_follow(old state, tx.now) }
+  claim if succeeds and (old state).is_valid() { state.is_valid() }
+
   seat = state.account(account).seat_of(name) else fail Refusal.denied
   match request {
     :say(number, text) =>
@@ -31,6 +46,17 @@ pub fn run(
 
 // Returns the friend's new key.
 pub fn join(edit state: State, account: Name, name: Name, invitation: Str) -> Text {
+  // Only the friend whose invitation it is gets a key, and nobody else's changes.
+  claim if succeeds {
+    (old state).accounts.row(account) is some(was)
+      and state.accounts.row(account) is some(now)
+      and now.friends.size == was.friends.size
+      and every seat, friend in was.friends {
+        now.friends[seat] == friend
+          or (friend.name == name and friend.invitation == access_keys.hash(invitation))
+      }
+  }
+
   var inviter = state.accounts.get(account) else fail Refusal.denied
   key = access_keys.generate()
   inviter.join(name, access_keys.hash(invitation), access_keys.hash(key))

@@ -5,7 +5,7 @@ import server/config
 import server/listener { Connection }
 import server/rate
 import ./access_keys
-import ./callers { Caller }
+import ./callers { Caller, has_key }
 import ./claimant
 import ./friend
 import ./protocol { Greeting }
@@ -20,6 +20,28 @@ pub data Setup { team_tokens: config.Tokens, policy: Policy }
 
 // Returns the reply to the greeting, and the caller if the connection is to stay open.
 pub fn admit(connection: Connection, greeting: Greeting, setup: Setup) -> (Text, Caller?) {
+  // The caller is who the greeting named, with the hash of the key that it gave.
+  claim if succeeds and result.1 is some(caller) {
+    match greeting {
+      :team(token) => caller is :team(member)
+        and auth_throttle.verify_token_text(
+          token: token,
+          tokens: setup.team_tokens,
+        ) returned :valid(member)
+      :owner(account, key) => caller == :owner(account, access_keys.hash(key))
+      :friend(account, name, key, _) => caller == :friend(account, name, access_keys.hash(key))
+      :resume(id, ticket) => caller == :claimant(id, access_keys.hash(ticket))
+      :new_claim(_, _) => caller is :claimant(id, _) and claimant.open_case returned id
+      :join(_, _, _) => false
+    }
+  }
+
+  // Nobody can add a device to a friend without that friend's key.
+  claim before friend.record_sign_in(draft, account, name, _, _) {
+    greeting is :friend(_, _, key, _)
+      and has_key(:friend(account, name, access_keys.hash(key)), draft)
+  }
+
   // A friend is only let in once the device that they named has been saved.
   claim if succeeds and greeting is :friend(account, name, _, device) {
     friend.record_sign_in(account: account, name: name, device: device) returned _

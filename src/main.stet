@@ -10,10 +10,16 @@ import server/config
 import server/listener
 import server/saved_state
 import ./attempts
+import ./claimant
+import ./friend
 import ./greetings { Setup }
+import ./owner
+import ./requests
+import ./sessions
 import ./support { FriendsNeeded, Policy }
 import ./state { database }
 import ./talk
+import ./team
 import ./timers
 
 // Lets friends vouch for someone who is locked out. TEAM_TOKENS holds the recovery team's tokens,
@@ -43,6 +49,14 @@ claim before attempts.open(_, policy, _) {
       and policy.wait == options.wait
   }
 }
+
+// There's no way round the checks of who is calling.
+claim never uses team.run except [requests.answer]
+claim never uses owner.run except [requests.answer]
+claim never uses friend.run except [requests.answer]
+claim never uses claimant.run except [requests.answer]
+claim never uses requests.answer except [sessions.serve]
+claim never uses sessions.serve except [talk.converse]
 
 fn Options.policy(self) -> Policy {
   Policy {

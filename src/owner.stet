@@ -26,6 +26,9 @@ pub fn run(edit state: State, edit tx: Tx, account: Name, request: OwnerRequest)
 
   claim if succeeds and request is :tie(name, tie) { state.has_tie(account, name, tie) }
 
+  claim if succeeds { state.may_follow(old state, tx.now) }
+  claim if succeeds and (old state).is_valid() { state.is_valid() }
+
   match request {
     :object => {
       tx.allow_when_full()

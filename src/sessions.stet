@@ -2,17 +2,14 @@
 import server/listener { Connection }
 import ./access_keys
 import ./attempts { Party }
-import ./callers { Caller }
+import ./callers { Caller, has_key }
 import ./calls
-import ./claimant
-import ./friend
 import ./notices { Board }
-import ./owner
 import ./protocol { max_line_size, text_of }
 import ./refusal { Refusal }
+import ./requests
 import ./state { State, database }
 import ./switchboard { Message, Session }
-import ./team
 
 // Friends and claimants have a place on the switchboard for as long as they're connected.
 unique type Presence { session: Session, side: Party } cleanup hang_up(session)
@@ -34,6 +31,10 @@ fn hang_up(session: Session) {
 }
 
 pub fn serve(edit connection: Connection, caller: Caller, welcome: Str) {
+  // Notices are only worked out for this caller, and only while their key is good.
+  claim before notices.board(saved, reader) { reader == caller and has_key(caller, saved) }
+  claim before requests.answer(_, _, asker, _) { asker == caller }
+
   presence = pick_up(caller)
   connection.send("{welcome}\n")
   var shown = Board()
@@ -92,14 +93,5 @@ fn deliver_messages(edit connection: Connection, presence: Presence) {
 
 fn respond(caller: Caller, line: [u8]) -> Text {
   request = text_of(line)
-  state.change((draft, tx) => {
-    caller.check(draft)
-    match caller {
-      :team(member) => team.run(edit draft, edit tx, member, protocol.parse_team(request))
-      :owner(account, _) => owner.run(edit draft, edit tx, account, protocol.parse_owner(request))
-      :friend(account, name, _) =>
-        friend.run(edit draft, edit tx, account, name, protocol.parse_friend(request))
-      :claimant(id, _) => claimant.run(edit draft, id, protocol.parse_claimant(request))
-    }
-  })
+  state.change((draft, tx) => requests.answer(edit draft, edit tx, caller, request))
 }

@@ -53,6 +53,21 @@ pub State is saved_state.Stored {
   }
 }
 
+// The rules above in one term. Each role's commands claim it, which splits up a long proof.
+pub spec fn State.may_follow(self, before: State, now: Moment) -> Bool {
+  every id: AttemptId {
+    @cases.row(id) == before.cases.row(id) or may_become(before.cases.row(id), @cases.row(id), now)
+  }
+    and every name: Name {
+      was = before.accounts.row(name)
+      @accounts.row(name) == was
+        or (@accounts.row(name) is some(account)
+          and account.friends.all(friend => may_be_friend(was, friend, now))
+          and is_earned(before, self, name, account.owner_key)
+          and account.attempt_count >= (was?.attempt_count else 0))
+    }
+}
+
 // Each open attempt has its account's friends, in their present circles and with the weights that
 // they had when it opened. One that's past gathering has vouches from two of those circles.
 pub spec fn State.is_valid(self) -> Bool {
@@ -127,7 +142,21 @@ fn may_be_friend(before: Account?, friend: Friend, now: Moment) -> Bool {
   })
 }
 
+spec fn is_earned(before: State, after: State, name: Name, key: KeyHash) -> Bool {
+  account = before.accounts.row(name) else return true
+  account.owner_key == key or account.friends.is_empty() or any id: AttemptId {
+    id.0 == name
+      and before.cases.row(id) is some(was)
+      and was.applicant.ticket == key
+      and was.attempt.stage is :recommended(_)
+      and after.cases.row(id) is some(case)
+      and case.attempt.stage is :ended(:approved, _)
+  }
+}
+
 fn may_be_owner(before: State, after: State, name: Name, key: KeyHash) -> Bool {
+  claim if is_earned(before, after, name, key) { result }
+
   account = before.accounts.get(name) else return true
   account.owner_key == key
     or account.friends.is_empty()

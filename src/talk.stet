@@ -36,6 +36,10 @@ pub fn handle_connection(edit connection: Connection, setup: Setup, identity: tl
 
 // Any failure here ends the connection.
 fn converse(edit connection: Connection, setup: Setup) {
+  claim before sessions.serve(_, caller, _) {
+    any greetings.admit(_, _, _) returned admission { admission.1 == caller }
+  }
+
   connection.mark_idle()
   greeting = protocol.parse_greeting(text_of(connection.read_line(max_line_size)))
   (welcome, admitted) = greetings.admit(connection, greeting, setup)

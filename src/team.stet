@@ -12,6 +12,9 @@ import ./words { AttemptId, Name }
 
 // Returns the reply.
 pub fn run(edit state: State, edit tx: Tx, member: Str, request: TeamRequest) -> Text {
+  claim if succeeds { state.may_follow(old state, tx.now) }
+  claim if succeeds and (old state).is_valid() { state.is_valid() }
+
   match request {
     :enroll(account) => enroll(edit state, account)
     :attempts(account) => {
@@ -39,12 +42,18 @@ fn approve(edit state: State, id: AttemptId, advice: Advice, now: Moment) {
   claim if succeeds {
     (old state).cases.row(id) is some(was)
       and was.attempt.advice() == advice
-      and (old state).open_cases(id.0).has((id, was))
       and state.cases.row(id)?.attempt.stage == :ended(:approved, now)
       and state.accounts.row(id.0)?.owner_key == was.applicant.ticket
   }
 
+  claim if succeeds { state.may_follow(old state, now) }
+  claim if succeeds and (old state).is_valid() { state.is_valid() }
+
   state.apply(id, :approval(advice), now)
+
+  // This step keeps the proof short.
+  prove state.cases.row(id) is some(case) and case.attempt.stage == :ended(:approved, now)
+
   state.apply_to_open(id.0, :supersession, now)
   ticket = state.case(id).applicant.ticket
   state.edit_account(id.0, account => { account.owner_key = ticket })
