@@ -1,6 +1,7 @@
 // The private conversation between a claimant and one friend.
 import ./access_keys { KeyHash }
 import ./attempts { Party }
+import ./callers { Caller }
 import ./circles { Seat }
 import ./refusal { Refusal }
 import ./state { State }
@@ -16,6 +17,20 @@ pub fn key_of(state: State, id: AttemptId, seat: Seat, side: Party) -> KeyHash? 
 }
 
 pub fn say(edit state: State, to: Party, take message: Message) {
+  // Nothing that's said is saved.
+  claim identical(state, State { ..old state, switchboard: state.switchboard })
+  claim if succeeds {
+    state.cases.row(message.attempt) is some(case) and match to {
+      :claimant =>
+        state.switchboard.has_posted((old state).switchboard, case.applicant.ticket, message)
+      :friend => state.accounts.row(message.attempt.0) is some(account)
+        and account.friends.get(message.seat) is some(friend)
+        and state.switchboard.has_posted((old state).switchboard, friend.key, message)
+    }
+  } else {
+    state.switchboard.differs_only_at((old state).switchboard, none)
+  }
+
   attempt = state.case(message.attempt).attempt
   if not attempt.is_open() { fail Refusal.ended }
   witness = attempt.witnesses.get(message.seat) else fail Refusal.closed
@@ -33,6 +48,13 @@ pub fn confirm_delivery(
   messages: [Message],
   now: Moment,
 ) {
+  // Each message is recorded on its own call, for the side that got it.
+  claim before State.apply(_, id, event, _) {
+    any message in messages {
+      id == message.attempt and event == :delivered(message.seat, to)
+    }
+  }
+
   state.switchboard.remove_oldest(session, messages.size)
   for message in messages {
     invariant state.has_moved_on_from(old state)
@@ -50,5 +72,30 @@ pub fn number_for(side: Party, id: AttemptId, seat: Seat) -> Int {
   match side {
     :friend => id.1
     :claimant => seat + 1
+  }
+}
+
+// Whether each inbox is as it was, or has gained one message from the other side of its call.
+pub spec fn is_private(before: State, after: State, sender: Caller) -> Bool {
+  every key: KeyHash {
+    after.switchboard.inbox(key) == before.switchboard.inbox(key)
+      or (before.switchboard.inbox(key) is some(earlier)
+        and after.switchboard.inbox(key) is some(messages)
+        and messages.last() is some(message)
+        and messages == earlier + [message]
+        and is_between(before, message, sender, key))
+  }
+}
+
+// Whether the sender is on one side of this message's call, and the key's holder on the other.
+spec fn is_between(state: State, message: Message, sender: Caller, key: KeyHash) -> Bool {
+  case = state.cases.row(message.attempt) else return false
+  account = state.accounts.row(message.attempt.0) else return false
+  called = account.friends.get(message.seat) else return false
+  match sender {
+    :claimant(id, _) => id == message.attempt and called.key == key
+    :friend(own_account, name, _) =>
+      own_account == message.attempt.0 and name == called.name and case.applicant.ticket == key
+    :team(_) | :owner(_, _) => false
   }
 }

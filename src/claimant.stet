@@ -1,4 +1,5 @@
 // What someone who is locked out can do.
+import ./access_keys { KeyHash }
 import ./attempts
 import ./calls
 import ./protocol { ClaimantRequest }
@@ -14,6 +15,8 @@ const max_open_per_source = 3
 
 // Returns the reply.
 pub fn run(edit state: State, id: AttemptId, request: ClaimantRequest) -> Text {
+  claim every ticket: KeyHash { calls.is_private(old state, state, :claimant(id, ticket)) }
+
   :say(seat, text) = request
   calls.say(edit state, :friend, Message { attempt: id, seat, text })
   "OK"

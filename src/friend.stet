@@ -1,6 +1,6 @@
 // What a named friend can do.
 import server/saved_state { Tx }
-import ./access_keys
+import ./access_keys { KeyHash }
 import ./calls
 import ./protocol { FriendRequest }
 import ./refusal { Refusal }
@@ -27,6 +27,9 @@ pub fn run(
   }
 
   claim if succeeds and request is :verdict(_, _) { State.apply returned _ }
+  claim every key: KeyHash {
+    calls.is_private(old state, state, :friend(account, name, key))
+  }
 
   claim if succeeds { state.may_follow(old state, tx.now) }
   claim if succeeds and (old state).is_valid() { state.is_valid() }

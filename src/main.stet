@@ -10,6 +10,7 @@ import server/config
 import server/listener
 import server/saved_state
 import ./attempts
+import ./calls
 import ./claimant
 import ./friend
 import ./greetings { Setup }
@@ -18,6 +19,7 @@ import ./requests
 import ./sessions
 import ./support { FriendsNeeded, Policy }
 import ./state { database }
+import ./switchboard { Switchboard }
 import ./talk
 import ./team
 import ./timers
@@ -57,6 +59,11 @@ claim never uses friend.run except [requests.answer]
 claim never uses claimant.run except [requests.answer]
 claim never uses requests.answer except [sessions.serve]
 claim never uses sessions.serve except [talk.converse]
+
+// Nor is there another way to post a message, to read one, or to have one count as delivered.
+claim never uses Switchboard.post except [requests.answer]
+claim never uses Switchboard.undelivered except [sessions.serve]
+claim never uses calls.confirm_delivery except [sessions.deliver_messages]
 
 fn Options.policy(self) -> Policy {
   Policy {

@@ -1,6 +1,7 @@
 // Runs one request for a caller who has signed in. Every request comes through here.
 import server/saved_state { Tx }
 import ./callers { Caller, has_key }
+import ./calls
 import ./claimant
 import ./friend
 import ./owner
@@ -26,6 +27,9 @@ pub fn answer(edit state: State, edit tx: Tx, caller: Caller, request: Str) -> T
   claim if caller is :owner(account, _) and has_key(caller, old state) and request == "OBJECT" {
     succeeds and owner.run(account: account, request: :object) returned _
   }
+
+  // A request adds to nobody's inbox, except that a message goes to the other side of its call.
+  claim calls.is_private(old state, state, caller)
 
   caller.check(state)
   match caller {

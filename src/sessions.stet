@@ -9,7 +9,7 @@ import ./protocol { max_line_size, text_of }
 import ./refusal { Refusal }
 import ./requests
 import ./state { State, database }
-import ./switchboard { Message, Session }
+import ./switchboard { Session, Switchboard }
 
 // Friends and claimants have a place on the switchboard for as long as they're connected.
 unique type Presence { session: Session, side: Party } cleanup hang_up(session)
@@ -34,6 +34,15 @@ pub fn serve(edit connection: Connection, caller: Caller, welcome: Str) {
   // Notices are only worked out for this caller, and only while their key is good.
   claim before notices.board(saved, reader) { reader == caller and has_key(caller, saved) }
   claim before requests.answer(_, _, asker, _) { asker == caller }
+
+  // Only this caller's own inbox is read out to them.
+  claim before deliver_messages(_, present) {
+    match caller {
+      :friend(_, _, key) => present.session.key == key and present.side is :friend
+      :claimant(_, ticket) => present.session.key == ticket and present.side is :claimant
+      :team(_) | :owner(_, _) => false
+    }
+  }
 
   presence = pick_up(caller)
   connection.send("{welcome}\n")
@@ -72,6 +81,15 @@ fn send_notices(edit connection: Connection, caller: Caller, edit shown: Board) 
 }
 
 fn deliver_messages(edit connection: Connection, presence: Presence) {
+  claim before Switchboard.undelivered(_, session) { session == presence.session }
+
+  // A delivery is only recorded for what was in that inbox, and once it has been written out.
+  claim before calls.confirm_delivery(_, _, side, delivered, _) {
+    side == presence.side
+      and Connection.flush returned _
+      and any Switchboard.undelivered(_, _) returned waiting { waiting == delivered }
+  }
+
   messages = database.state().switchboard.undelivered(presence.session) else fail Refusal.replaced
   if messages.is_empty() { return }
   for message in messages {
