@@ -1,12 +1,15 @@
 // What each caller is told without asking. A caller's board has a status for each subject that
 // concerns them, and their connection sends whatever has changed on it. The board is worked out
 // from the state, so someone who reconnects misses nothing that still matters.
+part private_notices
+
 import ./access_keys { KeyHash }
 import ./attempts { Attempt }
 import ./callers { Caller }
 import ./calls
 import ./circles { Seat }
-import ./state { State }
+import ./state { Case, State }
+import ./witnesses { Witness }
 import ./words { AttemptId, Name }
 
 const max_recommendations_shown = 100
@@ -20,8 +23,8 @@ pub fn board(state: State, caller: Caller) -> Board {
       state.open_cases(account),
       ((id, case)) => ("ATTEMPT {id.1}", describe_stage(case.attempt)),
     )
-    :friend(account, name, _) => friend_board(state, account, name)
-    :claimant(id, _) => claimant_board(state, id)
+    :friend(account, name, _) => friend_board(friend_view(state, account, name))
+    :claimant(id, _) => claimant_board(id, claimant_view(state, id))
   }
 }
 
@@ -37,16 +40,34 @@ fn team_board(state: State) -> Board {
   statuses
 }
 
-// A friend sees only their own calls, and nothing of what other friends have said.
-fn friend_board(state: State, account: Name, name: Name) -> Board {
+// A friend sees only their own call in each open attempt, and nothing of what other friends have
+// said.
+data FriendView { number: Int, own: Witness?, is_claimant_here: Bool }
+
+fn friend_view(state: State, account: Name, name: Name) -> List<FriendView> {
+  claim result.size == state.open_cases(account).size
+  claim every i, (id, case) in state.open_cases(account) {
+    result[i].number == id.1
+      and result[i].own == part_in(case, name)
+      and result[i].is_claimant_here == is_connected(state, case.applicant.ticket)
+  }
+
+  state.open_cases(account).map(((id, case)) => FriendView {
+    number: id.1,
+    own: copy case.attempt.witnesses.first_where(each => each.name == name),
+    is_claimant_here: state.switchboard.is_connected(case.applicant.ticket),
+  })
+}
+
+fn friend_board(views: [FriendView]) -> Board {
   var statuses = Board()
-  for (id, case) in state.open_cases(account) {
-    witness = case.attempt.witnesses.first_where(each => each.name == name) else continue
+  for view in views {
+    witness = view.own else continue
     if witness.is_on_call() {
-      statuses["CALL {id.1}"] = describe_presence(state, case.applicant.ticket)
-      if witness.has_conversed() { statuses["VERDICT {id.1}"] = "wanted" }
+      statuses["CALL {view.number}"] = describe_presence(view.is_claimant_here)
+      if witness.has_conversed() { statuses["VERDICT {view.number}"] = "wanted" }
     } else if witness.call is :answered(verdict) {
-      statuses["VERDICT {id.1}"] = verdict.name
+      statuses["VERDICT {view.number}"] = verdict.name
     }
   }
 
@@ -54,24 +75,49 @@ fn friend_board(state: State, account: Name, name: Name) -> Board {
 }
 
 // A claimant may be anyone, so isn't shown the friends' names or their verdicts.
-fn claimant_board(state: State, id: AttemptId) -> Board {
-  case = state.cases.get(id) else return Board()
-  var statuses = Board()
-  statuses["ATTEMPT {id.1}"] = describe_stage(case.attempt)
-  if not case.attempt.is_open() { return statuses }
+data ClaimantView {
+  stage: Text,
+  is_friend_here: List<Bool?>,  // By seat, and none if that call isn't open.
+}
 
-  for index, witness in case.attempt.witnesses {
-    if not witness.is_on_call() { continue }
-    seat = Seat(index)
-    statuses["CALL {calls.number_for(:claimant, id, seat)}"] =
-      describe_presence(state, calls.key_of(state, id, seat, :friend))
+fn claimant_view(state: State, id: AttemptId) -> ClaimantView? {
+  claim if state.cases.row(id) is some(case) {
+    result is some(view)
+      and view.stage == describe_stage(case.attempt)
+      and view.is_friend_here.size == case.attempt.witnesses.size
+      and every seat, witness in case.attempt.witnesses {
+        view.is_friend_here[seat]
+          == if case.attempt.is_open() and is_open(witness) {
+            some(is_here(state, id, seat))
+          } else {
+            none
+          }
+      }
+  }
+
+  attempt = (try state.cases.get(id)).attempt
+  is_friend_here: List<Bool?> = List.filled_by(attempt.witnesses.size, seat => {
+    if not attempt.is_open() or not attempt.witnesses[seat].is_on_call() { return none }
+    state.switchboard.is_connected(calls.key_of(state, id, Seat(seat), :friend))
+  })
+
+  ClaimantView { stage: describe_stage(attempt), is_friend_here }
+}
+
+fn claimant_board(id: AttemptId, seen: ClaimantView?) -> Board {
+  view = seen else return Board()
+  var statuses = Board()
+  statuses["ATTEMPT {id.1}"] = view.stage
+  for seat, presence in view.is_friend_here {
+    is_present = presence else continue
+    statuses["CALL {calls.number_for(:claimant, id, Seat(seat))}"] = describe_presence(is_present)
   }
 
   statuses
 }
 
-fn describe_presence(state: State, key: KeyHash?) -> Str {
-  if state.switchboard.is_connected(key) { "here" } else { "away" }
+fn describe_presence(is_here: Bool) -> Str {
+  if is_here { "here" } else { "away" }
 }
 
 pub fn describe_stage(attempt: Attempt) -> Text {

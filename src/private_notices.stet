@@ -1,0 +1,75 @@
+// Proves what claimants and friends can't learn. Each proof takes two states that look alike to one
+// caller, however else they differ, and shows that the caller is told the same in both. Nothing
+// calls this code.
+part of notices
+
+// A claimant may know the attempt's stage and waiting period, which calls are open, and whether the
+// friend on each is connected. So the friends' names, ties, weights and verdicts may all differ.
+spec fn alike_to_claimant(a: State, b: State, id: AttemptId) -> Bool {
+  a.cases.row(id) is some(first)
+    and b.cases.row(id) is some(second)
+    and first.attempt.stage == second.attempt.stage
+    and first.attempt.policy.wait == second.attempt.policy.wait
+    and first.attempt.witnesses.size == second.attempt.witnesses.size
+    and every seat, witness in first.attempt.witnesses {
+      is_open(witness) == is_open(second.attempt.witnesses[seat])
+        and (not is_open(witness) or is_here(a, id, seat) == is_here(b, id, seat))
+    }
+}
+
+spec fn is_open(witness: Witness) -> Bool { witness.call is :expected(_) | :overdue }
+
+spec fn is_here(state: State, id: AttemptId, seat: Int) -> Bool {
+  state.accounts.row(id.0) is some(account)
+    and account.friends.get(seat)?.key is some(key)
+    and is_connected(state, key)
+}
+
+pub proof fn claimant_gets_the_same_notices(a: State, b: State, id: AttemptId, ticket: KeyHash) {
+  require alike_to_claimant(a, b, id)
+
+  spec caller = Caller.claimant(id, ticket)
+  claim if board(a, caller) returns first and board(b, caller) returns second {
+    identical(first, second)
+  }
+}
+
+// A friend may know which attempts are open, their own part in each, and whether its claimant is
+// connected. So the other friends, their calls, their verdicts and every message may all differ.
+spec fn alike_to_friend(
+  a: State,
+  b: State,
+  first: [(AttemptId, Case)],
+  second: [(AttemptId, Case)],
+  name: Name,
+) -> Bool {
+  first.size == second.size and every i, (id, case) in first {
+    (other_id, other) = second[i]
+    id == other_id
+      and part_in(case, name) == part_in(other, name)
+      and is_connected(a, case.applicant.ticket) == is_connected(b, other.applicant.ticket)
+  }
+}
+
+spec fn part_in(case: Case, name: Name) -> Witness? {
+  case.attempt.witnesses.first_where(witness => witness.name == name)
+}
+
+spec fn is_connected(state: State, key: KeyHash) -> Bool {
+  state.switchboard.inbox(key) is not none
+}
+
+pub proof fn friend_gets_the_same_notices(
+  a: State,
+  b: State,
+  account: Name,
+  name: Name,
+  key: KeyHash,
+) {
+  spec caller = Caller.friend(account, name, key)
+  claim if alike_to_friend(a, b, a.open_cases(account), b.open_cases(account), name)
+      and board(a, caller) returns first
+      and board(b, caller) returns second {
+    identical(first, second)
+  }
+}
