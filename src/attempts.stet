@@ -172,6 +172,7 @@ pub fn Attempt.apply(edit self, event: Event, now: Moment) {
 
   // **Refusals.** An open attempt accepts everything that it should, and nothing else.
   claim if old @stage is not :ended(_, _) { succeeds == is_acceptable(old self, event) }
+  claim if fails reason and event is :verdict(seat, _) { reason == why_refused(old self, seat) }
 
   // **Witnesses.** Only its own event makes a vouch or a side of a conversation, and none is lost.
   claim @policy == old @policy and @opened == old @opened
@@ -242,7 +243,7 @@ spec fn is_decision(event: Event) -> Bool {
 }
 
 // Whether an open attempt has to accept this event.
-spec fn is_acceptable(attempt: Attempt, event: Event) -> Bool {
+pub spec fn is_acceptable(attempt: Attempt, event: Event) -> Bool {
   match event {
     :delivered(seat, _) =>
       attempt.witnesses.get(seat) is some(witness) and witness.call is :expected(_) | :overdue
@@ -261,6 +262,12 @@ spec fn may_answer(witness: Witness, verdict: Verdict) -> Bool {
     :answered(:unsure) => verdict is not :yes
     :answered(:no) => verdict is :no
   }
+}
+
+// What a friend is told if their verdict is refused.
+pub spec fn why_refused(attempt: Attempt, seat: Seat) -> Refusal {
+  if attempt.stage is :ended(_, _) { return :ended }
+  if attempt.witnesses.get(seat)?.call is some(:expected(_) | :overdue) { :silent } else { :closed }
 }
 
 fn Attempt.end(edit self, ending: Ending, now: Moment) { @stage = :ended(ending, now) }

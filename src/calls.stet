@@ -16,7 +16,32 @@ pub fn key_of(state: State, id: AttemptId, seat: Seat, side: Party) -> KeyHash? 
   }
 }
 
+// All that a speaker may learn of a call. `backlog` counts only that call's undelivered messages.
+pub spec type CallStatus = missing | ended | closed | away | open(backlog: Int)
+
+pub spec fn status(state: State, id: AttemptId, seat: Seat, to: Party) -> CallStatus {
+  case = state.cases.row(id) else return :missing
+  if case.attempt.stage is :ended(_, _) { return :ended }
+  if case.attempt.witnesses.get(seat)?.call is not some(:expected(_) | :overdue) { return :closed }
+  listener: KeyHash? = match to {
+    :claimant => case.applicant.ticket
+    :friend => state.accounts.row(id.0)?.friends.get(seat)?.key
+  }
+
+  key = listener else return :away
+  inbox = state.switchboard.inbox(key) else return :away
+  :open(inbox.count(message => message.attempt == id and message.seat == seat))
+}
+
 pub fn say(edit state: State, to: Party, take message: Message) {
+  claim match status(old state, message.attempt, message.seat, to) {
+    :missing => fails Refusal.missing
+    :ended => fails Refusal.ended
+    :closed => fails Refusal.closed
+    :away => fails Refusal.away
+    :open(backlog) => if backlog < 16 { succeeds } else { fails Refusal.later }
+  }
+
   // Nothing that's said is saved.
   claim identical(state, State { ..old state, switchboard: state.switchboard })
   claim if succeeds {

@@ -15,6 +15,7 @@ import ./claimant
 import ./friend
 import ./greetings { Setup }
 import ./owner
+import ./private_replies
 import ./requests
 import ./sessions
 import ./support { FriendsNeeded, Policy }

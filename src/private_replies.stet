@@ -1,0 +1,62 @@
+// Proves that a reply or a refusal gives nothing away, as private_notices.stet does for notices.
+// Each proof makes one request in two states that look alike to its caller. Nothing calls this
+// code.
+import server/saved_state { Tx }
+import ./calls { CallStatus }
+import ./circles { Seat }
+import ./claimant
+import ./friend
+import ./protocol { ClaimantRequest, FriendRequest }
+import ./refusal { Refusal }
+import ./state { State }
+import ./witnesses { Witness }
+import ./words { AttemptId, Name }
+
+pub fn claimant_gets_the_same_reply(
+  edit a: State,
+  edit b: State,
+  id: AttemptId,
+  request: ClaimantRequest,
+) -> Bool fails nothing {
+  claim if every seat: Seat {
+    calls.status(old a, id, seat, :friend) == calls.status(old b, id, seat, :friend)
+  } {
+    result
+  }
+
+  outcome(() => claimant.run(edit a, id, request))
+    == outcome(() => claimant.run(edit b, id, request))
+}
+
+pub fn friend_gets_the_same_reply(
+  edit a: State,
+  edit b: State,
+  edit tx: Tx,
+  account: Name,
+  name: Name,
+  request: FriendRequest,
+) -> Bool fails nothing {
+  claim if alike_to_friend(old a, old b, account, name) { result }
+
+  first = outcome(() => friend.run(edit a, edit tx, account, name, request))
+  first == outcome(() => friend.run(edit b, edit tx, account, name, request))
+}
+
+type Outcome = replied(Text) | refused(Refusal)
+
+fn outcome(request: fn() -> Text fails Refusal) -> Outcome {
+  :replied(request() catch reason { return :refused(reason) })
+}
+
+spec fn alike_to_friend(a: State, b: State, account: Name, name: Name) -> Bool {
+  a.accounts.row(account)?.seat_of(name) is some(seat)
+    and b.accounts.row(account)?.seat_of(name) == seat
+    and every number: Int {
+      own_call(a, (account, number), seat) == own_call(b, (account, number), seat)
+    }
+}
+
+// A friend also knows their own verdict, and how far their own conversation has got.
+spec fn own_call(state: State, id: AttemptId, seat: Seat) -> (CallStatus, Witness?) {
+  (calls.status(state, id, seat, :claimant), state.cases.row(id)?.attempt.witnesses.get(seat))
+}
