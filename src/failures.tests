@@ -43,6 +43,7 @@ test "whatever fails, the account changes hands exactly if the approval is saved
 }
 
 // This fault fails every write, even one to the space that the store reserves for objections.
+// sessions.tests has a disk that's merely full.
 test "an objection that can't be saved isn't confirmed, and can be sent again" {
   with_relay(() => {
     key = scene.enroll_ann()
