@@ -91,7 +91,12 @@ spec fn everyone_of(account: Account, policy: Policy, now: Moment) -> [Voice] {
   })
 }
 
-pub fn Attempt.is_open(self) -> Bool { @stage is not :ended(_, _) }
+pub fn Attempt.is_open(self) -> Bool {
+  // The rules and the code both call this, so only this claim would notice a mistake in it.
+  claim result == (@stage is :gathering | :waiting(_) | :recommended(_))
+
+  @stage is not :ended(_, _)
+}
 
 pub fn Attempt.is_disputed(self) -> Bool {
   @witnesses.any(witness => witness.call is :answered(:no))

@@ -53,7 +53,7 @@ pub State is saved_state.Stored {
   }
 }
 
-// The rules above in one term. Each role's commands claim it, which splits up a long proof.
+// The first four rules in one term. Each role's commands claim it, which splits up a long proof.
 pub spec fn State.may_follow(self, before: State, now: Moment) -> Bool {
   every id: AttemptId {
     @cases.row(id) == before.cases.row(id) or may_become(before.cases.row(id), @cases.row(id), now)
@@ -91,7 +91,12 @@ pub spec fn has_friends_of(attempt: Attempt, account: Account) -> Bool {
 pub proof fn new_state_is_valid() { claim State {}.is_valid() }
 
 // No one household or device can take an account, and nor can friends who were only just named.
-pub proof fn takes_two_strangers(state: State, id: AttemptId, attempt: Attempt, account: Account) {
+pub proof fn takes_two_unlinked_friends(
+  state: State,
+  id: AttemptId,
+  attempt: Attempt,
+  account: Account,
+) {
   require state.is_valid()
   require state.cases.row(id)?.attempt == attempt and state.accounts.row(id.0) == account
   require attempt.stage is :waiting(_) | :recommended(_)
