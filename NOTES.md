@@ -38,11 +38,13 @@
   enough. One that couldn't from the start is refused. An ended attempt is forgotten after 90 days.
 - An attempt keeps the flags that it was opened under. Its times follow the machine's clock.
 - An approval ends the account's other attempts, and signs out the old owner key.
-- A claimant is never told the friends' names or verdicts, though the stage may give a verdict away.
+- A claimant is never told the friends' names or verdicts, though the stage, or another friend's being
+  called, may give a verdict away. Being called may likewise tell a friend that another declined.
 - A friend's households and devices are only forgotten when the friend is removed. Adding them again
   makes them recent.
 - An invitation works until the key that it was traded for is first used.
-- An account can be enrolled again, with a new key, only while it has no friends.
+- An account can be enrolled again, with a new key, only while it has no friends. Its attempts keep
+  their numbers, and new ones go on from there.
 - A friend or a claimant has one connection, and a newer one replaces it.
 - The team is shown the 100 oldest recommendations, and later ones as it deals with those.
 - Names of accounts, friends, households and devices are 1 to 64 of `a-z 0-9 - _ . @ +`. A message is
