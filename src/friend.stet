@@ -69,6 +69,7 @@ pub fn join(edit state: State, account: Name, name: Name, invitation: Str) -> Te
 
 pub fn record_sign_in(edit state: State, account: Name, name: Name, device: Name, now: Moment) {
   claim if succeeds { state.has_tie(account, name, :device(device)) }
+  claim before State.apply(_, _, event, _) { event is :regrouped(_) }
 
   before = state.account(account)
   var after = copy before

@@ -9,7 +9,7 @@ import tls
 import server/config
 import server/listener
 import server/saved_state
-import ./attempts
+import ./attempts { Attempt }
 import ./calls
 import ./claimant
 import ./friend
@@ -19,7 +19,7 @@ import ./private_replies
 import ./requests
 import ./sessions
 import ./support { FriendsNeeded, Policy }
-import ./state { database }
+import ./state { State, database }
 import ./switchboard { Switchboard }
 import ./talk
 import ./team
@@ -61,7 +61,20 @@ claim never uses claimant.run except [requests.answer]
 claim never uses requests.answer except [sessions.serve]
 claim never uses sessions.serve except [talk.converse]
 
-// Nor is there another way to post a message, to read one, or to have one count as delivered.
+// Only these can move an attempt on, and each claims which events it may send. So only a friend
+// gives a verdict, and only the team an approval.
+claim never uses Attempt.apply except [State.apply]
+
+claim never uses State.apply except [
+  team.run,
+  owner.run,
+  friend.run,
+  friend.record_sign_in,
+  calls.confirm_delivery,
+  timers.step,
+]
+
+// There's no other way to post a message, to read one, or to have one count as delivered.
 claim never uses Switchboard.post except [requests.answer]
 claim never uses Switchboard.undelivered except [sessions.serve]
 claim never uses calls.confirm_delivery except [sessions.deliver_messages]

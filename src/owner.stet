@@ -26,6 +26,10 @@ pub fn run(edit state: State, edit tx: Tx, account: Name, request: OwnerRequest)
 
   claim if succeeds and request is :tie(name, tie) { state.has_tie(account, name, tie) }
 
+  claim before State.apply(_, id, event, _) {
+    id.0 == account and event is :objection | :supersession | :regrouped(_)
+  }
+
   claim if succeeds { state.may_follow(old state, tx.now) }
   claim if succeeds and (old state).is_valid() { state.is_valid() }
 

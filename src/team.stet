@@ -12,6 +12,7 @@ import ./words { AttemptId, Name }
 
 // Returns the reply.
 pub fn run(edit state: State, edit tx: Tx, member: Str, request: TeamRequest) -> Text {
+  claim before State.apply(_, _, event, _) { event is :approval(_) | :rejection | :supersession }
   claim if succeeds { state.may_follow(old state, tx.now) }
   claim if succeeds and (old state).is_valid() { state.is_valid() }
 

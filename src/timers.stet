@@ -9,6 +9,8 @@ pub fn run() {
 }
 
 fn step(edit state: State, edit tx: Tx, id: AttemptId) {
+  claim before State.apply(_, _, event, _) { event is :time_passed }
+
   case = state.cases.get(id) else panic("a row that's due is there")
   if not case.attempt.is_open() { return state.forget_if_expired(id, tx.now) }
 
