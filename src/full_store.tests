@@ -1,0 +1,46 @@
+// The relay on a disk that has run out of space. test/full_memory.py has one that's out of memory.
+import server/scenarios { close, main_host }
+import ./scene { ask, gather, open_claim, pass, receive, sign_in_team, vouch, with_relay }
+
+with scenarios
+
+// Has bob and cy get attempt 1 recommended, while a stranger has them on the calls of attempt 2.
+// Then fills the disk, and returns the keys of bob, cy and di.
+fn recommend_and_fill_disk() -> List<Text> {
+  keys = gather(["bob elm", "cy oak", "di ash"])
+  _ = open_claim("claimant")
+  vouch("bob", 1)
+  vouch("cy", 2)
+  pass(72h)
+  _ = open_claim("stranger")
+  main_host().edit_disk(disk => { disk.free_bytes = 0 })
+
+  // The store's file may have some room left at its end.
+  var count = 0
+  while ask("team", "ENROLL user-{count}") != "ERR down" { count += 1 }
+  close("team")
+  sign_in_team()
+  keys
+}
+
+fn is_reported(line: Str, attempt: Int = 1) -> Bool {
+  ask("team", "REPORT ann {attempt}").lines().has(line)
+}
+
+test "on a full disk, a friend who vouched can sign in from a new device, which is recorded" {
+  with_relay(() => {
+    keys = recommend_and_fill_disk()
+    expect ask("laptop", "FRIEND ann bob {keys[0]} cy-phone") == "OK"
+    expect is_reported("link bob and cy share device cy-phone") and is_reported("stage gathering")
+  })
+}
+
+test "on a full disk, a message doesn't cut off the friend who gets it" {
+  with_relay(() => {
+    _ = recommend_and_fill_disk()
+    _ = receive("bob")
+    expect ask("stranger", "SAY 1 hello") == "OK"
+    expect receive("bob") == ["* FROM 2 hello"]
+    expect ask("bob", "VERDICT 1 no") == "OK"
+  })
+}

@@ -1,0 +1,51 @@
+#!/usr/bin/env python3
+"""Fills the relay's memory, and has friends dial in to take back their vouches."""
+import itertools
+import os
+
+from relay import Client, running
+
+os.environ["STET_MEMORY"] = "48M"
+
+
+def enroll(team, account, names):
+    """Returns the account's owner, signed in, and its friends' keys."""
+    owner = Client(f"OWNER {account} {team.key(f'ENROLL {account}')}")
+    invitations = {name: owner.key(f"ADD {name} {name}") for name in names}
+    return owner, [Client(f"JOIN {account} {name} {invitations[name]}").welcome[-1] for name in names]
+
+
+def fill_memory(relay, team):
+    """Ended attempts take up most of it, and empty accounts the rest."""
+    owner, _ = enroll(team, "zed", [f"{seat:x>64}" for seat in range(16)])
+    for count in itertools.count():
+        source = f"127.1.{count // 250}.{count % 250 + 1}"
+        if Client(f"CLAIM zed {'c' * 256}", source=source, expected="").welcome[0] != "OK":
+            break
+        if count % 30 == 29:
+            owner.ask("OBJECT", "OK 30")
+
+    clerk = Client(f"TEAM {relay.token}")
+    for count in itertools.count():
+        if clerk.ask(f"ENROLL {count:x>64}", "") == ["ERR", "down"]:
+            return
+
+
+with running("--half-after 0s --full-after 0s --wait 1s".split()) as relay:
+    team = Client(f"TEAM {relay.token}")
+    owner, (bob_key, cy_key) = enroll(team, "ann", ["bob", "cy"])
+    claimant = Client("CLAIM ann call me")
+    for call, greeting in enumerate([f"bob {bob_key} bob-phone", f"cy {cy_key} cy-phone"], 1):
+        friend = Client(f"FRIEND ann {greeting}")
+        friend.ask("SAY 1 Hello")
+        claimant.await_notice(f"FROM {call} Hello")
+        claimant.ask(f"SAY {call} Hello")
+        friend.await_notice("VERDICT 1 wanted")
+        friend.ask("VERDICT 1 yes")
+    del friend  # Both have now hung up.
+
+    team.await_notice("RECOMMENDED ann 1 restore")
+    fill_memory(relay, team)
+    Client(f"FRIEND ann cy {cy_key} cy-laptop")
+    Client(f"FRIEND ann bob {bob_key} bob-phone").ask("VERDICT 1 no")
+    team.ask("APPROVE ann 1 restore", "ERR ended")
