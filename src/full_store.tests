@@ -44,3 +44,33 @@ test "on a full disk, a message doesn't cut off the friend who gets it" {
     expect ask("bob", "VERDICT 1 no") == "OK"
   })
 }
+
+type Voucher = Int where 0 <= it < 2
+type Device = Int where 0 <= it < 3  // They've only used the first before.
+type Step = dials_in(Voucher, Device) | speaks(Voucher) | is_spoken_to(Voucher) | half_hour
+type Steps = List<Step> where it.size <= 8
+
+test "whatever happens on a full disk, a friend can take back a vouch" (steps: Steps) {
+  with_relay(() => {
+    names: List<Text> = ["bob", "cy"]
+    keys = recommend_and_fill_disk()
+    for step in steps {
+      match step {
+        :dials_in(seat, device) => {
+          name = names[seat]
+          close(name)
+          expect ask(name, "FRIEND ann {name} {keys[seat]} {name}-{["phone", "pc", "tv"][device]}")
+            == "OK"
+        }
+        :speaks(seat) => { expect ask(names[seat], "SAY 2 Who is this?") == "OK" }
+        :is_spoken_to(seat) => { expect ask("stranger", "SAY {seat + 1} It's Ann") == "OK" }
+        :half_hour => pass(30m)
+      }
+    }
+
+    name = each("bob", "cy")
+    expect ask(name, "VERDICT 1 no") == "OK"
+    expect is_reported("friend {name} 0 says that it isn't the owner")
+      and is_reported("advice none")
+  })
+}
