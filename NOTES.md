@@ -32,6 +32,9 @@
   it's refused while they're away, and may be lost if they hang up. A call holds 16 undelivered ones.
 - A friend can take back a `yes` until the attempt ends, and turn `unsure` into `no`. Neither `no`
   nor `unsure` can become `yes`.
+- When the disk or memory is full, the owner can still object, and friends can still sign in and give
+  verdicts. Only a friend who has been asked in an open attempt can then use a new device, and a
+  message that there's no room to record doesn't count.
 - If support falls short, as when a link comes to light, the attempt goes back to gathering, and the
   wait starts again from the beginning.
 - An attempt ends if it's short of support 7 days or more after it opened, or as soon as it can't get

@@ -67,6 +67,13 @@ pub fn join(edit state: State, account: Name, name: Name, invitation: Str) -> Te
   key
 }
 
+// Whether this friend has been called in any attempt that's still open.
+pub fn has_been_asked(state: State, account: Name, name: Name) -> Bool {
+  state.open_cases(account).any(((_, case)) => {
+    case.attempt.witnesses.any(witness => witness.name == name and witness.call is not :unasked)
+  })
+}
+
 pub fn record_sign_in(edit state: State, account: Name, name: Name, device: Name, now: Moment) {
   claim if succeeds { state.has_tie(account, name, :device(device)) }
   claim before State.apply(_, _, event, _) { event is :regrouped(_) }

@@ -45,6 +45,16 @@ test "on a full disk, a message doesn't cut off the friend who gets it" {
   })
 }
 
+test "on a full disk, a message doesn't count, and the reserve is kept from friends who aren't asked" {
+  with_relay(() => {
+    keys = recommend_and_fill_disk()
+    expect ask("stranger", "SAY 1 It's Ann") == "OK" and ask("bob", "SAY 2 Is it?") == "OK"
+    expect ask("bob", "VERDICT 2 yes") == "ERR silent"
+    expect ask("laptop", "FRIEND ann di {keys[2]} di-laptop") == "ERR down"
+    expect ask("phone", "FRIEND ann di {keys[2]} di-phone") == "OK"
+  })
+}
+
 type Voucher = Int where 0 <= it < 2
 type Device = Int where 0 <= it < 3  // They've only used the first before.
 type Step = dials_in(Voucher, Device) | speaks(Voucher) | is_spoken_to(Voucher) | half_hour

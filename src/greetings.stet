@@ -64,6 +64,9 @@ pub fn admit(connection: Connection, greeting: Greeting, setup: Setup) -> (Text,
       caller = Caller.friend(account, name, access_keys.hash(key))
       state.change((draft, tx) => {
         caller.check(draft)
+
+        // Objections need the store's reserve too, so it's only for those with a verdict to give.
+        if friend.has_been_asked(draft, account, name) { tx.allow_when_full() }
         friend.record_sign_in(edit draft, account, name, device, tx.now)
       })
 

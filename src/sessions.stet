@@ -1,4 +1,5 @@
 // Serves a caller who has signed in: it answers their requests, and sends them what's new.
+import error
 import server/listener { Connection }
 import ./access_keys
 import ./attempts { Party }
@@ -17,7 +18,11 @@ unique type Presence { session: Session, side: Party } cleanup hang_up(session)
 fn pick_up(caller: Caller) -> Presence? {
   (key, side) = try caller.as_party()
   presence = Presence { session: Session { key, id: access_keys.generate() }, side }
-  state.change((draft, _) => draft.switchboard.connect(presence.session))
+  state.change((draft, tx) => {
+    tx.allow_when_full()
+    draft.switchboard.connect(presence.session)
+  })
+
   presence
 }
 
@@ -106,7 +111,13 @@ fn deliver_messages(edit connection: Connection, presence: Presence) {
       messages,
       tx.now,
     )
-  )
+  ) catch error.Error { status: 507, .. } {
+    // The store is too full to count these messages, but a friend may still need to give a verdict.
+    state.change((draft, tx) => {
+      tx.allow_when_full()
+      draft.switchboard.remove_oldest(presence.session, messages.size)
+    })
+  }
 }
 
 fn respond(caller: Caller, line: [u8]) -> Text {

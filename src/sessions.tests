@@ -1,6 +1,5 @@
 // Runs requests on the real store, over a disk that has run out of space. A scene's full disk fails
 // every write, but this one lets the store use the space that it has set aside.
-import error
 import system { FakeDisk }
 import server/saved_state
 import ./access_keys { hash }
