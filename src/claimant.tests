@@ -1,5 +1,6 @@
 import tasks
 import server/scenarios
+import ./accounts { Account, Friend }
 import ./scene { ask, enroll_ann, key_in, name_friends, open_claim, with_relay }
 
 with scenarios
@@ -63,4 +64,22 @@ test "an address that tries too many accounts has to wait" {
 
     expect ask("last", "CLAIM ann call me") == "ERR later"
   })
+}
+
+// Enrolling an account again used to reset its count, and stores from then may still be in use.
+test "an account whose count is behind its kept attempts can still be claimed" {
+  friends = ["bob", "cy"].map(name => Friend {
+    name,
+    named: Moment.epoch(),
+    ties: [:household(name)],
+    invitation: none,
+  })
+
+  var state = State {}
+  for number in 1..=3 {
+    state.accounts.put("ann", Account { owner_key: access_keys.hash("owner"), friends })
+    applicant = Applicant { ticket: access_keys.hash("{number}"), contact: "me", source: "here" }
+    expect open_case(edit state, "ann", applicant, Policy {}, Moment.epoch() + 720h)
+      == ("ann", number)
+  }
 }
