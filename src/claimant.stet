@@ -46,6 +46,9 @@ pub fn open_case(
   claimed.attempt_count += 1
   id = (account, claimed.attempt_count)
   state.accounts.put(account, claimed)
+
+  // Whatever the store holds, a new attempt's number is free.
+  prove state.cases.row(id) is none
   state.cases.insert(id, Case { attempt, applicant })
   id
 }
