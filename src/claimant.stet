@@ -44,6 +44,9 @@ pub fn open_case(
   var claimed = state.account(account)
   attempt = attempts.open(claimed, policy, now)
   claimed.attempt_count += 1
+
+  // In an older store, an account that was enrolled again may have attempts beyond its count.
+  while state.cases.has((account, claimed.attempt_count)) { claimed.attempt_count += 1 }
   id = (account, claimed.attempt_count)
   state.accounts.put(account, claimed)
 
