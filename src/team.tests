@@ -107,3 +107,14 @@ test "the report says what each friend counted for, and why" {
       ]
   })
 }
+
+test "the report counts an attempt that the owner stopped by changing friends" {
+  with_relay(() => {
+    _ = gather(["bob elm", "cy oak", "di ash"])
+    _ = open_claim("impostor")
+    expect ask("ann", each("REMOVE bob", "ADD ed yew")).starts_with("OK 1")
+    _ = open_claim("impostor again")
+    expect ask("team", "REPORT ann 2").lines().last()
+      == "history 1 other attempt, 1 stopped by the owner, 0 denied by a friend"
+  })
+}
