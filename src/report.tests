@@ -1,0 +1,83 @@
+import server/saved_state
+import ./access_keys { hash }
+import ./accounts { Account }
+import ./attempts { Party }
+import ./claimant
+import ./owner
+import ./protocol { OwnerRequest }
+import ./state { Applicant }
+import ./support { Policy }
+import ./team
+
+type Step = opens | objects | changes_friends | is_rejected | is_denied | is_approved
+type Steps = List<Step> where it.size <= 12
+
+// Ann's account, and a tally of what the relay has confirmed about it.
+type World {
+  state: State = State {},
+  now: Moment = Moment.epoch(),
+  opened: Int = 0,
+  stopped: Int = 0,
+  denied: Int = 0,
+}
+
+fn World.open(edit self) -> AttemptId {
+  @opened += 1
+  applicant = Applicant { ticket: hash("{@opened}"), contact: "call me", source: "{@opened}" }
+  claimant.open_case(edit @state, "ann", applicant, Policy { half_after: 0s, full_after: 0s }, @now)
+}
+
+fn World.ask_as_owner(edit self, request: OwnerRequest) {
+  var tx = saved_state.fake_tx("", @now)
+  reply = owner.run(edit @state, edit tx, "ann", request)
+  @stopped += reply.words().get(1)?.to_int() else panic("it says how many it stopped")
+}
+
+fn World.approve(edit self, id: AttemptId) {
+  for seat in 0..2 {
+    for to in Party.all { @state.apply(id, :delivered(seat, to), @now) }
+    @state.apply(id, :verdict(seat, :yes), @now)
+  }
+
+  @now += 72h
+  @state.apply(id, :time_passed, @now)
+  var tx = saved_state.fake_tx("", @now)
+  _ = team.run(edit @state, edit tx, "tess", :approve(id, :restore))
+}
+
+fn World.step(edit self, step: Step) {
+  @now += 1s
+  match step {
+    :opens => _ = @open()
+    :objects => @ask_as_owner(:object)
+    :changes_friends => @ask_as_owner(
+      if @state.account("ann").seat_of("di") is none { :add("di", "ash") } else { :remove("di") }
+    )
+    :is_rejected => {
+      id = @open()
+      @state.apply(id, :rejection, @now)
+    }
+    :is_denied => {
+      id = @open()
+      @state.apply(id, :verdict(0, :no), @now)
+      @denied += 1
+    }
+    :is_approved => {
+      id = @open()
+      @approve(id)
+    }
+  }
+}
+
+test "the history agrees with what the owner and the friends were told" (drawn: Steps) {
+  steps: List<Step> = each(drawn, [:opens, :is_approved, :opens, :changes_friends])
+  var world = World {}
+  world.state.accounts.put("ann", Account { owner_key: hash("owner") })
+  for name in ["bob", "cy"] { world.ask_as_owner(:add(name, name)) }
+  for step in steps { world.step(step) }
+
+  id = world.open()
+  history = explain(world.state, id).last() else panic("a report has lines")
+  expect history.words().filter_map(word => word.to_int())
+    == [world.opened - 1, world.stopped, world.denied]
+}
