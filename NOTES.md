@@ -49,6 +49,7 @@
 - An account can be enrolled again, with a new key, only while it has no friends. Its attempts keep
   their numbers, and new ones go on from there.
 - A friend or a claimant has one connection, and a newer one replaces it.
+- A report's history counts an attempt as stopped by the owner if `OBJECT`, `ADD` or `REMOVE` ended it.
 - The team is shown the 100 oldest recommendations, and later ones as it deals with those.
 - Names of accounts, friends, households and devices are 1 to 64 of `a-z 0-9 - _ . @ +`. A message is
   at most 2,000 bytes and a contact 256, with no control characters.

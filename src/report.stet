@@ -1,10 +1,10 @@
 // Explains an attempt to the recovery team. Each line begins with a word that says what it's about.
-import ./attempts { Advice }
+import ./attempts { Advice, Stage }
 import ./notices { describe_stage }
 import ./state { State }
 import ./support { Weight }
 import ./witnesses { Witness, points }
-import ./words { AttemptId }
+import ./words { AttemptId, Name }
 
 pub fn explain(state: State, id: AttemptId) -> List<Text> {
   case = state.case(id)
@@ -71,14 +71,30 @@ table describe_weight(weight: Weight) -> Str {
 
 // An impostor who is found out can try again, so the team is shown how other attempts went.
 fn describe_history(state: State, id: AttemptId) -> Text {
-  var others = 0, objected = 0, denied = 0
+  var others = 0, stopped = 0, denied = 0
+  approvals = approval_times(state, id.0)
   for row in state.cases.all().under(id.0) {
     if row.key() == id { continue }
     attempt = row.value().attempt
     others += 1
-    if attempt.stage is :ended(:objected, _) { objected += 1 }
+    if was_stopped_by_owner(attempt.stage, approvals) { stopped += 1 }
     if attempt.is_disputed() { denied += 1 }
   }
 
-  "{others.with_noun("other attempt", "other attempts")}, {objected} stopped by the owner, {denied} denied by a friend"
+  "{others.with_noun("other attempt", "other attempts")}, {stopped} stopped by the owner, {denied} denied by a friend"
+}
+
+fn approval_times(state: State, account: Name) -> List<Moment> {
+  var times = List<Moment>()
+  for row in state.cases.all().under(account) {
+    if row.value().attempt.stage is :ended(:approved, at) { times.push(at) }
+  }
+
+  times
+}
+
+// An attempt is superseded when the owner changes the friends, or else in the same change as
+// another attempt's approval.
+fn was_stopped_by_owner(stage: Stage, approvals: [Moment]) -> Bool {
+  stage is :ended(:objected, _) or (stage is :ended(:superseded, at) and not approvals.has(at))
 }
