@@ -6,7 +6,7 @@ import ./protocol { ClaimantRequest }
 import ./refusal { Refusal }
 import ./state { Applicant, Case, State }
 import ./support { Policy }
-import ./switchboard { Message }
+import ./switchboard { Message, Switchboard }
 import ./words { AttemptId, Name }
 
 // Attempts run side by side, so that an impostor's can't keep the real owner's from starting.
@@ -16,6 +16,11 @@ const max_open_per_source = 3
 // Returns the reply.
 pub fn run(edit state: State, id: AttemptId, request: ClaimantRequest) -> Text {
   claim every ticket: KeyHash { calls.is_private(old state, state, :claimant(id, ticket)) }
+
+  // What's posted is what the claimant said, on the call that they named.
+  claim before Switchboard.post(_, _, message) {
+    message.attempt == id and request == :say(message.seat, message.text)
+  }
 
   :say(seat, text) = request
   calls.say(edit state, :friend, Message { attempt: id, seat, text })

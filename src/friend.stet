@@ -5,7 +5,7 @@ import ./calls
 import ./protocol { FriendRequest }
 import ./refusal { Refusal }
 import ./state { State }
-import ./switchboard { Message }
+import ./switchboard { Message, Switchboard }
 import ./words { Name }
 
 // Returns the reply.
@@ -27,6 +27,9 @@ pub fn run(
   }
 
   claim if succeeds and request is :verdict(_, _) { State.apply returned _ }
+
+  // What's posted is what the friend said, in the attempt that they named.
+  claim before Switchboard.post(_, _, message) { request == :say(message.attempt.1, message.text) }
   claim every key: KeyHash {
     calls.is_private(old state, state, :friend(account, name, key))
   }
