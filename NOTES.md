@@ -1,12 +1,29 @@
 # Notes
 
 ## Open questions about the spec
-- **What does a friend's "no" do?** The spec only speaks of vouches. Here it isn't a veto, so one
-  spiteful friend can't lock anybody out, but it turns the recommendation from `restore` to
-  `investigate`.
+- **What does a friend's "no" do?** The spec only speaks of vouches. Here it isn't a veto, but it
+  turns the recommendation from `restore` to `investigate`. It only does so in its own attempt: an
+  impostor who tries again while that friend is away can get `restore`, with the `no` only counted in
+  the report's history. It could instead carry over to the account's other attempts.
 - **How does the relay learn of households and devices?** The owner declares them, and a friend's
   client names its device at each sign-in. Nothing attests a device, so friends who collude can hide
-  one that the owner hasn't declared.
+  one that the owner hasn't declared. And a spiteful friend who knows or guesses the others' device
+  names can sign in with each, which joins them all in one circle. Every claim then gets `ERR few`, and
+  a locked-out owner can't undo it. Clients can prevent that by keeping random names to themselves.
+- **Should a link outlast the friend who made it?** If di shares one household with bob and another
+  with cy, removing di makes those two independent at once. The relay could keep di's links.
+- **Should an invitation expire?** None does, and a friend's age counts from `ADD`. So whoever finds two
+  old unused ones, as in the owner's sent mail, can join during an attempt and vouch in full, and the
+  report doesn't show it. Age could count from the first sign-in.
+- **Should the wait go on while the relay is down?** It does, so an outage can use up the owner's time
+  to object, and the team isn't told. The wait could be lengthened by the outage.
+- **How should strangers be held off?** A claim needs no key. Ten addresses can fill an account's 30
+  places for a week, and refill any that the team clears. Behind a TCP proxy, three claims are enough.
+  Nothing limits how fast a claimant writes to a friend, and enough ended attempts fill the relay's
+  memory. The team could instead hand out a code that's needed to claim.
+- **What comes first on a full disk?** Objections share a small reserve with verdicts and the devices
+  of friends who've been asked. About 250 verdicts on the largest account use it up, and then nobody
+  can object, though nothing can be approved either. It could be kept for objections alone.
 - **How much is enough, how recent is recent, and how long is the wait?** The spec gives no numbers,
   so they're flags. README.md has the defaults.
 - **When is it too late to object?** Only once the team has approved. An objection also withdraws a
@@ -52,9 +69,9 @@
 - A report's history counts an attempt as stopped by the owner if `OBJECT`, `ADD` or `REMOVE` ended it.
 - The team is shown the 100 oldest recommendations, and later ones as it deals with those.
 - Names of accounts, friends, households and devices are 1 to 64 of `a-z 0-9 - _ . @ +`. A message is
-  at most 2,000 bytes and a contact 256, with no control characters.
+  at most 2,000 bytes and a contact 256, with no control characters, tabs or marks of text direction.
 - An account has at most 16 friends, with 48 households and devices each. A friend who has 32 can't
-  sign in from a new device.
+  sign in from a new device, and it isn't recorded, even if it's another friend's.
 - An account has at most 30 open attempts, and 3 from one address (or IPv6 /48), which may try 60
   claims an hour. Behind a TCP proxy all claimants share one address. The team can reject attempts to
   make room.
