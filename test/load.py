@@ -74,12 +74,13 @@ with running(FLAGS) as relay:
         connected = timed("recoveries", lambda: list(pool.map(ordinary, range(ACCOUNTS), keys)))
     timed("the largest account", lambda: largest(team))
 
-    # There are more recommendations than the team is shown at once.
+    # There are more recommendations than the team is shown at once. One that ties for the last
+    # place may be pushed out, and shown again later.
     approved = set()
     while len(approved) < ACCOUNTS:
         notice = team.notices.pop(0) if team.notices else team.read_line().removeprefix("* ")
         _, account, attempt, advice = notice.split()
-        if account.startswith("user-") and advice == "restore":
+        if account.startswith("user-") and advice == "restore" and account not in approved:
             team.ask(f"APPROVE {account} {attempt} restore")
             approved.add(account)
 
