@@ -1,7 +1,7 @@
 import tasks
 import server/scenarios
 import ./accounts { Account, Friend }
-import ./scene { ask, enroll_ann, key_in, name_friends, open_claim, with_relay }
+import ./scene { ask, befriend, enroll_ann, name_friends, open_claim, with_relay }
 
 with scenarios
 
@@ -9,7 +9,7 @@ test "a claim is refused if it couldn't succeed" {
   with_relay(() => {
     _ = enroll_ann()
     _ = name_friends(["bob elm", "cy elm"])
-    _ = key_in(ask("ann", "ADD di oak"))
+    befriend("di oak")
     for (line, refusal) in [
       ("CLAIM zed call me", "missing"),
       ("CLAIM ann", "args"),

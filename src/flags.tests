@@ -1,7 +1,7 @@
 // Each flag of the policy, at a value that isn't its default.
 import server/scenarios { close, kill, start }
 import ./scene {
-  ask, enroll_ann, gather, key_in, open_claim, pass, receive, sign_in_team, vouch, with_flags,
+  ask, befriend, enroll_ann, gather, open_claim, pass, receive, sign_in_team, vouch, with_flags,
 }
 
 with scenarios
@@ -48,7 +48,7 @@ test "--half-after and --full-after say how long a new friend counts for less" {
   with_flags("--half-after 1h --full-after 3h", () => {
     _ = enroll_ann()
     for (name, time) in [("bob", 0s), ("cy", 2m), ("di", 118m), ("ed", 2m), ("flo", 59m)] {
-      _ = key_in(ask("ann", "ADD {name} {name}-flat"))
+      befriend("{name} {name}-flat")
       pass(time)
     }
 

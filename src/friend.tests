@@ -1,12 +1,13 @@
 import server/scenarios
-import ./scene { accept_invitation, ask, enroll_ann, name_friends, with_relay }
+import ./scene { accept_invitation, ask, enroll_ann, invite, name_friends, with_relay }
 
 with scenarios
 
 test "an invitation is traded for a key, and is spent once that key is used" {
   with_relay(() => {
     _ = enroll_ann()
-    invitation = copy name_friends(["bob elm", "cy oak"])[0]
+    invitation = invite("bob elm")
+    _ = invite("cy oak")
     lost_key = accept_invitation("bob", invitation)
     key = accept_invitation("bob", invitation)
     expect ask("ann", "FRIENDS").contains("bob invited")
@@ -30,12 +31,10 @@ test "an invitation is traded for a key, and is spent once that key is used" {
 test "friends who have ever dialed in from the same device count as one" {
   with_relay(() => {
     _ = enroll_ann()
-    invitations = name_friends(["bob elm", "cy oak"])
-    (bob_key, cy_key) =
-      (accept_invitation("bob", invitations[0]), accept_invitation("cy", invitations[1]))
-    expect ask("bob", "FRIEND ann bob {bob_key} tablet") == "OK"
-    expect ask("bob again", "FRIEND ann bob {bob_key} phone") == "OK"
-    expect ask("cy", "FRIEND ann cy {cy_key} tablet") == "OK"
+    keys = name_friends(["bob elm", "cy oak"])
+    expect ask("bob's tablet", "FRIEND ann bob {keys[0]} tablet") == "OK"
+    expect ask("bob again", "FRIEND ann bob {keys[0]} phone") == "OK"
+    expect ask("cy's tablet", "FRIEND ann cy {keys[1]} tablet") == "OK"
     expect ask("claimant", "CLAIM ann call me") == "ERR few"
   })
 }
@@ -43,7 +42,7 @@ test "friends who have ever dialed in from the same device count as one" {
 test "a friend can't use so many devices that the owner can't declare one" {
   with_relay(() => {
     _ = enroll_ann()
-    key = accept_invitation("bob", name_friends(["bob elm"])[0])
+    key = accept_invitation("bob", invite("bob elm"))
     for i in 1..32 {
       expect ask("bob {i}", "FRIEND ann bob {key} phone-{i}") == "OK"
     }
@@ -57,10 +56,10 @@ test "a friend can't use so many devices that the owner can't declare one" {
 test "a friend who is removed is signed out, even if the name is used again" {
   with_relay(() => {
     _ = enroll_ann()
-    key = accept_invitation("bob", name_friends(["bob elm"])[0])
+    key = accept_invitation("bob", invite("bob elm"))
     expect ask("bob", "FRIEND ann bob {key} phone") == "OK"
     expect ask("ann", "REMOVE bob") == "OK 0"
-    _ = accept_invitation("bob", name_friends(["bob elm"])[0])
+    _ = accept_invitation("bob", invite("bob elm"))
     expect ask("bob", "VERDICT 1 no") == "ERR denied"
   })
 }

@@ -75,7 +75,7 @@ test "an account that's enrolled again can be claimed while its earlier attempts
     _ = name_friends(["bob elm", "cy oak"])
     _ = open_claim("first")
     for name in ["bob", "cy"] { expect ask("ann", "REMOVE {name}").starts_with("OK") }
-    close("ann")
+    for connection in ["ann", "bob", "cy"] { close(connection) }
 
     _ = enroll_ann()
     _ = name_friends(["bob elm", "cy oak"])

@@ -52,11 +52,27 @@ pub fn enroll_ann() -> Text {
   key
 }
 
-// Has ann name friends, each written as "bob elm", and lets 30 days pass. Returns the invitations.
+// Has ann add a friend, written as "bob elm", and returns the invitation.
+pub fn invite(friend: Str) -> Text { key_in(ask("ann", "ADD {friend}")) }
+
+// Signs a friend in from their own phone, on a connection of their own name.
+pub fn sign_in(name: Str, key: Str) {
+  expect ask(name, "FRIEND ann {name} {key} {name}-phone") == "OK"
+}
+
+// Has ann add a friend, who joins and signs in at once. Returns the friend's key.
+pub fn befriend(friend: Str) -> ignorable Text {
+  (name, _) = friend.cut(' ')
+  key = accept_invitation(name, invite(friend))
+  sign_in(name, key)
+  key
+}
+
+// Befriends each of these, and lets 30 days pass. Returns their keys.
 pub fn name_friends(friends: [Str]) -> List<Text> {
-  invitations = friends.map(friend => key_in(ask("ann", "ADD {friend}")))
+  keys = friends.map(friend => befriend(friend))
   move_clock(720h)
-  invitations
+  keys
 }
 
 // Opens an attempt on ann's account from the named connection, and returns its ticket.
@@ -73,13 +89,7 @@ pub fn accept_invitation(name: Str, invitation: Str) -> Text {
 // Returns the friends' keys.
 pub fn gather(friends: [Str]) -> List<Text> {
   _ = enroll_ann()
-  invitations = name_friends(friends)
-  List.filled_by(friends.size, seat => {
-    (name, _) = friends[seat].cut(' ')
-    key = accept_invitation(name, invitations[seat])
-    expect ask(name, "FRIEND ann {name} {key} {name}-phone") == "OK"
-    key
-  })
+  name_friends(friends)
 }
 
 // Has a friend and the claimant of attempt 1 talk on the given call.

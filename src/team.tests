@@ -1,8 +1,6 @@
 import tasks
 import server/scenarios
-import ./scene {
-  accept_invitation, ask, gather, key_in, open_claim, pass, receive, send, vouch, with_relay,
-}
+import ./scene { ask, befriend, gather, open_claim, pass, receive, send, vouch, with_relay }
 
 with scenarios
 
@@ -66,13 +64,9 @@ test "of an objection and an approval at the same time, exactly one takes effect
 test "the report says what each friend counted for, and why" {
   with_relay(() => {
     _ = gather(["bob elm", "cy oak", "di ash", "ed ash"])
-    for name in ["flo", "gus"] {
-      key = accept_invitation(name, key_in(ask("ann", "ADD {name} {name}-flat")))
-      expect ask(name, "FRIEND ann {name} {key} {name}-phone") == "OK"
-    }
-
+    for name in ["flo", "gus"] { befriend("{name} {name}-flat") }
     pass(168h)
-    _ = key_in(ask("ann", "ADD hal yew"))
+    befriend("hal yew")
     _ = open_claim("claimant")
     vouch("bob", 1)
     vouch("cy", 2)

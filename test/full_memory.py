@@ -9,10 +9,13 @@ os.environ["STET_MEMORY"] = "48M"
 
 
 def enroll(team, account, names):
-    """Returns the account's owner, signed in, and its friends' keys."""
+    """Returns the account's owner, signed in, and the keys of friends who have signed in once."""
     owner = Client(f"OWNER {account} {team.key(f'ENROLL {account}')}")
     invitations = {name: owner.key(f"ADD {name} {name}") for name in names}
-    return owner, [Client(f"JOIN {account} {name} {invitations[name]}").welcome[-1] for name in names]
+    keys = [Client(f"JOIN {account} {name} {invitations[name]}").welcome[-1] for name in names]
+    for name, key in zip(names, keys):
+        Client(f"FRIEND {account} {name} {key} {name[-58:]}-phone")
+    return owner, keys
 
 
 def fill_memory(relay, team):

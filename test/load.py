@@ -86,7 +86,7 @@ with running(FLAGS) as relay:
 
     owner = Client(f"OWNER zed {team.key('ENROLL zed')}")
     for name in ["bob", "cy"]:
-        owner.ask(f"ADD {name} {name}")
+        sign_in(owner, "zed", name, name)
     for _ in range(3):
         Client("CLAIM zed call me")
 
