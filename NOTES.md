@@ -12,9 +12,6 @@
   a locked-out owner can't undo it. Clients can prevent that by keeping random names to themselves.
 - **Should a link outlast the friend who made it?** If di shares one household with bob and another
   with cy, removing di makes those two independent at once. The relay could keep di's links.
-- **Should an invitation expire?** None does, and a friend's age counts from `ADD`. So whoever finds two
-  old unused ones, as in the owner's sent mail, can join during an attempt and vouch in full, and the
-  report doesn't show it. Age could count from the first sign-in.
 - **Should the wait go on while the relay is down?** It does, so an outage can use up the owner's time
   to object, and the team isn't told. The wait could be lengthened by the outage.
 - **How should strangers be held off?** A claim needs no key. Ten addresses can fill an account's 30
@@ -37,7 +34,7 @@
 2. A vouch counts only if that friend and the claimant have each heard from the other in this attempt.
 3. When I object, the recovery stops for good, whatever stage it has reached.
 4. Nothing is recommended until enough independent support has stood for the whole waiting period.
-5. Only friends whom I named before the attempt count, and recent ones count for less.
+5. A friend counts only if they had signed in before the attempt opened, and recent ones count for less.
 6. What a friend and the claimant say reaches only the two of them.
 7. Nobody acts as me, my friend, the claimant or the team without the key.
 
@@ -62,7 +59,13 @@
   called, may give a verdict away. Being called may likewise tell a friend that another declined.
 - A friend's households and devices are only forgotten when the friend is removed. Adding them again
   makes them recent.
-- An invitation works until the key that it was traded for is first used.
+- An invitation works for 7 days, or until the key that it was traded for is first used. That key
+  doesn't expire, though `FRIENDS` says `expired` until it's used. To invite someone afresh, the owner
+  removes and adds them.
+- A friend who hadn't signed in when an attempt opened weighs nothing in it, whatever the flags, and
+  the report says so. Its `named recently` and `named too recently` go by the first sign-in too.
+- In data from before first sign-ins were saved, friends who had signed in count from when they were
+  named, and open attempts keep their weights, even for friends who hadn't.
 - An account can be enrolled again, with a new key, only while it has no friends. Its attempts keep
   their numbers, and new ones go on from there.
 - A friend or a claimant has one connection, and a newer one replaces it.

@@ -1,4 +1,5 @@
 // An account, and the friends whom its owner has named.
+import server/store
 import ./access_keys { KeyHash }
 import ./circles { Circles, Seat, Tie, keeps_ties, max_friends }
 import ./refusal { Refusal }
@@ -8,12 +9,45 @@ import ./words { Name }
 const max_ties = 48
 const max_ties_by_sign_in = 32
 
+const invitation_lasts = 168h
+
 pub data Friend {
   name: Name,
   named: Moment,
   ties: List<Tie>,  // None is ever removed, since that could part friends who are linked.
   invitation: KeyHash?,
   key: KeyHash? = none,
+  joined: Moment? = none,  // When they first signed in, which is what their age counts from.
+}
+
+pub Friend is store.Row {
+  version = 2
+
+  // The first sign-in wasn't saved, so those who had signed in count from when they were named.
+  fn upgrade(take old: FriendV1) -> Friend {
+    Friend {
+      name: old.name,
+      named: old.named,
+      ties: old.ties,
+      invitation: old.invitation,
+      key: old.key,
+      joined: if old.invitation is none { old.named } else { none },
+    }
+  }
+}
+
+data FriendV1 {
+  name: Name,
+  named: Moment,
+  ties: List<Tie>,
+  invitation: KeyHash?,
+  key: KeyHash? = none,
+}
+
+pub FriendV1 is store.Row
+
+pub fn Friend.is_invited(self, now: Moment) -> Bool {
+  @invitation is not none and now - @named < invitation_lasts
 }
 
 pub data Account {
@@ -68,10 +102,10 @@ pub fn Account.declare_tie(edit self, name: Name, tie: Tie) {
 }
 
 // A friend trades the invitation, which the owner has seen, for a key that nobody else has. That
-// can be repeated until the key is used, in case the reply is lost.
-pub fn Account.join(edit self, name: Name, invitation: KeyHash, key: KeyHash) {
+// can be repeated until the key is used or the invitation expires, in case the reply is lost.
+pub fn Account.join(edit self, name: Name, invitation: KeyHash, key: KeyHash, now: Moment) {
   edit friend = @friends[@seat_of(name) else fail Refusal.denied]
-  if friend.invitation != invitation { fail Refusal.denied }
+  if not friend.is_invited(now) or friend.invitation != invitation { fail Refusal.denied }
   friend.key = key
 }
 
@@ -79,12 +113,13 @@ pub fn Account.has_friend_key(self, name: Name, key: KeyHash) -> Bool {
   @friends.any(friend => friend.name == name and friend.key == key)
 }
 
-pub fn Account.record_sign_in(edit self, name: Name, device: Name) {
+pub fn Account.record_sign_in(edit self, name: Name, device: Name, now: Moment) {
   claim if succeeds { @has_tie(name, :device(device)) }
 
   edit friend = @friends[@seat_of(name) else fail Refusal.missing]
   friend.add_tie(:device(device), max_ties_by_sign_in)
   friend.invitation = none
+  if friend.joined is none { friend.joined = now }
 }
 
 fn Friend.add_tie(edit self, tie: Tie, limit: Size) {

@@ -63,7 +63,8 @@ pub fn open(account: Account, policy: Policy, now: Moment) -> Attempt {
       and result.witnesses.size == account.friends.size
       and every seat, witness in result.witnesses {
         witness.name == account.friends[seat].name
-          and witness.weight == policy.weight(account.friends[seat].named, now)
+          and witness.weight == policy.weight(account.friends[seat].joined, now)
+          and witness.had_joined == (account.friends[seat].joined is not none)
           and witness.circle == account.circles().of_seat[seat]
           and witness.call is not :answered(_)
           and not witness.has_heard
@@ -74,8 +75,9 @@ pub fn open(account: Account, policy: Policy, now: Moment) -> Attempt {
   Circles { of_seat, links } = account.circles()
   var friends = List.filled_by(account.friends.size, seat => Witness {
     name: account.friends[seat].name,
-    weight: policy.weight(account.friends[seat].named, now),
+    weight: policy.weight(account.friends[seat].joined, now),
     circle: of_seat[seat],
+    had_joined: account.friends[seat].joined is not none,
   })
 
   if points(friends, :possible) < policy.points_needed() { fail Refusal.few }
@@ -87,7 +89,7 @@ pub fn open(account: Account, policy: Policy, now: Moment) -> Attempt {
 spec fn everyone_of(account: Account, policy: Policy, now: Moment) -> [Voice] {
   range_list(0, account.friends.size).map(seat => Voice {
     circle: account.circles().of_seat[seat],
-    weight: policy.weight(account.friends[seat].named, now),
+    weight: policy.weight(account.friends[seat].joined, now),
   })
 }
 
@@ -221,6 +223,7 @@ pub fn Attempt.apply(edit self, event: Event, now: Moment) {
 
 spec fn follows_from(event: Event, seat: Int, was: Witness, witness: Witness) -> Bool {
   witness.weight == was.weight
+    and witness.had_joined == was.had_joined
     and (witness.circle == was.circle or event is :regrouped(_))
     and (witness.has_heard == was.has_heard or (event is :delivered(at, :friend) and at == seat))
     and (witness.was_heard == was.was_heard or (event is :delivered(at, :claimant) and at == seat))

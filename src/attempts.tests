@@ -12,6 +12,7 @@ fn account_with(households: [Str]) -> Account {
       named: Moment.epoch(),
       ties: [:household(home)],
       invitation: none,
+      joined: Moment.epoch(),
     })
   }
 

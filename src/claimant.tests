@@ -73,6 +73,7 @@ test "an account whose count is behind its kept attempts can still be claimed" {
     named: Moment.epoch(),
     ties: [:household(name)],
     invitation: none,
+    joined: Moment.epoch(),
   })
 
   var state = State {}

@@ -1,6 +1,7 @@
 // What a named friend can do.
 import server/saved_state { Tx }
 import ./access_keys { KeyHash }
+import ./accounts { Friend }
 import ./calls
 import ./protocol { FriendRequest }
 import ./refusal { Refusal }
@@ -51,21 +52,24 @@ pub fn run(
 }
 
 // Returns the friend's new key.
-pub fn join(edit state: State, account: Name, name: Name, invitation: Str) -> Text {
-  // Only the friend whose invitation it is gets a key, and nobody else's changes.
+pub fn join(edit state: State, account: Name, name: Name, invitation: Str, now: Moment) -> Text {
+  // Only the friend whose invitation it is gets a key, within 7 days, and nothing else changes.
   claim if succeeds {
     (old state).accounts.row(account) is some(was)
-      and state.accounts.row(account) is some(now)
-      and now.friends.size == was.friends.size
+      and state.accounts.row(account) is some(kept)
+      and kept.friends.size == was.friends.size
       and every seat, friend in was.friends {
-        now.friends[seat] == friend
-          or (friend.name == name and friend.invitation == access_keys.hash(invitation))
+        kept.friends[seat] == friend
+          or (friend.name == name
+            and friend.invitation == access_keys.hash(invitation)
+            and now - friend.named < 168h
+            and kept.friends[seat] == Friend { ..friend, key: kept.friends[seat].key })
       }
   }
 
   var inviter = state.accounts.get(account) else fail Refusal.denied
   key = access_keys.generate()
-  inviter.join(name, access_keys.hash(invitation), access_keys.hash(key))
+  inviter.join(name, access_keys.hash(invitation), access_keys.hash(key), now)
   state.accounts.put(account, inviter)
   key
 }
@@ -83,7 +87,7 @@ pub fn record_sign_in(edit state: State, account: Name, name: Name, device: Name
 
   before = state.account(account)
   var after = copy before
-  after.record_sign_in(name, device)
+  after.record_sign_in(name, device, now)
   if after == before { return }
 
   state.accounts.put(account, after)

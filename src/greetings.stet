@@ -57,7 +57,7 @@ pub fn admit(connection: Connection, greeting: Greeting, setup: Setup) -> (Text,
     }
     :owner(account, key) => sign_in(:owner(account, access_keys.hash(key)))
     :join(account, name, invitation) => {
-      key = state.change((draft, _) => friend.join(edit draft, account, name, invitation))
+      key = state.change((draft, tx) => friend.join(edit draft, account, name, invitation, tx.now))
       ("OK {key}", none)
     }
     :friend(account, name, key, device) => {

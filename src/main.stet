@@ -33,7 +33,7 @@ data Options is cli.Cli {
   cert: cli.File?,              // a certificate chain in PEM, to serve over TLS
   key: cli.File?,               // that certificate's private key
   needed: FriendsNeeded = 2,    // how many independent friends are enough
-  half_after: Duration = 168h,  // how long a new friend counts for nothing
+  half_after: Duration = 168h,  // how long a friend counts for nothing, from first signing in
   full_after: Duration = 720h,  // how long until a new friend counts in full, and not for half
   patience: Duration = 30m,     // how long a friend has before another is asked as well
   wait: Duration = 72h,         // how long the owner has to object, once there's enough support

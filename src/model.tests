@@ -17,7 +17,7 @@ const friend_count = 6
 const opening = Moment.epoch() + 2_400h
 
 data Person {
-  days_known: Int,
+  days_known: Int,  // How long before the attempt they first signed in, or 0 if they hadn't.
   things: Set<Text>,
   has_listened: Bool = false,
   has_spoken: Bool = false,
@@ -57,9 +57,17 @@ fn World.name_friends(edit self) {
   @state.accounts.put("ann", Account { owner_key: access_keys.hash("key") })
   for seat in 0..friend_count {
     (days_known, home) = (sim.one_of([0, 6, 7, 29, 30, 30, 99, 99]), Sim.below(8))
-    var tx = saved_state.fake_tx("", opening - 24h * days_known)
+    var tx = saved_state.fake_tx("", opening - 2_400h)
     _ = owner.run(edit @state, edit tx, "ann", :add("f{seat}", "home-{home}"))
-    @people.push(Person { days_known, things: Set.of(["household {home}"]) })
+    has_signed_in = Sim.below(10) > 0
+    if has_signed_in {
+      friend.record_sign_in(edit @state, "ann", "f{seat}", "f{seat}", opening - 24h * days_known)
+    }
+
+    @people.push(Person {
+      days_known: if has_signed_in { days_known } else { 0 },
+      things: Set.of(["household {home}"]),
+    })
   }
 }
 

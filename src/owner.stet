@@ -60,17 +60,21 @@ pub fn run(edit state: State, edit tx: Tx, account: Name, request: OwnerRequest)
       state.regroup(account, tx.now)
       "OK"
     }
-    :friends => listing(describe_friends(state.account(account)))
+    :friends => listing(describe_friends(state.account(account), tx.now))
   }
 }
 
-fn describe_friends(account: Account) -> List<Text> {
+fn describe_friends(account: Account, now: Moment) -> List<Text> {
   circles = account.circles()
   List.filled_by(account.friends.size, seat => {
     friend = account.friends[seat]
     circle = account.friends[circles.of_seat[seat]].name
     ties = friend.ties.map(tie => tie.describe()).join(" ")
-    status = if friend.invitation is none { "joined" } else { "invited" }
-    "{friend.name} {status} named {friend.named} circle {circle} {ties}"
+    "{friend.name} {describe_status(friend, now)} named {friend.named} circle {circle} {ties}"
   })
+}
+
+fn describe_status(friend: Friend, now: Moment) -> Text {
+  if friend.joined is some(time) { return "joined {time}" }
+  if friend.is_invited(now) { "invited" } else { "expired" }
 }

@@ -20,7 +20,9 @@ pub fn explain(state: State, id: AttemptId) -> List<Text> {
 
   for seat, friend in friends {
     (counted, reason) = contribution(friends, seat)
-    lines.push("friend {friend.name} {counted} {reason}{describe_weight(friend.weight)}")
+    lines.push(
+      "friend {friend.name} {counted} {reason}{describe_weight(friend.had_joined, friend.weight)}"
+    )
   }
 
   for link in attempt.links {
@@ -63,10 +65,11 @@ fn speaker_for(friends: [Witness], circle: Int) -> Witness {
   vouchers.min_by(friend => -friend.weight) else panic("somebody in this circle vouched")
 }
 
-table describe_weight(weight: Weight) -> Str {
-  0                   => " (named too recently to count)"
-  support.full_weight => ""
-  else                => " (named recently, so counts for half)"
+table describe_weight(had_joined: Bool, weight: Weight) -> Str {
+  false | _                   => " (hadn't signed in when the attempt opened)"
+  true  | 0                   => " (named too recently to count)"
+  true  | support.full_weight => ""
+  true  | _                   => " (named recently, so counts for half)"
 }
 
 // An impostor who is found out can try again, so the team is shown how other attempts went.

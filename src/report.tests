@@ -3,6 +3,7 @@ import ./access_keys { hash }
 import ./accounts { Account }
 import ./attempts { Party }
 import ./claimant
+import ./friend
 import ./owner
 import ./protocol { OwnerRequest }
 import ./state { Applicant }
@@ -73,7 +74,11 @@ test "the history agrees with what the owner and the friends were told" (drawn: 
   steps: List<Step> = each(drawn, [:opens, :is_approved, :opens, :changes_friends])
   var world = World {}
   world.state.accounts.put("ann", Account { owner_key: hash("owner") })
-  for name in ["bob", "cy"] { world.ask_as_owner(:add(name, name)) }
+  for name in ["bob", "cy"] {
+    world.ask_as_owner(:add(name, name))
+    friend.record_sign_in(edit world.state, "ann", name, name, world.now)
+  }
+
   for step in steps { world.step(step) }
 
   id = world.open()

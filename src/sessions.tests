@@ -5,6 +5,7 @@ import server/saved_state
 import ./access_keys { hash }
 import ./accounts { Account }
 import ./claimant
+import ./friend
 import ./state { Applicant }
 import ./support { Policy }
 
@@ -18,6 +19,8 @@ fn save_largest_account() -> Caller {
   state.change((draft, _) => draft.accounts.put("ann", Account { owner_key: hash("owner") }))
   for seat in 0..16 {
     _ = respond(owner, "ADD {longest("{seat}")} {longest("{seat % 2}")}")
+    name = longest("{seat}")
+    state.change((draft, tx) => friend.record_sign_in(edit draft, "ann", name, name, tx.now))
   }
 
   policy = Policy { half_after: 0s, full_after: 0s }

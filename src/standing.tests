@@ -43,7 +43,7 @@ fn World.add(edit self, name: Str) {
 fn World.join(edit self, name: Str) {
   edit entry = @diary.get(name) else panic("they've been added")
   is_good = entry.signed_in is none and @now - entry.added < 168h
-  _ = friend.join(edit @state, "ann", name, entry.invitation) catch e {
+  _ = friend.join(edit @state, "ann", name, entry.invitation, @now) catch e {
     expect e is :denied and not is_good
     return
   }

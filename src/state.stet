@@ -10,7 +10,7 @@ import ./attempts { Attempt, Event }
 import ./circles { Tie }
 import ./refusal { Refusal }
 import ./switchboard { Switchboard }
-import ./witnesses { has_independent_vouches }
+import ./witnesses { Witness, has_independent_vouches }
 import ./words { AttemptId, Contact, Name }
 
 const keep_ended_for = 2_160h  // 90 days

@@ -11,7 +11,7 @@ const gathering: AttemptId = ("ann", 2)
 const recommended: AttemptId = ("ann", 3)
 
 fn friend_named(name: Name, named: Moment) -> Friend {
-  Friend { name, named, ties: [:household(name)], invitation: none, key: hash(name) }
+  Friend { name, named, ties: [:household(name)], invitation: none, key: hash(name), joined: named }
 }
 
 fn State.open(edit self, ticket: Str, at: Moment) -> ignorable AttemptId {
@@ -73,8 +73,11 @@ test "a friend can't lose a tie, be backdated, or be given another key once they
     (Friend { ..friend_named("cy", Moment.epoch()), key: hash("thief") }, false),
     (Friend { ..friend_named("cy", Moment.epoch()), invitation: hash("thief") }, false),
     (friend_named("cy", Moment.epoch() - 1ms), false),
-    (friend_named("di", now - 1ms), false),
-    (friend_named("di", now), true),
+    (Friend { ..friend_named("cy", Moment.epoch()), joined: Moment.epoch() - 1ms }, false),
+    (Friend { ..friend_named("cy", Moment.epoch()), joined: none }, false),
+    (Friend { ..friend_named("di", now - 1ms), joined: none }, false),
+    (Friend { ..friend_named("di", now), joined: now - 1ms }, false),
+    (Friend { ..friend_named("di", now), joined: none }, true),
   ] {
     expect is_fair == is_allowed(state => {
       state.apply_to_open("ann", :supersession, now)

@@ -15,7 +15,7 @@ pub State is saved_state.Stored {
     })
 
     kept_friends_follow =
-      tx.keeps_rule("a friend's ties, date and spent invitation are never undone", friends_follow)
+      tx.keeps_rule("a friend's ties, dates and spent invitation are never undone", friends_follow)
     proved require kept_friends_follow
 
     keys_are_earned = after.accounts.all_changes(before.accounts, (name, _, account) => {
@@ -83,14 +83,22 @@ pub spec fn State.is_valid(self) -> Bool {
 pub spec fn has_friends_of(attempt: Attempt, account: Account) -> Bool {
   attempt.witnesses.size == account.friends.size and every seat, witness in attempt.witnesses {
     witness.name == account.friends[seat].name
-      and witness.weight == attempt.policy.weight(account.friends[seat].named, attempt.opened)
+      and has_weight_of(attempt, witness, account.friends[seat])
       and account.circles().of_seat.get(seat) == witness.circle
   }
 }
 
+// A friend who only signs in once the attempt is open goes on weighing nothing in it.
+spec fn has_weight_of(attempt: Attempt, witness: Witness, friend: Friend) -> Bool {
+  if not witness.had_joined { return witness.weight == 0 }
+  friend.joined is not none
+    and witness.weight == attempt.policy.weight(friend.joined, attempt.opened)
+}
+
 pub proof fn new_state_is_valid() { claim State {}.is_valid() }
 
-// No one household or device can take an account, and nor can friends who were only just named.
+// No one household or device can take an account, and nor can friends who hadn't signed in
+// when the attempt opened, or had only just done so.
 pub proof fn takes_two_unlinked_friends(
   state: State,
   id: AttemptId,
@@ -117,7 +125,9 @@ spec fn has_vouched(attempt: Attempt, seat: Int, friend: Friend) -> Bool {
     and witness.call is :answered(:yes)
     and witness.has_heard
     and witness.was_heard
-    and attempt.opened - friend.named >= attempt.policy.half_after
+    and witness.had_joined
+    and friend.joined is some(joined)
+    and attempt.opened - joined >= attempt.policy.half_after
 }
 
 fn may_become(before: Case?, after: Case?, now: Moment) -> Bool {
@@ -135,13 +145,16 @@ fn Case.is_fresh(self, now: Moment) -> Bool {
     and @attempt.witnesses.all(witness => not witness.has_heard and not witness.was_heard)
 }
 
-// A friend is either named just now, or follows from the one who had that name before.
+// A friend is either named just now, or follows from the one who had that name before. Their first
+// sign-in is never backdated or moved.
 fn may_be_friend(before: Account?, friend: Friend, now: Moment) -> Bool {
-  account = before else return friend.named == now
-  if account.friends.all(was => was.name != friend.name) { return friend.named == now }
+  is_new = friend.named == now and friend.joined is none
+  account = before else return is_new
+  if account.friends.all(was => was.name != friend.name) { return is_new }
   account.friends.any(was => {
     was.name == friend.name
       and was.named == friend.named
+      and (was.joined == friend.joined or (was.joined is none and friend.joined == now))
       and was.ties.all(tie => friend.ties.has(tie))
       and (was.invitation is not none or (friend.invitation is none and friend.key == was.key))
   })

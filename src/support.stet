@@ -13,22 +13,23 @@ pub type FriendsNeeded = Int where 2 <= it <= max_friends
 // The operator's choices. An attempt keeps those that it was opened under.
 pub data Policy {
   friends_needed: FriendsNeeded = 2,  // How many independent friends of full weight are enough.
-  half_after: Duration = 168h,        // A friend who was named more recently counts for nothing.
-  full_after: Duration = 720h,        // One who was named more recently counts for half.
+  half_after: Duration = 168h,        // A friend who joined more recently counts for nothing.
+  full_after: Duration = 720h,        // One who joined more recently counts for half.
   patience: Duration = 30m,           // How long a friend has before another is asked as well.
   wait: Duration = 72h,               // How long the owner has to object, once there's enough.
 }
 
 pub fn Policy.points_needed(self) -> Int { @friends_needed * full_weight }
 
-// The weight of a friend who was named at `named`, in an attempt that opens at `opened`.
-pub fn Policy.weight(self, named: Moment, opened: Moment) -> Weight {
-  claim if opened - named < @half_after { result == 0 }
-  claim if opened - named < @full_after { result <= 50 }
-  claim if opened - named >= @half_after { result >= 50 }
-  claim if opened - named >= @half_after and opened - named >= @full_after { result == 100 }
+// The weight of a friend who first signed in at `joined`, in an attempt that opens at `opened`.
+pub fn Policy.weight(self, joined: Moment?, opened: Moment) -> Weight {
+  claim if joined is none { result == 0 }
+  claim if joined is some(at) and opened - at < @half_after { result == 0 }
+  claim if joined is some(at) and opened - at < @full_after { result <= 50 }
+  claim if joined is some(at) and opened - at >= @half_after { result >= 50 }
+  claim if joined is some(at) and opened - at >= max(@half_after, @full_after) { result == 100 }
 
-  age = opened - named
+  age = opened - (joined else return 0)
   if age < @half_after { 0 } else if age < @full_after { half_weight } else { full_weight }
 }
 

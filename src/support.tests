@@ -1,5 +1,5 @@
 test "a friend counts for nothing for a week, and for half until 30 days have passed" {
-  named = Moment.epoch()
+  joined = Moment.epoch()
   for (age, weight) in [
     (-1h, 0),  // The clock was set back.
     (0s, 0),
@@ -9,7 +9,7 @@ test "a friend counts for nothing for a week, and for half until 30 days have pa
     (720h, 100),
     (876_000h, 100),
   ] {
-    expect Policy {}.weight(named, named + age) == weight
+    expect Policy {}.weight(joined, joined + age) == weight
   }
 }
 

@@ -18,6 +18,7 @@ pub data Witness {
   call: Call = :unasked,
   has_heard: Bool = false,  // Something that the claimant said has reached this friend.
   was_heard: Bool = false,  // Something that this friend said has reached the claimant.
+  had_joined: Bool = true,  // This friend had signed in when the attempt opened.
 }
 
 pub fn Witness.has_conversed(self) -> Bool { @has_heard and @was_heard }
