@@ -1,0 +1,51 @@
+// Time that the relay is down doesn't count toward a wait.
+import time
+import server/scenarios { checkpoint, close, kill, move_clock, start, wait }
+import ./scene {
+  ask, enroll_ann, name_friends, open_claim, pass, receive, send, sign_in_team, vouch, with_flags,
+}
+
+with scenarios
+
+fn date() -> Moment { Moment.from_ms(checkpoint().at) }
+
+data Issued { owner: Text, friends: List<Text> }
+
+// Takes attempt 1 to the start of its wait.
+fn begin_waiting() -> Issued {
+  keys = Issued { owner: enroll_ann(), friends: name_friends(["bob elm", "cy oak"]) }
+  _ = open_claim("claimant")
+  vouch("bob", 1)
+  vouch("cy", 2)
+  keys
+}
+
+// Starts the relay once it has been down for this long, and signs the team in again.
+fn start_after(outage: Duration) {
+  move_clock(outage)
+  start([])
+  close("team")
+  sign_in_team()
+}
+
+fn time_in(line: Str?) -> Moment {
+  expect line is some(text) and text.contains("waiting until ")
+  time.parse(line?.words().last() else "") else panic("it ends with a time")
+}
+
+test "an outage that outlasts the wait leaves the owner the rest of it" {
+  with_flags("--wait 10m", () => {
+    keys = begin_waiting()
+    noon = time_in(receive("ann").last()) - 10m
+    wait(noon + 4m - date())
+    kill()
+    start_after(56m)
+
+    until = time_in(send("laptop", "OWNER ann {keys.owner}").last())
+    expect noon + 66m <= until <= noon + 67m
+    wait(noon + 65m - date())
+    expect ask("team", "APPROVE ann 1 restore") == "ERR early"
+    wait(until - date())
+    expect receive("team") == ["* RECOMMENDED ann 1 restore"]
+  })
+}
