@@ -1,6 +1,8 @@
 // Time that the relay is down doesn't count toward a wait.
 import time
-import server/scenarios { checkpoint, close, kill, move_clock, start, wait }
+import server/scenarios {
+  checkpoint, close, kill, move_clock, power_loss, send_sigterm, start, wait,
+}
 import ./scene {
   ask, enroll_ann, name_friends, open_claim, pass, receive, send, sign_in_team, vouch, with_flags,
 }
@@ -47,5 +49,53 @@ test "an outage that outlasts the wait leaves the owner the rest of it" {
     expect ask("team", "APPROVE ann 1 restore") == "ERR early"
     wait(until - date())
     expect receive("team") == ["* RECOMMENDED ann 1 restore"]
+  })
+}
+
+fn waiting_until(attempt: Int = 1) -> Moment {
+  time_in(ask("team", "REPORT ann {attempt}").lines().first_where(it => it.starts_with("stage ")))
+}
+
+fn expect_recommended_at(until: Moment) {
+  pass(until - date() - 5s)
+  expect ask("team", "APPROVE ann 1 restore") == "ERR early"
+  wait(2s)
+  expect receive("team") == ["* RECOMMENDED ann 1 restore"]
+}
+
+table Span | time: Duration {
+  instant  | 0s
+  seconds  | 25s
+  minutes  | 4m
+  hours    | 11h
+}
+
+type Stop = killed | loses_power | is_stopped
+type Interruption { runs: Span, stop: Stop, is_down: Span }
+type Interruptions = List<Interruption> where it.size <= 4
+
+test "each outage adds its length to the wait, and at most a minute more" (drawn: Interruptions) {
+  with_flags("--wait 50h", () => {
+    _ = begin_waiting()
+    var until = waiting_until()
+    for step in drawn {
+      pass(step.runs.time)
+      expect waiting_until() == until
+      stopped = date()
+      match step.stop {
+        :killed => kill()
+        :loses_power => power_loss()
+        :is_stopped => send_sigterm()
+      }
+
+      move_clock(step.is_down.time * 10)
+      down = date() - stopped
+      start_after(0s)
+      later = waiting_until()
+      expect down <= later - until <= down + 1m
+      until = later
+    }
+
+    expect_recommended_at(until)
   })
 }
