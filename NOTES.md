@@ -12,8 +12,9 @@
   a locked-out owner can't undo it. Clients can prevent that by keeping random names to themselves.
 - **Should a link outlast the friend who made it?** If di shares one household with bob and another
   with cy, removing di makes those two independent at once. The relay could keep di's links.
-- **Should the wait go on while the relay is down?** It does, so an outage can use up the owner's time
-  to object, and the team isn't told. The wait could be lengthened by the outage.
+- **What should an outage add after the disk has been full?** The relay can't then save that it's
+  running, and the next start can't tell that from being down. So all the time since its last saved
+  heartbeat is added. That can be over a minute too much, but is never more than starting again.
 - **How should strangers be held off?** A claim needs no key. Ten addresses can fill an account's 30
   places for a week, and refill any that the team clears. Behind a TCP proxy, three claims are enough.
   Nothing limits how fast a claimant writes to a friend, and enough ended attempts fill the relay's
@@ -33,7 +34,8 @@
    can take my account.
 2. A vouch counts only if that friend and the claimant have each heard from the other in this attempt.
 3. When I object, the recovery stops for good, whatever stage it has reached.
-4. Nothing is recommended until enough independent support has stood for the whole waiting period.
+4. Nothing is recommended until enough independent support has stood for the whole waiting period,
+   with the relay running, so that I can object.
 5. A friend counts only if they had signed in before the attempt opened, and recent ones count for less.
 6. What a friend and the claimant say reaches only the two of them.
 7. Nobody acts as me, my friend, the claimant or the team without the key.
@@ -51,9 +53,16 @@
   message that there's no room to record doesn't count.
 - If support falls short, as when a link comes to light, the attempt goes back to gathering, and the
   wait starts again from the beginning.
+- Time that the relay is down, by a stop or a crash, is added to each wait, with up to a minute more
+  for each outage. Recommendations already made, patience and the 7 days to gather aren't affected.
+- A wait starts again if the relay can't tell how long it was down: with data from before it kept
+  track, or with a clock that's behind its last heartbeat. It never starts from before it first began.
+- Keeping track of outages takes none of the disk's reserve, and nothing is written for it unless an
+  attempt is waiting.
 - An attempt ends if it's short of support 7 days or more after it opened, or as soon as it can't get
   enough. One that couldn't from the start is refused. An ended attempt is forgotten after 90 days.
-- An attempt keeps the flags that it was opened under. Its times follow the machine's clock.
+- An attempt keeps the flags that it was opened under. Its times follow the machine's clock, so a
+  jump forward while the relay runs, or a pause of its process or machine, counts toward a wait.
 - An approval ends the account's other attempts, and signs out the old owner key.
 - A claimant is never told the friends' names or verdicts, though the stage, or another friend's being
   called, may give a verdict away. Being called may likewise tell a friend that another declined.

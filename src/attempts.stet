@@ -5,6 +5,7 @@ import ./accounts { Account }
 import ./circles { Circles, Link, Seat }
 import ./refusal { Refusal }
 import ./support { Policy, Voice }
+import ./uptime { Outage }
 import ./witnesses { Verdict, Witness, follow_up, has_independent_vouches, points }
 
 const time_to_gather = 168h
@@ -43,6 +44,7 @@ pub type Attempt {
   pub readonly witnesses: List<Witness>,  // The account's friends, by seat.
   pub readonly links: List<Link>,
   pub readonly stage: Stage = :gathering,
+  pub readonly delay: Duration = 0s,  // What outages had added to its wait by its last event.
 }
   // Every vouch came after a two-way conversation.
   claim every witness in @witnesses {
@@ -115,7 +117,7 @@ pub fn Attempt.advice(self) -> Advice? {
   if @is_disputed() { :investigate } else { :restore }
 }
 
-pub fn Attempt.apply(edit self, event: Event, now: Moment) {
+pub fn Attempt.apply(edit self, event: Event, now: Moment, outages: [Outage] = []) {
   // **Objections.** One stops an attempt at any stage, and nothing revives an attempt that's ended.
   claim if old @stage is :ended(_, _) {
     fails
@@ -136,19 +138,28 @@ pub fn Attempt.apply(edit self, event: Event, now: Moment) {
     points(@witnesses, :given) < @policy.friends_needed * 100
   }
 
-  claim if event is :time_passed and old @stage is :waiting(since) and now >= since + @policy.wait {
+  claim if event is :time_passed
+      and old @stage is :waiting(since)
+      and now >= since + @policy.wait + max(old @delay, uptime.downtime(outages, since)) {
     succeeds
       and (@stage is :recommended(_) or points(@witnesses, :given) < @policy.friends_needed * 100)
   }
 
-  // No step is skipped, and the wait is never backdated or cut short.
+  // No step is skipped, and the wait is never backdated, cut short or used up by an outage.
   claim if @stage != old @stage {
     match @stage {
       :waiting(since) => since == now
-      :recommended(_) => old @stage is :waiting(since) and now >= since + @policy.wait
+      :recommended(_) => old @stage is :waiting(since)
+        and now >= since + @policy.wait + uptime.downtime(outages, since)
       :ended(:approved, _) => old @stage is :recommended(_) and event is :approval(_)
       :gathering | :ended(_, _) => true
     }
+  }
+
+  // Nothing but an outage in this same wait delays it.
+  claim if succeeds and @stage is :waiting(since) {
+    @delay
+      == if @stage == old @stage { max(old @delay, uptime.downtime(outages, since)) } else { 0s }
   }
 
   // While the support stands, the wait doesn't start again and a recommendation isn't withdrawn.
@@ -217,7 +228,9 @@ pub fn Attempt.apply(edit self, event: Event, now: Moment) {
     }
   }
 
-  @stage = @next_stage(now)
+  next = @next_stage(now, outages)
+  @delay = if next == @stage and next is :waiting(since) { @delay_by(outages, since) } else { 0s }
+  @stage = next
   if @is_open() { follow_up(edit @witnesses, @policy, now) }
 }
 
@@ -280,13 +293,23 @@ pub spec fn why_refused(attempt: Attempt, seat: Seat) -> Refusal {
 
 fn Attempt.end(edit self, ending: Ending, now: Moment) { @stage = :ended(ending, now) }
 
+// Returns when the wait that began at `since` is over.
+pub fn Attempt.wait_end(self, since: Moment, outages: [Outage]) -> Moment {
+  since + @policy.wait + @delay_by(outages, since)
+}
+
+// The timer goes by the saved delay, so that stands even if the clock has since been set back.
+fn Attempt.delay_by(self, outages: [Outage], since: Moment) -> Duration {
+  max(@delay, uptime.downtime(outages, since))
+}
+
 // Support can fall as well as rise, when a vouch is taken back or a link comes to light. If it
 // falls short, the wait starts again from the beginning.
-fn Attempt.next_stage(self, now: Moment) -> Stage {
+fn Attempt.next_stage(self, now: Moment, outages: [Outage]) -> Stage {
   needed = @policy.points_needed()
   has_enough = points(@witnesses, :given) >= needed
   match @stage {
-    :waiting(since) if has_enough => if now >= since + @policy.wait {
+    :waiting(since) if has_enough => if now >= @wait_end(since, outages) {
       :recommended(now)
     } else {
       @stage
@@ -299,12 +322,13 @@ fn Attempt.next_stage(self, now: Moment) -> Stage {
   }
 }
 
-// Returns the next time at which `time_passed` would change something.
+// Returns the next time at which `time_passed` would change something. After an outage, that may
+// only be to save the delay.
 pub fn Attempt.next_deadline(self) -> Moment? {
   // It's never later than the end of the stage, or than a friend's time runs out.
   claim match @stage {
     :gathering => result is some(time) and time <= @opened + 168h
-    :waiting(since) => result is some(time) and time <= since + @policy.wait
+    :waiting(since) => result is some(time) and time <= since + @policy.wait + @delay
     :recommended(_) | :ended(_, _) => true
   }
 
@@ -314,7 +338,7 @@ pub fn Attempt.next_deadline(self) -> Moment? {
 
   var deadlines: List<Moment> = match @stage {
     :gathering => [@opened + time_to_gather]
-    :waiting(since) => [since + @policy.wait]
+    :waiting(since) => [since + @policy.wait + @delay]
     :recommended(_) => []
     :ended(_, _) => return none
   }

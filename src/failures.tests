@@ -1,6 +1,6 @@
 // What the relay has confirmed has to hold through crashes, a bad disk and races.
 import tasks
-import server/scenarios { close, move_clock, power_loss, set_disk_fault, start, wait }
+import server/scenarios { close, move_clock, power_loss, set_disk_fault, start }
 import ./scene { ask, converse, gather, open_claim, pass, team_token, vouch, with_relay }
 
 with scenarios
@@ -74,7 +74,9 @@ test "conversations, vouches and the wait outlast a power failure" {
     power_loss()
     move_clock(72h)
     start([])
-    wait(3s)
+    pass(72h - 1m)
+    expect report().any(line => line.starts_with("stage waiting"))
+    pass(1m)
     expect report().has("stage recommended")
   })
 }

@@ -53,6 +53,9 @@ claim before attempts.open(_, policy, _) {
   }
 }
 
+// Nothing is served, and no timer fires, until the last outage has been noted.
+claim before serve(_, _, _) { timers.note_start returned _ }
+
 // There's no way round the checks of who is calling.
 claim never uses team.run except [requests.answer]
 claim never uses owner.run except [requests.answer]
@@ -115,6 +118,9 @@ fn main() {
   identity = options.load_identity()
   data: Path = options.data?.path() else "data"
   with saved_state.Store = database.open_in(data, saved_state.Options {}) {
-    database.upkeep().run(() => serve(options.listen, setup, identity))
+    database.upkeep().run(() => {
+      timers.note_start()
+      serve(options.listen, setup, identity)
+    })
   }
 }

@@ -21,7 +21,7 @@ pub fn board(state: State, caller: Caller) -> Board {
     :team(_) => team_board(state)
     :owner(account, _) => Map.of(
       state.open_cases(account),
-      ((id, case)) => ("ATTEMPT {id.1}", describe_stage(case.attempt)),
+      ((id, case)) => ("ATTEMPT {id.1}", describe_stage(state, case.attempt)),
     )
     :friend(account, name, _) => friend_board(friend_view(state, account, name))
     :claimant(id, _) => claimant_board(id, claimant_view(state, id))
@@ -83,7 +83,7 @@ data ClaimantView {
 fn claimant_view(state: State, id: AttemptId) -> ClaimantView? {
   claim if state.cases.row(id) is some(case) {
     result is some(view)
-      and view.stage == describe_stage(case.attempt)
+      and view.stage == describe_stage(state, case.attempt)
       and view.is_friend_here.size == case.attempt.witnesses.size
       and every seat, witness in case.attempt.witnesses {
         view.is_friend_here[seat]
@@ -101,7 +101,7 @@ fn claimant_view(state: State, id: AttemptId) -> ClaimantView? {
     state.switchboard.is_connected(calls.key_of(state, id, Seat(seat), :friend))
   })
 
-  ClaimantView { stage: describe_stage(attempt), is_friend_here }
+  ClaimantView { stage: describe_stage(state, attempt), is_friend_here }
 }
 
 fn claimant_board(id: AttemptId, seen: ClaimantView?) -> Board {
@@ -120,10 +120,10 @@ fn describe_presence(is_here: Bool) -> Str {
   if is_here { "here" } else { "away" }
 }
 
-pub fn describe_stage(attempt: Attempt) -> Text {
+pub fn describe_stage(state: State, attempt: Attempt) -> Text {
   match attempt.stage {
     :gathering => "gathering"
-    :waiting(since) => "waiting until {since + attempt.policy.wait}"
+    :waiting(since) => "waiting until {attempt.wait_end(since, state.uptime.outages())}"
     :recommended(_) => "recommended"
     :ended(ending, _) => "ended {ending.name}"
   }

@@ -3,18 +3,24 @@
 // calls this code.
 part of notices
 
-// A claimant may know the attempt's stage and waiting period, which calls are open, and whether the
-// friend on each is connected. So the friends' names, ties, weights and verdicts may all differ.
+// A claimant may know the attempt's stage and when its wait ends, which calls are open, and whether
+// the friend on each is connected. So the friends' names, ties, weights and verdicts may all
+// differ.
 spec fn alike_to_claimant(a: State, b: State, id: AttemptId) -> Bool {
   a.cases.row(id) is some(first)
     and b.cases.row(id) is some(second)
     and first.attempt.stage == second.attempt.stage
-    and first.attempt.policy.wait == second.attempt.policy.wait
+    and wait_end(a, first.attempt) == wait_end(b, second.attempt)
     and first.attempt.witnesses.size == second.attempt.witnesses.size
     and every seat, witness in first.attempt.witnesses {
       is_open(witness) == is_open(second.attempt.witnesses[seat])
         and (not is_open(witness) or is_here(a, id, seat) == is_here(b, id, seat))
     }
+}
+
+spec fn wait_end(state: State, attempt: Attempt) -> Moment? {
+  :waiting(since) = attempt.stage else return none
+  attempt.wait_end(since, state.uptime.outages())
 }
 
 spec fn is_open(witness: Witness) -> Bool { witness.call is :expected(_) | :overdue }

@@ -12,7 +12,7 @@ pub fn explain(state: State, id: AttemptId) -> List<Text> {
   friends = attempt.witnesses
   var lines: List<Text> = [
     "advice {describe_advice(attempt.advice())}",
-    "stage {describe_stage(attempt)}",
+    "stage {describe_stage(state, attempt)}",
     "opened {attempt.opened} from {case.applicant.source}",
     "contact {case.applicant.contact}",
     "support {points(friends, :given)} of the {attempt.policy.points_needed()} points needed",

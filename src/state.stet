@@ -10,6 +10,7 @@ import ./attempts { Attempt, Event }
 import ./circles { Tie }
 import ./refusal { Refusal }
 import ./switchboard { Switchboard }
+import ./uptime { Outage, Uptime }
 import ./witnesses { Witness, has_independent_vouches }
 import ./words { AttemptId, Contact, Name }
 
@@ -25,17 +26,23 @@ pub data Applicant {
 pub data Case { attempt: Attempt, applicant: Applicant }
 
 // Returns what the event makes of this case, or none if it's refused. Only claims call it.
-fn Case.after(self, event: Event, now: Moment) -> Case? {
+fn Case.after(self, event: Event, now: Moment, outages: [Outage]) -> Case? {
   var attempt = copy @attempt
-  attempt.apply(event, now) catch _ { return none }
+  attempt.apply(event, now, outages) catch _ { return none }
   Case { ..self, attempt }
 }
 
-pub data CaseIndexes { open: store.Index<Name>, recommended: store.Index<Moment>, due: store.Due }
+pub data CaseIndexes {
+  open: store.Index<Name>,
+  waiting: store.Index<Moment>,
+  recommended: store.Index<Moment>,
+  due: store.Due,
+}
 
 pub CaseIndexes is store.Indexes<AttemptId, Case> {
   fn add_keys(edit self, id: AttemptId, case: Case) {
     if case.attempt.stage is :ended(_, at) { return @due.add(at + keep_ended_for) }
+    if case.attempt.stage is :waiting(since) { @waiting.add(since) }
     if case.attempt.stage is :recommended(at) { @recommended.add(at) }
     @open.add(id.0)
     @due.add(case.attempt.next_deadline())
@@ -46,6 +53,7 @@ pub type State {
   pub accounts: store.Table<Name, Account> = store.Table(),
   pub cases: store.Table<AttemptId, Case, store.InMemory, CaseIndexes> = store.Table(),
   pub switchboard: Switchboard = Switchboard(),
+  pub uptime: Uptime = Uptime(),
 }
 
 pub State is store.Tables
@@ -83,6 +91,13 @@ pub fn State.open_cases(self, account: Name) -> List<(AttemptId, Case)> {
   @cases.all_with_key(it => it.open, account).to_list()
 }
 
+// Returns when the oldest wait that's under way began.
+pub fn State.oldest_wait(self) -> Moment? {
+  oldest = @cases.all_by(it => it.waiting).limit(1).values()
+  :waiting(since) = (try oldest.first()).attempt.stage else panic("it's indexed as waiting")
+  since
+}
+
 // The row is only written if the event changes it, so that most messages never touch the disk.
 pub fn State.apply(edit self, id: AttemptId, event: Event, now: Moment) {
   // The event reaches this attempt, and nothing else changes.
@@ -92,16 +107,20 @@ pub fn State.apply(edit self, id: AttemptId, event: Event, now: Moment) {
   }
 
   claim if succeeds {
-    (old @cases).row(id) is some(was) and @cases.row(id) == was.after(event, now)
+    (old @cases).row(id) is some(was) and @cases.row(id) == was.after(event, now, @uptime.outages())
   }
 
   claim if fails { identical(self, old self) }
-  claim if (old @cases).row(id) is some(was) and was.after(event, now) is not none { succeeds }
+  claim if (old @cases).row(id) is some(was)
+      and was.after(event, now, @uptime.outages()) is not none {
+    succeeds
+  }
+
   claim if (old self).is_valid() and event is not :regrouped(_) { @is_valid() }
 
   case = @case(id)
   var attempt = copy case.attempt
-  attempt.apply(event, now)
+  attempt.apply(event, now, @uptime.outages())
   if attempt != case.attempt { @cases.put(id, Case { ..case, attempt }) }
 }
 
@@ -112,7 +131,7 @@ pub fn State.apply_to_open(edit self, account: Name, event: Event, now: Moment) 
   claim if succeeds {
     every id: AttemptId {
       if id.0 == account and (old @cases).row(id) is some(was) and was.attempt.is_open() {
-        @cases.row(id) is some(case) and was.after(event, now) == case
+        @cases.row(id) is some(case) and was.after(event, now, @uptime.outages()) == case
       } else {
         identical(@cases.row(id), (old @cases).row(id))
       }
@@ -125,7 +144,7 @@ pub fn State.apply_to_open(edit self, account: Name, event: Event, now: Moment) 
       if ids[..done].has(other) {
         (old @cases).row(other) is some(was)
           and @cases.row(other) is some(case)
-          and was.after(event, now) == case
+          and was.after(event, now, @uptime.outages()) == case
       } else {
         identical(@cases.row(other), (old @cases).row(other))
       }

@@ -21,7 +21,8 @@ pub fn run(edit state: State, edit tx: Tx, member: Str, request: TeamRequest) ->
     :attempts(account) => {
       if not state.accounts.has(account) { fail Refusal.missing }
       listing(
-        state.open_cases(account).map(((id, case)) => "{id.1} {describe_stage(case.attempt)}")
+        state.open_cases(account)
+          .map(((id, case)) => "{id.1} {describe_stage(state, case.attempt)}")
       )
     }
     :report(id) => listing(report.explain(state, id))
