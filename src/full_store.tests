@@ -1,6 +1,6 @@
 // The relay on a disk that has run out of space. test/full_memory.py has one that's out of memory.
-import server/scenarios { close, main_host }
-import ./scene { ask, gather, open_claim, pass, receive, sign_in_team, vouch, with_relay }
+import server/scenarios { close }
+import ./scene { ask, fill_disk, gather, open_claim, pass, receive, vouch, with_relay }
 
 with scenarios
 
@@ -13,13 +13,7 @@ fn recommend_and_fill_disk() -> List<Text> {
   vouch("cy", 2)
   pass(72h)
   _ = open_claim("stranger")
-  main_host().edit_disk(disk => { disk.free_bytes = 0 })
-
-  // The store's file may have some room left at its end.
-  var count = 0
-  while ask("team", "ENROLL user-{count}") != "ERR down" { count += 1 }
-  close("team")
-  sign_in_team()
+  fill_disk()
   keys
 }
 

@@ -1,10 +1,12 @@
 // Time that the relay is down doesn't count toward a wait.
 import time
 import server/scenarios {
-  checkpoint, close, kill, move_clock, power_loss, send_sigterm, start, wait,
+  checkpoint, close, kill, main_host, move_clock, power_loss, send_sigterm, set_disk_fault, start,
+  stored_rows, wait, write_bytes,
 }
 import ./scene {
-  ask, enroll_ann, name_friends, open_claim, pass, receive, send, sign_in_team, vouch, with_flags,
+  ask, enroll_ann, fill_disk, name_friends, open_claim, pass, receive, send, sign_in, sign_in_team,
+  vouch, with_flags,
 }
 
 with scenarios
@@ -97,5 +99,142 @@ test "each outage adds its length to the wait, and at most a minute more" (drawn
     }
 
     expect_recommended_at(until)
+  })
+}
+
+test "after an outage, no verdict or new device brings the recommendation forward" {
+  with_flags("--wait 10m", () => {
+    keys = begin_waiting()
+    kill()
+    start_after(1h)
+    until = waiting_until()
+    expect ask("laptop", "FRIEND ann bob {keys.friends[0]} bob-laptop") == "OK"
+    expect ask("laptop", "VERDICT 1 yes") == "OK"
+    expect waiting_until() == until
+    expect_recommended_at(until)
+  })
+}
+
+test "a wait that begins after an outage isn't lengthened by it, and patience ran on during it" {
+  with_flags("--wait 10m", () => {
+    keys = Issued { owner: enroll_ann(), friends: name_friends(["bob elm", "cy oak", "di ash"]) }
+    _ = open_claim("claimant")
+    vouch("bob", 1)
+    vouch("cy", 2)
+    ticket = open_claim("second")
+    kill()
+    start_after(1h)
+    for connection in ["second", "bob", "di"] { close(connection) }
+    expect ask("second", "RESUME ann 2 {ticket}") == "OK"
+    for (name, seat) in [("bob", 0), ("di", 2)] {
+      sign_in(name, keys.friends[seat])
+      expect ask(name, "SAY 2 Hello") == "OK" and ask("second", "SAY {seat + 1} Hello") == "OK"
+      expect ask(name, "VERDICT 2 yes") == "OK"
+    }
+
+    now = date()
+    expect now + 10m - 1s <= waiting_until(attempt: 2) <= now + 10m
+  })
+}
+
+test "a recommendation outlasts an outage" {
+  with_flags("--wait 10m", () => {
+    _ = begin_waiting()
+    pass(10m)
+    kill()
+    start_after(1h)
+    expect ask("team", "APPROVE ann 1 restore") == "OK"
+  })
+}
+
+test "the wait starts again if the clock went back during the outage" {
+  with_flags("--wait 10h", () => {
+    _ = begin_waiting()
+    pass(4h)
+    kill()
+    start_after(-1h)
+    now = date()
+    expect now + 10h - 1s <= waiting_until() <= now + 10h
+  })
+}
+
+test "whatever fails after an outage, the owner keeps the rest of the wait" {
+  with_flags("--wait 10m", () => {
+    _ = begin_waiting()
+    kill()
+    start_after(1h)
+    until = waiting_until()
+    simulate(() => pass(40s))
+    close("team")
+    sign_in_team()
+    expect waiting_until() >= until
+  })
+}
+
+test "a wait doesn't end while the relay shuts down, when the owner can't dial in" {
+  with_flags("--wait 10m", () => {
+    _ = begin_waiting()
+    until = waiting_until()
+
+    // A client that has stopped reading holds up the shutdown.
+    _ = write_bytes("ann", "FRIENDS\n".repeat(1_000), 0s)
+    pass(until - date() - 5s)
+    send_sigterm()
+    expect date() > until
+    start_after(1h)
+    expect ask("team", "APPROVE ann 1 restore") == "ERR early"
+  })
+}
+
+fn reserve_size() -> Size {
+  main_host().edit_disk(disk => disk.files.get("data/state.room")?.size else panic("it's there"))
+}
+
+test "an outage counts on a full disk, where keeping track takes none of the reserve" {
+  with_flags("--wait 10h", () => {
+    keys = begin_waiting()
+    pass(4h)
+    fill_disk()
+    (rows, reserve) = (stored_rows(), reserve_size())
+    var until = waiting_until()
+    for _ in 0..2 {
+      for _ in 0..3 { pass(1h) }
+      kill()
+      start_after(100h)
+      expect until + 100h <= waiting_until() <= date() + 10h
+      until = waiting_until()
+    }
+
+    expect stored_rows() == rows and reserve_size() >= reserve
+    expect ask("team", "APPROVE ann 1 restore") == "ERR early"
+    if each(true, false) {
+      expect ask("laptop", "OWNER ann {keys.owner}") == "OK" and ask("laptop", "OBJECT") == "OK 1"
+    } else {
+      main_host().edit_disk(disk => { disk.free_bytes = 1 << 30 })
+      pass(2m)
+      expect_recommended_at(until)
+    }
+  })
+}
+
+test "an objection is saved on a full disk, even as a heartbeat is refused" {
+  with_flags("--wait 10h", () => {
+    _ = begin_waiting()
+    fill_disk()
+    move_clock(1m)
+    wait(each(0..12) * 100ms)
+    expect ask("ann", "OBJECT") == "OK 1"
+  })
+}
+
+test "an outage counts, and the owner can sign in, on a disk that refuses every write" {
+  with_flags("--wait 10m", () => {
+    keys = begin_waiting()
+    until = waiting_until()
+    set_disk_fault(:full)
+    pass(1m)
+    kill()
+    start_after(1h)
+    expect time_in(send("laptop", "OWNER ann {keys.owner}").last()) >= until + 1h
   })
 }

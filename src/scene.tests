@@ -1,5 +1,5 @@
 // Helpers for tests that run the real main on a simulated network, disk and clock.
-import server/scenarios { close, move_clock, wait, write_bytes, write_bytes_until }
+import server/scenarios { close, main_host, move_clock, wait, write_bytes, write_bytes_until }
 import ./main
 
 pub const team_token = "a-token-for-the-recovery-team"
@@ -107,4 +107,15 @@ pub fn vouch(name: Str, call: Int) {
 pub fn pass(time: Duration) {
   move_clock(time)
   wait(3s)
+}
+
+// Leaves the store with nothing but its reserve.
+pub fn fill_disk() {
+  main_host().edit_disk(disk => { disk.free_bytes = 0 })
+
+  // The store's file may have some room left at its end.
+  var count = 0
+  while ask("team", "ENROLL user-{count}") != "ERR down" { count += 1 }
+  close("team")
+  sign_in_team()
 }
