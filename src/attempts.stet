@@ -29,7 +29,7 @@ pub type Advice = restore | investigate
 pub type Party = claimant | friend
 
 pub type Event =
-  | time_passed
+  | time_passed(List<Outage>)  // Only this can end a wait, since it says when the relay was down.
   | delivered(seat: Seat, to: Party)  // A message on that friend's call has reached one side.
   | verdict(seat: Seat, verdict: Verdict)
   | regrouped(Circles)
@@ -44,7 +44,7 @@ pub type Attempt {
   pub readonly witnesses: List<Witness>,  // The account's friends, by seat.
   pub readonly links: List<Link>,
   pub readonly stage: Stage = :gathering,
-  pub readonly delay: Duration = 0s,  // What outages had added to its wait by its last event.
+  pub readonly delay: Duration = 0s,  // What outages have added to this wait, as of its last timer.
 }
   // Every vouch came after a two-way conversation.
   claim every witness in @witnesses {
@@ -117,7 +117,7 @@ pub fn Attempt.advice(self) -> Advice? {
   if @is_disputed() { :investigate } else { :restore }
 }
 
-pub fn Attempt.apply(edit self, event: Event, now: Moment, outages: [Outage] = []) {
+pub fn Attempt.apply(edit self, event: Event, now: Moment) {
   // **Objections.** One stops an attempt at any stage, and nothing revives an attempt that's ended.
   claim if old @stage is :ended(_, _) {
     fails
@@ -138,7 +138,7 @@ pub fn Attempt.apply(edit self, event: Event, now: Moment, outages: [Outage] = [
     points(@witnesses, :given) < @policy.friends_needed * 100
   }
 
-  claim if event is :time_passed
+  claim if event is :time_passed(outages)
       and old @stage is :waiting(since)
       and now >= since + @policy.wait + max(old @delay, uptime.downtime(outages, since)) {
     succeeds
@@ -150,6 +150,7 @@ pub fn Attempt.apply(edit self, event: Event, now: Moment, outages: [Outage] = [
     match @stage {
       :waiting(since) => since == now
       :recommended(_) => old @stage is :waiting(since)
+        and event is :time_passed(outages)
         and now >= since + @policy.wait + uptime.downtime(outages, since)
       :ended(:approved, _) => old @stage is :recommended(_) and event is :approval(_)
       :gathering | :ended(_, _) => true
@@ -158,8 +159,11 @@ pub fn Attempt.apply(edit self, event: Event, now: Moment, outages: [Outage] = [
 
   // Nothing but an outage in this same wait delays it.
   claim if succeeds and @stage is :waiting(since) {
-    @delay
-      == if @stage == old @stage { max(old @delay, uptime.downtime(outages, since)) } else { 0s }
+    @delay == match event {
+      _ if @stage != old @stage => 0s
+      :time_passed(outages) => max(old @delay, uptime.downtime(outages, since))
+      else => old @delay
+    }
   }
 
   // While the support stands, the wait doesn't start again and a recommendation isn't withdrawn.
@@ -219,7 +223,7 @@ pub fn Attempt.apply(edit self, event: Event, now: Moment, outages: [Outage] = [
       if (@advice() else fail Refusal.early) != advice { fail Refusal.changed }
       return @end(:approved, now)
     }
-    :time_passed => {}
+    :time_passed(outages) => if @stage is :waiting(since) { @delay = @delay_by(outages, since) }
     :delivered(seat, to) => record_delivery(edit @witnesses, seat, to)
     :verdict(seat, verdict) => record_verdict(edit @witnesses, seat, verdict)
     :regrouped(circles) => {
@@ -228,8 +232,8 @@ pub fn Attempt.apply(edit self, event: Event, now: Moment, outages: [Outage] = [
     }
   }
 
-  next = @next_stage(now, outages)
-  @delay = if next == @stage and next is :waiting(since) { @delay_by(outages, since) } else { 0s }
+  next = @next_stage(event, now)
+  if next != @stage { @delay = 0s }
   @stage = next
   if @is_open() { follow_up(edit @witnesses, @policy, now) }
 }
@@ -271,7 +275,7 @@ pub spec fn is_acceptable(attempt: Attempt, event: Event) -> Bool {
     :verdict(seat, verdict) =>
       attempt.witnesses.get(seat) is some(witness) and may_answer(witness, verdict)
     :approval(advice) => attempt.advice() == advice
-    :time_passed | :regrouped(_) | :objection | :supersession | :rejection => true
+    :time_passed(_) | :regrouped(_) | :objection | :supersession | :rejection => true
   }
 }
 
@@ -294,7 +298,7 @@ pub spec fn why_refused(attempt: Attempt, seat: Seat) -> Refusal {
 fn Attempt.end(edit self, ending: Ending, now: Moment) { @stage = :ended(ending, now) }
 
 // Returns when the wait that began at `since` is over.
-pub fn Attempt.wait_end(self, since: Moment, outages: [Outage]) -> Moment {
+pub fn Attempt.wait_end(self, outages: [Outage], since: Moment) -> Moment {
   since + @policy.wait + @delay_by(outages, since)
 }
 
@@ -305,14 +309,13 @@ fn Attempt.delay_by(self, outages: [Outage], since: Moment) -> Duration {
 
 // Support can fall as well as rise, when a vouch is taken back or a link comes to light. If it
 // falls short, the wait starts again from the beginning.
-fn Attempt.next_stage(self, now: Moment, outages: [Outage]) -> Stage {
+fn Attempt.next_stage(self, event: Event, now: Moment) -> Stage {
   needed = @policy.points_needed()
   has_enough = points(@witnesses, :given) >= needed
   match @stage {
-    :waiting(since) if has_enough => if now >= @wait_end(since, outages) {
-      :recommended(now)
-    } else {
-      @stage
+    :waiting(since) if has_enough => {
+      is_over = event is :time_passed(outages) and now >= @wait_end(outages, since)
+      if is_over { :recommended(now) } else { @stage }
     }
     :recommended(_) if has_enough => @stage
     _ if now >= @opened + time_to_gather => :ended(:lapsed, now)

@@ -35,7 +35,7 @@ fn waiting() -> Attempt {
 
 fn recommended() -> Attempt {
   var attempt = waiting()
-  attempt.apply(:time_passed, start + 72h)
+  attempt.apply(:time_passed([]), start + 72h)
   attempt
 }
 
@@ -57,9 +57,9 @@ test "a vouch needs both sides of a conversation, with that same friend" {
 test "the recommendation comes when the wait is over, and only then can the team approve" {
   var attempt = waiting()
   expect attempt.next_deadline() == start + 72h
-  attempt.apply(:time_passed, start + 72h - 1ms)
+  attempt.apply(:time_passed([]), start + 72h - 1ms)
   expect attempt.apply(:approval(:restore), start + 72h - 1ms) fails :early
-  attempt.apply(:time_passed, start + 72h)
+  attempt.apply(:time_passed([]), start + 72h)
   expect attempt.advice() == :restore and attempt.next_deadline() is none
   attempt.apply(:approval(:restore), start + 999h)
   expect attempt.stage is :ended(:approved, _)
@@ -73,7 +73,7 @@ test "a vouch that's taken back restarts the wait, and the team is told to inves
 
   attempt.vouch(2, start + 150h)
   expect attempt.stage == :waiting(start + 150h)
-  attempt.apply(:time_passed, start + 222h)
+  attempt.apply(:time_passed([]), start + 222h)
   expect attempt.apply(:approval(:restore), start + 222h) fails :changed
   expect attempt.advice() == :investigate
 }

@@ -12,11 +12,12 @@ import ./protocol { Greeting }
 import ./refusal { Refusal }
 import ./state { Applicant, database }
 import ./support { Policy }
+import ./uptime { Outage }
 
 // A claim needs no key, so this slows down anyone who is fishing for accounts.
 const claims = rate.Rate { name: "claims", n: 60, per: 1h }
 
-pub data Setup { team_tokens: config.Tokens, policy: Policy }
+pub data Setup { team_tokens: config.Tokens, policy: Policy, outages: List<Outage> }
 
 // Returns the reply to the greeting, and the caller if the connection is to stay open.
 pub fn admit(connection: Connection, greeting: Greeting, setup: Setup) -> (Text, Caller?) {

@@ -53,9 +53,6 @@ claim before attempts.open(_, policy, _) {
   }
 }
 
-// Nothing is served, and no timer fires, until the last outage has been noted.
-claim before serve(_, _, _) { timers.note_start returned _ }
-
 // There's no way round the checks of who is calling.
 claim never uses team.run except [requests.answer]
 claim never uses owner.run except [requests.answer]
@@ -104,7 +101,7 @@ fn serve(address: net.Address, setup: Setup, identity: tls.Identity?) {
     port => Console.line("listening on {address.line_with_port(port)}"),
     connection => talk.handle_connection(edit connection, setup, identity),
     talk.send_goodbye,
-    background: timers.run,
+    background: () => timers.run(setup.outages),
   )
   if not has_listened { tasks.quit(1) }
 }
@@ -114,12 +111,12 @@ fn serve(address: net.Address, setup: Setup, identity: tls.Identity?) {
 fn main() {
   system.private_file_modes()
   options = cli.read<Options>("vouch")
-  setup = Setup { team_tokens: config.tokens_from_env("TEAM_TOKENS"), policy: options.policy() }
+  team_tokens = config.tokens_from_env("TEAM_TOKENS")
   identity = options.load_identity()
   data: Path = options.data?.path() else "data"
   with saved_state.Store = database.open_in(data, saved_state.Options {}) {
     database.upkeep().run(() => {
-      timers.note_start()
+      setup = Setup { team_tokens, policy: options.policy(), outages: timers.find_outages() }
       serve(options.listen, setup, identity)
     })
   }

@@ -84,7 +84,7 @@ fn World.step(edit self) {
     }
     1 => {
       @now += sim.one_of([1m, 31m, 12h, 36h - 1ms, 36h])
-      @state.apply(("ann", 1), :time_passed, @now)
+      @state.apply(("ann", 1), :time_passed([]), @now)
     }
     2..=12 => {
       to = sim.one_of(Party.all)
@@ -132,7 +132,7 @@ test "support and stages match the model, and an objection is final" {
 
     for _ in 0..Sim.below(300) {
       world.step() catch e { expect e is :closed | :silent }
-      lines = report.explain(world.state, id)
+      lines = report.explain(world.state, id, [])
       if lines.has("stage ended lapsed") { return expect_lapsed(world) }
       expected = world.check(lines)
       if lines.has("stage ended unsupported") { return expect_hopeless(world, lines) }
@@ -145,7 +145,7 @@ test "support and stages match the model, and an objection is final" {
       world.step() catch e { expect e is :ended }
     }
 
-    expect report.explain(world.state, id).has("stage ended objected")
+    expect report.explain(world.state, id, []).has("stage ended objected")
   })
 }
 

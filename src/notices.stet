@@ -9,6 +9,7 @@ import ./callers { Caller }
 import ./calls
 import ./circles { Seat }
 import ./state { Case, State }
+import ./uptime { Outage }
 import ./witnesses { Witness }
 import ./words { AttemptId, Name }
 
@@ -16,15 +17,15 @@ const max_recommendations_shown = 100
 
 pub type Board = Map<Text, Text>
 
-pub fn board(state: State, caller: Caller) -> Board {
+pub fn board(state: State, caller: Caller, outages: [Outage]) -> Board {
   match caller {
     :team(_) => team_board(state)
     :owner(account, _) => Map.of(
       state.open_cases(account),
-      ((id, case)) => ("ATTEMPT {id.1}", describe_stage(state, case.attempt)),
+      ((id, case)) => ("ATTEMPT {id.1}", describe_stage(case.attempt, outages)),
     )
     :friend(account, name, _) => friend_board(friend_view(state, account, name))
-    :claimant(id, _) => claimant_board(id, claimant_view(state, id))
+    :claimant(id, _) => claimant_board(id, claimant_view(state, id, outages))
   }
 }
 
@@ -80,10 +81,10 @@ data ClaimantView {
   is_friend_here: List<Bool?>,  // By seat, and none if that call isn't open.
 }
 
-fn claimant_view(state: State, id: AttemptId) -> ClaimantView? {
+fn claimant_view(state: State, id: AttemptId, outages: [Outage]) -> ClaimantView? {
   claim if state.cases.row(id) is some(case) {
     result is some(view)
-      and view.stage == describe_stage(state, case.attempt)
+      and view.stage == describe_stage(case.attempt, outages)
       and view.is_friend_here.size == case.attempt.witnesses.size
       and every seat, witness in case.attempt.witnesses {
         view.is_friend_here[seat]
@@ -101,7 +102,7 @@ fn claimant_view(state: State, id: AttemptId) -> ClaimantView? {
     state.switchboard.is_connected(calls.key_of(state, id, Seat(seat), :friend))
   })
 
-  ClaimantView { stage: describe_stage(state, attempt), is_friend_here }
+  ClaimantView { stage: describe_stage(attempt, outages), is_friend_here }
 }
 
 fn claimant_board(id: AttemptId, seen: ClaimantView?) -> Board {
@@ -120,10 +121,10 @@ fn describe_presence(is_here: Bool) -> Str {
   if is_here { "here" } else { "away" }
 }
 
-pub fn describe_stage(state: State, attempt: Attempt) -> Text {
+pub fn describe_stage(attempt: Attempt, outages: [Outage]) -> Text {
   match attempt.stage {
     :gathering => "gathering"
-    :waiting(since) => "waiting until {attempt.wait_end(since, state.uptime.outages())}"
+    :waiting(since) => "waiting until {attempt.wait_end(outages, since)}"
     :recommended(_) => "recommended"
     :ended(ending, _) => "ended {ending.name}"
   }

@@ -3,24 +3,20 @@
 // calls this code.
 part of notices
 
-// A claimant may know the attempt's stage and when its wait ends, which calls are open, and whether
-// the friend on each is connected. So the friends' names, ties, weights and verdicts may all
-// differ.
+// A claimant may know the attempt's stage, its waiting period and what outages have added to that,
+// which calls are open, and whether the friend on each is connected. So the friends' names, ties,
+// weights and verdicts may all differ.
 spec fn alike_to_claimant(a: State, b: State, id: AttemptId) -> Bool {
   a.cases.row(id) is some(first)
     and b.cases.row(id) is some(second)
     and first.attempt.stage == second.attempt.stage
-    and wait_end(a, first.attempt) == wait_end(b, second.attempt)
+    and first.attempt.policy.wait == second.attempt.policy.wait
+    and first.attempt.delay == second.attempt.delay
     and first.attempt.witnesses.size == second.attempt.witnesses.size
     and every seat, witness in first.attempt.witnesses {
       is_open(witness) == is_open(second.attempt.witnesses[seat])
         and (not is_open(witness) or is_here(a, id, seat) == is_here(b, id, seat))
     }
-}
-
-spec fn wait_end(state: State, attempt: Attempt) -> Moment? {
-  :waiting(since) = attempt.stage else return none
-  attempt.wait_end(since, state.uptime.outages())
 }
 
 spec fn is_open(witness: Witness) -> Bool { witness.call is :expected(_) | :overdue }
@@ -31,11 +27,17 @@ spec fn is_here(state: State, id: AttemptId, seat: Int) -> Bool {
     and is_connected(state, key)
 }
 
-pub proof fn claimant_gets_the_same_notices(a: State, b: State, id: AttemptId, ticket: KeyHash) {
+pub proof fn claimant_gets_the_same_notices(
+  a: State,
+  b: State,
+  id: AttemptId,
+  ticket: KeyHash,
+  outages: [Outage],
+) {
   require alike_to_claimant(a, b, id)
 
   spec caller = Caller.claimant(id, ticket)
-  claim if board(a, caller) returns first and board(b, caller) returns second {
+  claim if board(a, caller, outages) returns first and board(b, caller, outages) returns second {
     identical(first, second)
   }
 }
@@ -71,11 +73,12 @@ pub proof fn friend_gets_the_same_notices(
   account: Name,
   name: Name,
   key: KeyHash,
+  outages: [Outage],
 ) {
   spec caller = Caller.friend(account, name, key)
   claim if alike_to_friend(a, b, a.open_cases(account), b.open_cases(account), name)
-      and board(a, caller) returns first
-      and board(b, caller) returns second {
+      and board(a, caller, outages) returns first
+      and board(b, caller, outages) returns second {
     identical(first, second)
   }
 }

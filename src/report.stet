@@ -3,16 +3,17 @@ import ./attempts { Advice, Stage }
 import ./notices { describe_stage }
 import ./state { State }
 import ./support { Weight }
+import ./uptime { Outage }
 import ./witnesses { Witness, points }
 import ./words { AttemptId, Name }
 
-pub fn explain(state: State, id: AttemptId) -> List<Text> {
+pub fn explain(state: State, id: AttemptId, outages: [Outage]) -> List<Text> {
   case = state.case(id)
   attempt = case.attempt
   friends = attempt.witnesses
   var lines: List<Text> = [
     "advice {describe_advice(attempt.advice())}",
-    "stage {describe_stage(state, attempt)}",
+    "stage {describe_stage(attempt, outages)}",
     "opened {attempt.opened} from {case.applicant.source}",
     "contact {case.applicant.contact}",
     "support {points(friends, :given)} of the {attempt.policy.points_needed()} points needed",

@@ -41,9 +41,9 @@ fn World.approve(edit self, id: AttemptId) {
   }
 
   @now += 72h
-  @state.apply(id, :time_passed, @now)
+  @state.apply(id, :time_passed([]), @now)
   var tx = saved_state.fake_tx("", @now)
-  _ = team.run(edit @state, edit tx, "tess", :approve(id, :restore))
+  _ = team.run(edit @state, edit tx, "tess", :approve(id, :restore), [])
 }
 
 fn World.step(edit self, step: Step) {
@@ -82,7 +82,7 @@ test "the history agrees with what the owner and the friends were told" (drawn: 
   for step in steps { world.step(step) }
 
   id = world.open()
-  history = explain(world.state, id).last() else panic("a report has lines")
+  history = explain(world.state, id, []).last() else panic("a report has lines")
   expect history.words().filter_map(word => word.to_int())
     == [world.opened - 1, world.stopped, world.denied]
 }

@@ -11,6 +11,7 @@ import ./refusal { Refusal }
 import ./requests
 import ./state { State, database }
 import ./switchboard { Session, Switchboard }
+import ./uptime { Outage }
 
 // Friends and claimants have a place on the switchboard for as long as they're connected.
 unique type Presence { session: Session, side: Party } cleanup hang_up(session)
@@ -35,10 +36,10 @@ fn hang_up(session: Session) {
   }
 }
 
-pub fn serve(edit connection: Connection, caller: Caller, welcome: Str) {
+pub fn serve(edit connection: Connection, caller: Caller, welcome: Str, outages: [Outage]) {
   // Notices are only worked out for this caller, and only while their key is good.
-  claim before notices.board(saved, reader) { reader == caller and has_key(caller, saved) }
-  claim before requests.answer(_, _, asker, _) { asker == caller }
+  claim before notices.board(saved, reader, _) { reader == caller and has_key(caller, saved) }
+  claim before requests.answer(_, _, asker, _, _) { asker == caller }
 
   // Only this caller's own inbox is read out to them.
   claim before deliver_messages(_, present) {
@@ -53,19 +54,19 @@ pub fn serve(edit connection: Connection, caller: Caller, welcome: Str) {
   connection.send("{welcome}\n")
   var shown = Board()
   loop {
-    is_last = send_notices(edit connection, caller, edit shown)
+    is_last = send_notices(edit connection, caller, edit shown, outages)
     if presence is some(present) { deliver_messages(edit connection, present) }
     if is_last { return }
 
     news = database.watch(saved => {
       not caller.is_valid(saved)
-        or notices.board(saved, caller) != shown
+        or notices.board(saved, caller, outages) != shown
         or (presence is some(present) and saved.switchboard.undelivered(present.session) != [])
     })
 
     connection.mark_idle()
     line = connection.read_line_or(max_line_size, news.key, () => news.is_due()) else continue
-    reply = respond(caller, line) catch Refusal(reason) {
+    reply = respond(caller, line, outages) catch Refusal(reason) {
       if reason is :denied { fail reason }
       "ERR {reason.name}"
     }
@@ -75,10 +76,15 @@ pub fn serve(edit connection: Connection, caller: Caller, welcome: Str) {
 }
 
 // Returns true if there will be no more.
-fn send_notices(edit connection: Connection, caller: Caller, edit shown: Board) -> Bool {
+fn send_notices(
+  edit connection: Connection,
+  caller: Caller,
+  edit shown: Board,
+  outages: [Outage],
+) -> Bool {
   saved = database.state()
   caller.check(saved)
-  current = notices.board(saved, caller)
+  current = notices.board(saved, caller, outages)
   is_last = caller.is_finished(saved)
   connection.send(notices.changes(shown, current))
   shown = current
@@ -120,7 +126,7 @@ fn deliver_messages(edit connection: Connection, presence: Presence) {
   }
 }
 
-fn respond(caller: Caller, line: [u8]) -> Text {
+fn respond(caller: Caller, line: [u8], outages: [Outage]) -> Text {
   request = text_of(line)
-  state.change((draft, tx) => requests.answer(edit draft, edit tx, caller, request))
+  state.change((draft, tx) => requests.answer(edit draft, edit tx, caller, request, outages))
 }

@@ -10,7 +10,7 @@ import ./attempts { Attempt, Event }
 import ./circles { Tie }
 import ./refusal { Refusal }
 import ./switchboard { Switchboard }
-import ./uptime { Outage, Uptime }
+import ./uptime { Uptime }
 import ./witnesses { Witness, has_independent_vouches }
 import ./words { AttemptId, Contact, Name }
 
@@ -26,9 +26,9 @@ pub data Applicant {
 pub data Case { attempt: Attempt, applicant: Applicant }
 
 // Returns what the event makes of this case, or none if it's refused. Only claims call it.
-fn Case.after(self, event: Event, now: Moment, outages: [Outage]) -> Case? {
+fn Case.after(self, event: Event, now: Moment) -> Case? {
   var attempt = copy @attempt
-  attempt.apply(event, now, outages) catch _ { return none }
+  attempt.apply(event, now) catch _ { return none }
   Case { ..self, attempt }
 }
 
@@ -107,20 +107,16 @@ pub fn State.apply(edit self, id: AttemptId, event: Event, now: Moment) {
   }
 
   claim if succeeds {
-    (old @cases).row(id) is some(was) and @cases.row(id) == was.after(event, now, @uptime.outages())
+    (old @cases).row(id) is some(was) and @cases.row(id) == was.after(event, now)
   }
 
   claim if fails { identical(self, old self) }
-  claim if (old @cases).row(id) is some(was)
-      and was.after(event, now, @uptime.outages()) is not none {
-    succeeds
-  }
-
+  claim if (old @cases).row(id) is some(was) and was.after(event, now) is not none { succeeds }
   claim if (old self).is_valid() and event is not :regrouped(_) { @is_valid() }
 
   case = @case(id)
   var attempt = copy case.attempt
-  attempt.apply(event, now, @uptime.outages())
+  attempt.apply(event, now)
   if attempt != case.attempt { @cases.put(id, Case { ..case, attempt }) }
 }
 
@@ -131,7 +127,7 @@ pub fn State.apply_to_open(edit self, account: Name, event: Event, now: Moment) 
   claim if succeeds {
     every id: AttemptId {
       if id.0 == account and (old @cases).row(id) is some(was) and was.attempt.is_open() {
-        @cases.row(id) is some(case) and was.after(event, now, @uptime.outages()) == case
+        @cases.row(id) is some(case) and was.after(event, now) == case
       } else {
         identical(@cases.row(id), (old @cases).row(id))
       }
@@ -144,7 +140,7 @@ pub fn State.apply_to_open(edit self, account: Name, event: Event, now: Moment) 
       if ids[..done].has(other) {
         (old @cases).row(other) is some(was)
           and @cases.row(other) is some(case)
-          and was.after(event, now, @uptime.outages()) == case
+          and was.after(event, now) == case
       } else {
         identical(@cases.row(other), (old @cases).row(other))
       }

@@ -32,7 +32,7 @@ fn sample() -> State {
     state.apply(recommended, :verdict(seat, :yes), start)
   }
 
-  state.apply(recommended, :time_passed, now)
+  state.apply(recommended, :time_passed([]), now)
   state
 }
 

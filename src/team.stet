@@ -8,10 +8,17 @@ import ./protocol { TeamRequest, listing }
 import ./refusal { Refusal }
 import ./report
 import ./state { State }
+import ./uptime { Outage }
 import ./words { AttemptId, Name }
 
 // Returns the reply.
-pub fn run(edit state: State, edit tx: Tx, member: Str, request: TeamRequest) -> Text {
+pub fn run(
+  edit state: State,
+  edit tx: Tx,
+  member: Str,
+  request: TeamRequest,
+  outages: [Outage],
+) -> Text {
   claim before State.apply(_, _, event, _) { event is :approval(_) | :rejection | :supersession }
   claim if succeeds { state.may_follow(old state, tx.now) }
   claim if succeeds and (old state).is_valid() { state.is_valid() }
@@ -22,10 +29,10 @@ pub fn run(edit state: State, edit tx: Tx, member: Str, request: TeamRequest) ->
       if not state.accounts.has(account) { fail Refusal.missing }
       listing(
         state.open_cases(account)
-          .map(((id, case)) => "{id.1} {describe_stage(state, case.attempt)}")
+          .map(((id, case)) => "{id.1} {describe_stage(case.attempt, outages)}")
       )
     }
-    :report(id) => listing(report.explain(state, id))
+    :report(id) => listing(report.explain(state, id, outages))
     :approve(id, advice) => {
       approve(edit state, id, advice, tx.now)
       tx.log_after_commit("{member} approved attempt {id.1} on {id.0}")
