@@ -92,15 +92,15 @@ pub fn gather(friends: [Str]) -> List<Text> {
   name_friends(friends)
 }
 
-// Has a friend and the claimant of attempt 1 talk on the given call.
-pub fn converse(name: Str, call: Int) {
-  expect ask(name, "SAY 1 Where did we meet?") == "OK"
+// Has a friend and the claimant talk on the given call.
+pub fn converse(name: Str, call: Int, attempt: Int = 1) {
+  expect ask(name, "SAY {attempt} Where did we meet?") == "OK"
   expect ask("claimant", "SAY {call} On the night ferry.") == "OK"
 }
 
-pub fn vouch(name: Str, call: Int) {
-  converse(name, call)
-  expect ask(name, "VERDICT 1 yes") == "OK"
+pub fn vouch(name: Str, call: Int, attempt: Int = 1) {
+  converse(name, call, attempt)
+  expect ask(name, "VERDICT {attempt} yes") == "OK"
 }
 
 // Moves the date on, and gives the relay time to notice.
