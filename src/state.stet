@@ -77,6 +77,15 @@ pub spec fn State.has_tie(self, account: Name, friend: Name, tie: Tie) -> Bool {
 
 pub fn State.case(self, id: AttemptId) -> Case { @cases.get(id) else fail Refusal.missing }
 
+// Whether a friend said no in any of the account's attempts that the relay still keeps.
+pub spec fn State.keeps_a_no(self, account: Name) -> Bool {
+  any id: AttemptId {
+    id.0 == account
+      and @cases.row(id) is some(case)
+      and any witness in case.attempt.witnesses { witness.call is :answered(:no) }
+  }
+}
+
 pub fn State.open_cases(self, account: Name) -> List<(AttemptId, Case)> {
   claim every (id, case) in result {
     id.0 == account and @cases.row(id) == case and case.attempt.is_open()

@@ -55,6 +55,9 @@ fn approve(edit state: State, id: AttemptId, advice: Advice, now: Moment) {
       and state.accounts.row(id.0)?.owner_key == was.applicant.ticket
   }
 
+  // An account is never handed over as "restore" while a friend's "no" is kept.
+  claim if succeeds and advice is :restore { not (old state).keeps_a_no(id.0) }
+
   claim if succeeds { state.may_follow(old state, now) }
   claim if succeeds and (old state).is_valid() { state.is_valid() }
 
