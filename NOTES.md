@@ -1,10 +1,6 @@
 # Notes
 
 ## Open questions about the spec
-- **What does a friend's "no" do?** The spec only speaks of vouches. Here it isn't a veto, but it
-  turns the recommendation from `restore` to `investigate`. It only does so in its own attempt: an
-  impostor who tries again while that friend is away can get `restore`, with the `no` only counted in
-  the report's history. It could instead carry over to the account's other attempts.
 - **How does the relay learn of households and devices?** The owner declares them, and a friend's
   client names its device at each sign-in. Nothing attests a device, so friends who collude can hide
   one that the owner hasn't declared. And a spiteful friend who knows or guesses the others' device
@@ -39,6 +35,8 @@
 5. A friend counts only if they had signed in before the attempt opened, and recent ones count for less.
 6. What a friend and the claimant say reaches only the two of them.
 7. Nobody acts as me, my friend, the claimant or the team without the key.
+8. The team is never advised `restore` while the relay keeps an attempt on my account in which a
+   friend said no.
 
 ## Other rules
 - The relay asks just enough friends to make up the shortfall. It picks the one who would add the
@@ -48,6 +46,11 @@
   it's refused while they're away, and may be lost if they hang up. A call holds 16 undelivered ones.
 - A friend can take back a `yes` until the attempt ends, and turn `unsure` into `no`. Neither `no`
   nor `unsure` can become `yes`.
+- A `no` isn't a veto. It makes the advice `investigate` in all of the account's attempts, even those
+  already recommended, until its own is forgotten, and even if that friend is removed. It changes
+  nothing else in them, and claimants and friends aren't told.
+- Just before `history`, a report has `denied by NAME in attempt N` for each friend who said no in
+  another kept attempt, in order of name. N is the highest such attempt.
 - When the disk or memory is full, the owner can still object, and friends can still sign in and give
   verdicts. Only a friend who has been asked in an open attempt can then use a new device, and a
   message that there's no room to record doesn't count.

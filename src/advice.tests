@@ -3,14 +3,14 @@
 import server/saved_state
 import ./access_keys { hash }
 import ./accounts { Account }
-import ./attempts { Advice, Party }
+import ./attempts { Party }
 import ./claimant
 import ./friend
 import ./notices
 import ./owner
 import ./protocol { OwnerRequest }
 import ./report
-import ./state { Applicant, State }
+import ./state { Advice, Applicant, State }
 import ./support { Policy }
 import ./team
 import ./words { AttemptId }

@@ -24,8 +24,6 @@ pub type Stage =
   | recommended(at: Moment)
   | ended(Ending, at: Moment)
 
-pub type Advice = restore | investigate
-
 pub type Party = claimant | friend
 
 pub type Event =
@@ -35,7 +33,7 @@ pub type Event =
   | regrouped(Circles)
   | objection
   | supersession
-  | approval(Advice)  // This has the advice that the team read, in case it has changed since.
+  | approval
   | rejection
 
 pub type Attempt {
@@ -106,17 +104,6 @@ pub fn Attempt.is_disputed(self) -> Bool {
   @witnesses.any(witness => witness.call is :answered(:no))
 }
 
-// A friend's "no" isn't a veto, but the team is told to look into it.
-pub fn Attempt.advice(self) -> Advice? {
-  claim (result is not none) == (@stage is :recommended(_))
-  claim if result is some(advice) {
-    (advice is :investigate) == any witness in @witnesses { witness.call is :answered(:no) }
-  }
-
-  if @stage is not :recommended(_) { return none }
-  if @is_disputed() { :investigate } else { :restore }
-}
-
 pub fn Attempt.apply(edit self, event: Event, now: Moment) {
   // **Objections.** One stops an attempt at any stage, and nothing revives an attempt that's ended.
   claim if old @stage is :ended(_, _) {
@@ -152,7 +139,7 @@ pub fn Attempt.apply(edit self, event: Event, now: Moment) {
       :recommended(_) => old @stage is :waiting(since)
         and event is :time_passed(outages)
         and now >= since + @policy.wait + uptime.downtime(outages, since)
-      :ended(:approved, _) => old @stage is :recommended(_) and event is :approval(_)
+      :ended(:approved, _) => old @stage is :recommended(_) and event is :approval
       :gathering | :ended(_, _) => true
     }
   }
@@ -181,7 +168,7 @@ pub fn Attempt.apply(edit self, event: Event, now: Moment) {
       :objected => event is :objection
       :superseded => event is :supersession
       :rejected => event is :rejection
-      :approved => event is :approval(_)
+      :approved => event is :approval
       :lapsed => now >= @opened + 168h
       :unsupported => points(@witnesses, :possible) < @policy.friends_needed * 100
     }
@@ -219,8 +206,8 @@ pub fn Attempt.apply(edit self, event: Event, now: Moment) {
     :objection => return @end(:objected, now)
     :supersession => return @end(:superseded, now)
     :rejection => return @end(:rejected, now)
-    :approval(advice) => {
-      if (@advice() else fail Refusal.early) != advice { fail Refusal.changed }
+    :approval => {
+      if @stage is not :recommended(_) { fail Refusal.early }
       return @end(:approved, now)
     }
     :time_passed(outages) => if @stage is :waiting(since) { @delay = @delay_by(outages, since) }
@@ -264,7 +251,7 @@ spec fn keeps_record(event: Event, seat: Int, was: Witness, witness: Witness) ->
 }
 
 spec fn is_decision(event: Event) -> Bool {
-  event is :objection | :supersession | :rejection | :approval(_)
+  event is :objection | :supersession | :rejection | :approval
 }
 
 // Whether an open attempt has to accept this event.
@@ -274,7 +261,7 @@ pub spec fn is_acceptable(attempt: Attempt, event: Event) -> Bool {
       attempt.witnesses.get(seat) is some(witness) and witness.call is :expected(_) | :overdue
     :verdict(seat, verdict) =>
       attempt.witnesses.get(seat) is some(witness) and may_answer(witness, verdict)
-    :approval(advice) => attempt.advice() == advice
+    :approval => attempt.stage is :recommended(_)
     :time_passed(_) | :regrouped(_) | :objection | :supersession | :rejection => true
   }
 }

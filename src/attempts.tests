@@ -58,14 +58,14 @@ test "the recommendation comes when the wait is over, and only then can the team
   var attempt = waiting()
   expect attempt.next_deadline() == start + 72h
   attempt.apply(:time_passed([]), start + 72h - 1ms)
-  expect attempt.apply(:approval(:restore), start + 72h - 1ms) fails :early
+  expect attempt.apply(:approval, start + 72h - 1ms) fails :early
   attempt.apply(:time_passed([]), start + 72h)
-  expect attempt.advice() == :restore and attempt.next_deadline() is none
-  attempt.apply(:approval(:restore), start + 999h)
+  expect attempt.stage is :recommended(_) and attempt.next_deadline() is none
+  attempt.apply(:approval, start + 999h)
   expect attempt.stage is :ended(:approved, _)
 }
 
-test "a vouch that's taken back restarts the wait, and the team is told to investigate" {
+test "a vouch that's taken back restarts the wait, and the no is remembered" {
   var attempt = each(waiting(), recommended())
   attempt.apply(:verdict(0, :no), start + 72h)
   expect attempt.stage is :gathering
@@ -74,8 +74,7 @@ test "a vouch that's taken back restarts the wait, and the team is told to inves
   attempt.vouch(2, start + 150h)
   expect attempt.stage == :waiting(start + 150h)
   attempt.apply(:time_passed([]), start + 222h)
-  expect attempt.apply(:approval(:restore), start + 222h) fails :changed
-  expect attempt.advice() == :investigate
+  expect attempt.stage is :recommended(_) and attempt.is_disputed()
 }
 
 test "a link that comes to light between two who vouched has another friend asked" {

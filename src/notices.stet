@@ -34,7 +34,7 @@ fn team_board(state: State) -> Board {
   var statuses = Board()
   for row in state.cases.all_by(it => it.recommended).limit(max_recommendations_shown) {
     (account, number) = row.key()
-    advice = row.value().attempt.advice() else panic("a recommended attempt has advice")
+    advice = state.advice((account, number)) else panic("a recommended attempt has advice")
     statuses["RECOMMENDED {account} {number}"] = advice.name
   }
 

@@ -1,7 +1,7 @@
 // Parses the lines that clients send. README.md lists them.
-import ./attempts { Advice }
 import ./circles { Seat, Tie }
 import ./refusal { Refusal }
+import ./state { Advice }
 import ./witnesses { Verdict }
 import ./words { AttemptId, Contact, Name, Speech }
 

@@ -1,7 +1,7 @@
 // Explains an attempt to the recovery team. Each line begins with a word that says what it's about.
-import ./attempts { Advice, Stage }
+import ./attempts { Stage }
 import ./notices { describe_stage }
-import ./state { State }
+import ./state { Advice, State }
 import ./support { Weight }
 import ./uptime { Outage }
 import ./witnesses { Witness, points }
@@ -12,7 +12,7 @@ pub fn explain(state: State, id: AttemptId, outages: [Outage]) -> List<Text> {
   attempt = case.attempt
   friends = attempt.witnesses
   var lines: List<Text> = [
-    "advice {describe_advice(attempt.advice())}",
+    "advice {describe_advice(state.advice(id))}",
     "stage {describe_stage(attempt, outages)}",
     "opened {attempt.opened} from {case.applicant.source}",
     "contact {case.applicant.contact}",
@@ -32,6 +32,7 @@ pub fn explain(state: State, id: AttemptId, outages: [Outage]) -> List<Text> {
     )
   }
 
+  lines.append(describe_denials(state, id))
   lines.push("history {describe_history(state, id)}")
   lines
 }
@@ -71,6 +72,19 @@ table describe_weight(had_joined: Bool, weight: Weight) -> Str {
   true  | 0                   => " (named too recently to count)"
   true  | support.full_weight => ""
   true  | _                   => " (named recently, so counts for half)"
+}
+
+// Names each friend who said no in another attempt, with the highest such attempt.
+fn describe_denials(state: State, id: AttemptId) -> List<Text> {
+  var highest = Map<Name, Int>()
+  for row in state.cases.all_with_key(it => it.disputed, id.0) {
+    if row.key() == id { continue }
+    for friend in row.value().attempt.witnesses {
+      if friend.call is :answered(:no) { highest[friend.name] = row.key().1 }
+    }
+  }
+
+  highest.keys().sorted().map(name => "denied by {name} in attempt {highest[name]}")
 }
 
 // An impostor who is found out can try again, so the team is shown how other attempts went.

@@ -43,7 +43,8 @@ fn World.approve(edit self, id: AttemptId) {
   @now += 72h
   @state.apply(id, :time_passed([]), @now)
   var tx = saved_state.fake_tx("", @now)
-  _ = team.run(edit @state, edit tx, "tess", :approve(id, :restore), [])
+  advice = if @denied > 0 { Advice.investigate } else { Advice.restore }
+  _ = team.run(edit @state, edit tx, "tess", :approve(id, advice), [])
 }
 
 fn World.step(edit self, step: Step) {

@@ -16,6 +16,8 @@ import ./words { AttemptId, Contact, Name }
 
 const keep_ended_for = 2_160h  // 90 days
 
+pub type Advice = restore | investigate
+
 // Who is making an attempt.
 pub data Applicant {
   ticket: KeyHash,
@@ -34,6 +36,7 @@ fn Case.after(self, event: Event, now: Moment) -> Case? {
 
 pub data CaseIndexes {
   open: store.Index<Name>,
+  disputed: store.Index<Name>,
   waiting: store.Index<Moment>,
   recommended: store.Index<Moment>,
   due: store.Due,
@@ -41,6 +44,7 @@ pub data CaseIndexes {
 
 pub CaseIndexes is store.Indexes<AttemptId, Case> {
   fn add_keys(edit self, id: AttemptId, case: Case) {
+    if case.attempt.is_disputed() { @disputed.add(id.0) }
     if case.attempt.stage is :ended(_, at) { return @due.add(at + keep_ended_for) }
     if case.attempt.stage is :waiting(since) { @waiting.add(since) }
     if case.attempt.stage is :recommended(at) { @recommended.add(at) }
@@ -84,6 +88,15 @@ pub spec fn State.keeps_a_no(self, account: Name) -> Bool {
       and @cases.row(id) is some(case)
       and any witness in case.attempt.witnesses { witness.call is :answered(:no) }
   }
+}
+
+// A friend's "no" isn't a veto, but the team is told to look into it, whichever attempt it was in.
+pub fn State.advice(self, id: AttemptId) -> Advice? {
+  claim (result is not none) == (@cases.row(id)?.attempt.stage is some(:recommended(_)))
+  claim if result is some(advice) { (advice is :investigate) == @keeps_a_no(id.0) }
+
+  if (try @cases.get(id)).attempt.stage is not :recommended(_) { return none }
+  if @cases.count_by(it => it.disputed, id.0) > 0 { :investigate } else { :restore }
 }
 
 pub fn State.open_cases(self, account: Name) -> List<(AttemptId, Case)> {

@@ -111,7 +111,7 @@ test "an attempt's circles can't part from its account's" {
 test "an account only passes to a claimant whom the team approves in that change" {
   (ticket, is_approved) = (each("ended", "gathering", "recommended"), each(true, false))
   expect (ticket == "recommended" and is_approved) == is_allowed(state => {
-    if is_approved { state.apply(recommended, :approval(:restore), now) }
+    if is_approved { state.apply(recommended, :approval, now) }
     state.edit_account("ann", ann => { ann.owner_key = hash(ticket) })
   })
 }

@@ -2,12 +2,11 @@
 import server/saved_state { Tx }
 import ./access_keys
 import ./accounts { Account }
-import ./attempts { Advice }
 import ./notices { describe_stage }
 import ./protocol { TeamRequest, listing }
 import ./refusal { Refusal }
 import ./report
-import ./state { State }
+import ./state { Advice, State }
 import ./uptime { Outage }
 import ./words { AttemptId, Name }
 
@@ -19,7 +18,14 @@ pub fn run(
   request: TeamRequest,
   outages: [Outage],
 ) -> Text {
-  claim before State.apply(_, _, event, _) { event is :approval(_) | :rejection | :supersession }
+  claim before State.apply(_, id, event, _) {
+    event is :rejection | :supersession
+      or (event is :approval and request is :approve(named, _) and named == id)
+  }
+
+  // An approval has to name the advice as it now stands.
+  claim if succeeds and request is :approve(id, advice) { (old state).advice(id) == advice }
+
   claim if succeeds { state.may_follow(old state, tx.now) }
   claim if succeeds and (old state).is_valid() { state.is_valid() }
 
@@ -50,7 +56,7 @@ pub fn run(
 fn approve(edit state: State, id: AttemptId, advice: Advice, now: Moment) {
   claim if succeeds {
     (old state).cases.row(id) is some(was)
-      and was.attempt.advice() == advice
+      and (old state).advice(id) == advice
       and state.cases.row(id)?.attempt.stage == :ended(:approved, now)
       and state.accounts.row(id.0)?.owner_key == was.applicant.ticket
   }
@@ -61,7 +67,8 @@ fn approve(edit state: State, id: AttemptId, advice: Advice, now: Moment) {
   claim if succeeds { state.may_follow(old state, now) }
   claim if succeeds and (old state).is_valid() { state.is_valid() }
 
-  state.apply(id, :approval(advice), now)
+  if state.advice(id) is some(current) and current != advice { fail Refusal.changed }
+  state.apply(id, :approval, now)
 
   // This step keeps the proof short.
   prove state.cases.row(id) is some(case) and case.attempt.stage == :ended(:approved, now)

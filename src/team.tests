@@ -83,7 +83,7 @@ test "the report says what each friend counted for, and why" {
     expect ask("team", "REPORT ann 3") == "ERR missing"
     expect ask("team", "REPORT ann 1").lines().filter(line => not line.starts_with("opened 2027-"))
       == [
-        "OK 15",
+        "OK 16",
         "advice investigate - independent friends vouched, but a friend says it isn't the owner",
         "stage recommended",
         "contact call 555 0100",
@@ -97,6 +97,7 @@ test "the report says what each friend counted for, and why" {
         "friend hal 0 wasn't asked (named too recently to count)",
         "link bob and cy share device bob-phone",
         "link di and ed share household ash",
+        "denied by bob in attempt 2",
         "history 1 other attempt, 0 stopped by the owner, 1 denied by a friend",
       ]
   })
