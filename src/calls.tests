@@ -53,6 +53,16 @@ test "nobody can talk outside an open call, or pass for the relay" {
   })
 }
 
+test "pasted Hebrew reaches the other side byte for byte, but an override of direction is refused" {
+  with_relay(() => {
+    _ = gather(["bob elm", "cy oak"])
+    _ = open_claim("claimant")
+    expect ask("bob", "SAY 1 \u{200f}שלום") == "OK"
+    expect receive("claimant") == ["* FROM 1 \u{200f}שלום"]
+    expect ask("bob", "SAY 1 \u{202e}שלום") == "ERR bad"
+  })
+}
+
 test "a conversation in one attempt is no good in another" {
   with_relay(() => {
     _ = gather(["bob elm", "cy oak"])
