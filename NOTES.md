@@ -84,7 +84,8 @@
 - A report's history counts an attempt as stopped by the owner if `OBJECT`, `ADD` or `REMOVE` ended it.
 - The team is shown the 100 oldest recommendations, and later ones as it deals with those.
 - Names of accounts, friends, households and devices are 1 to 64 of `a-z 0-9 - _ . @ +`. A message is
-  at most 2,000 bytes and a contact 256, with no control characters, tabs or marks of text direction.
+  at most 2,000 bytes and a contact 256, with no control characters, tabs or marks of text direction,
+  except that a message may have U+200E, U+200F and U+061C, which are delivered unchanged.
 - An account has at most 16 friends, with 48 households and devices each. A friend who has 32 can't
   sign in from a new device, and it isn't recorded, even if it's another friend's.
 - An account has at most 30 open attempts, and 3 from one address (or IPv6 /48), which may try 60

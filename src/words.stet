@@ -14,11 +14,17 @@ fn is_name(text: Str) -> Bool {
 pub type Contact = Text where it.size <= 256 and is_one_line(it)
 
 // One message in a conversation.
-pub type Speech = Text where it.size <= 2_000 and is_one_line(it)
+pub type Speech = Text where it.size <= 2_000 and is_message(it)
 
 // With a control character, such as CR, a text could pass for a line from the relay.
 fn is_one_line(text: Str) -> Bool {
   not text.is_blank() and not text.chars.any(c => c.is_unsafe_to_print())
+}
+
+// Hebrew and Arabic need the three direction marks, which can't override the direction of letters.
+fn is_message(text: Str) -> Bool {
+  not text.is_blank()
+    and text.chars.all(c => not c.is_unsafe_to_print() or c is '\u{200e}' | '\u{200f}' | '\u{61c}')
 }
 
 // An account's attempts are numbered from 1.
