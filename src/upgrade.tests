@@ -1,0 +1,73 @@
+// Starts the relay on a store that was written before first sign-ins and outages were saved.
+//
+// That relay had --half-after 0s --full-after 0s. On ann's account, bob and cy had signed in and di
+// was only invited, and attempt 1 had just begun to wait. On zed's, cy said no in attempt 1, and
+// then attempt 2 was recommended.
+import time
+import server/scenarios { checkpoint, move_clock, start }
+import ./main
+import ./scene { accept_invitation, ask, pass, receive, send, sign_in, team_token }
+
+with scenarios
+
+const journal: [u8] = embed "../test/old_store/state.0"
+const spare_journal: [u8] = embed "../test/old_store/state.1"
+
+const ann_key = "5e233b702c3674e1e38dbf60ed6915c6"
+const di_invitation = "0fcb8b66266c0a559e5eaa9597baf521"
+
+// Starts the relay about a day after the store was written.
+fn with_old_store(scene: fn(Moment)) {
+  line = "--listen 127.0.0.1:8090 TEAM_TOKENS=tess:{team_token}"
+  files: List<(Str, [u8])> = [("data/state.0", journal), ("data/state.1", spare_journal)]
+  scenarios.run(main.main, autostart: false, settings: line.words().list(), files: files, () => {
+    started = time.parse("2027-01-09T20:00:00Z") else panic("it's a time")
+    move_clock(started - Moment.from_ms(checkpoint().at))
+    start([])
+    expect ask("team", "TEAM {team_token}") == "OK" and ask("ann", "OWNER ann {ann_key}") == "OK"
+    scene(started)
+  })
+}
+
+test "in old data, friends who had signed in count from when they were named" {
+  with_old_store(_ => {
+    expect ask("ann", "FRIENDS").lines().map(line => line.cut_text(" circle ").0) == [
+      "OK 3",
+      "bob joined 2027-01-08T19:47:22.339Z named 2027-01-08T19:47:22.339Z",
+      "cy joined 2027-01-08T19:47:22.341Z named 2027-01-08T19:47:22.341Z",
+      "di invited named 2027-01-08T19:47:22.342Z",
+    ]
+
+    pass(696h)
+    expect ask("di", "JOIN ann di {di_invitation}") == "ERR denied"
+    expect ask("claimant", "CLAIM ann call me").starts_with("OK 2 ")
+    expect ask("team", "REPORT ann 2").contains("friend di 0 wasn't asked (hadn't signed in")
+  })
+}
+
+test "in old data, an open attempt keeps its weights" {
+  with_old_store(_ => {
+    sign_in("di", accept_invitation("di", di_invitation))
+    lines = ask("team", "REPORT ann 1").lines().map(line => copy line)
+    expect lines.has("support 200 of the 200 points needed")
+      and lines.has("friend di 0 wasn't asked")
+  })
+}
+
+test "in old data, the wait starts again" {
+  with_old_store(started => {
+    until = time.parse(ask("team", "ATTEMPTS ann").words().last() else "")
+    expect until is some(end) and started + 72h <= end < started + 72h + 1s
+    pass(72h - 1m)
+    expect receive("team") == []
+    pass(1m)
+    expect receive("team") == ["* RECOMMENDED ann 1 restore"]
+  })
+}
+
+test "in old data, a recommendation stands, and an earlier no counts in it" {
+  with_old_store(_ => {
+    expect send("colleague", "TEAM {team_token}") == ["OK", "* RECOMMENDED zed 2 investigate"]
+    expect ask("team", "APPROVE zed 2 investigate") == "OK"
+  })
+}
