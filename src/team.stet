@@ -70,7 +70,8 @@ fn approve(edit state: State, id: AttemptId, advice: Advice, now: Moment) {
   if state.advice(id) is some(current) and current != advice { fail Refusal.changed }
   state.apply(id, :approval, now)
 
-  // This step keeps the proof short.
+  // These steps keep the proof short.
+  prove (old state).cases.row(id) is some(was) and was.attempt.stage is :recommended(_)
   prove state.cases.row(id) is some(case) and case.attempt.stage == :ended(:approved, now)
 
   state.apply_to_open(id.0, :supersession, now)
