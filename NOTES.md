@@ -1,29 +1,9 @@
 # Notes
 
 ## Open questions about the spec
-- **How does the relay learn of households and devices?** The owner declares them, and a friend's
-  client names its device at each sign-in. Nothing attests a device, so friends who collude can hide
-  one that the owner hasn't declared. And a spiteful friend who knows or guesses the others' device
-  names can sign in with each, which joins them all in one circle. Every claim then gets `ERR few`, and
-  a locked-out owner can't undo it. Clients can prevent that by keeping random names to themselves.
-- **Should a link outlast the friend who made it?** If di shares one household with bob and another
-  with cy, removing di makes those two independent at once. The relay could keep di's links.
 - **What should an outage add after the disk has been full?** The relay can't then save that it's
   running, and the next start can't tell that from being down. So all the time since its last saved
   heartbeat is added. That can be over a minute too much, but is never more than starting again.
-- **How should strangers be held off?** A claim needs no key. Ten addresses can fill an account's 30
-  places for a week, and refill any that the team clears. Behind a TCP proxy, three claims are enough.
-  Nothing limits how fast a claimant writes to a friend, and enough ended attempts fill the relay's
-  memory. The team could instead hand out a code that's needed to claim.
-- **What comes first on a full disk?** Objections share a small reserve with verdicts and the devices
-  of friends who've been asked. About 250 verdicts on the largest account use it up, and then nobody
-  can object, though nothing can be approved either. It could be kept for objections alone.
-- **How much is enough, how recent is recent, and how long is the wait?** The spec gives no numbers,
-  so they're flags. README.md has the defaults.
-- **When is it too late to object?** Only once the team has approved. An objection also withdraws a
-  recommendation that the team has already been given.
-- **What if a thief has the owner's key?** The spec lets any signed-in owner object, so the thief can
-  stop every recovery. Each objection shows in the team's reports, but the team can't overrule one.
 
 ## Rules that must always hold
 1. Friends who share a household or a device, even through others, count as one, so no one household
@@ -54,6 +34,9 @@
 - When the disk or memory is full, the owner can still object, and friends can still sign in and give
   verdicts. Only a friend who has been asked in an open attempt can then use a new device, and a
   message that there's no room to record doesn't count.
+- Objections share the disk's small reserve with verdicts and those devices. About 250 verdicts on the
+  largest account use it up, and then nobody can object, though nothing can be approved either. A relay
+  that can't save is still running, so waits go on.
 - If support falls short, as when a link comes to light, the attempt goes back to gathering, and the
   wait starts again from the beginning.
 - Time that the relay is down, by a stop or a crash, is added to each wait, with up to a minute more
@@ -66,11 +49,15 @@
   enough. One that couldn't from the start is refused. An ended attempt is forgotten after 90 days.
 - An attempt keeps the flags that it was opened under. Its times follow the machine's clock, so a
   jump forward while the relay runs, or a pause of its process or machine, counts toward a wait.
+- Anyone with the owner's key can object until the team approves, even after a recommendation. So a
+  thief who has it can stop every recovery. Reports count the objections, but the team can't overrule one.
 - An approval ends the account's other attempts, and signs out the old owner key.
 - A claimant is never told the friends' names or verdicts, though the stage, or another friend's being
   called, may give a verdict away. Being called may likewise tell a friend that another declined.
-- A friend's households and devices are only forgotten when the friend is removed. Adding them again
-  makes them recent.
+- A friend's households and devices are only forgotten when the friend is removed. That drops their
+  links, so two friends whom only they linked are independent at once. Adding them again makes them recent.
+- The owner declares households and devices, and a friend's client names its device at each sign-in.
+  Nothing attests a device, so friends who collude can hide one that the owner hasn't declared.
 - An invitation works for 7 days, or until the key that it was traded for is first used. That key
   doesn't expire, though `FRIENDS` says `expired` until it's used. To invite someone afresh, the owner
   removes and adds them.
@@ -91,3 +78,8 @@
 - An account has at most 30 open attempts, and 3 from one address (or IPv6 /48), which may try 60
   claims an hour. Behind a TCP proxy all claimants share one address. The team can reject attempts to
   make room.
+- A claim needs no key, so ten addresses can fill an account's places for a week, and refill any that
+  the team clears. Nothing limits how fast a claimant writes to a friend, and enough ended attempts
+  fill the relay's memory.
+- How much support is enough, how recent is recent and how long the wait is are flags, with the
+  defaults in README.md.
