@@ -12,7 +12,8 @@ const heartbeat = 30s
 // Call this once, as the relay starts. It saves nothing, so it works whatever state the disk is in.
 pub fn find_outages() -> List<Outage> {
   saved = database.state()
-  saved.uptime.outages(saved.oldest_wait() else return [], Clock.now())
+  now = Clock.now().round_up(1ms)  // The relay's other times are whole milliseconds.
+  saved.uptime.outages(saved.oldest_wait() else return [], now)
 }
 
 // Once the relay is told to stop, the owner can't dial in, so it counts as down.

@@ -1,6 +1,7 @@
 #!/usr/bin/env python3
 """Takes the built relay through a whole recovery, over TLS and with real timers."""
 import os
+import re
 import ssl
 import subprocess
 import time
@@ -37,10 +38,15 @@ with running(flags) as relay:
         last_vouch = time.time()
         friend.ask("VERDICT 1 yes")
 
+stopped = time.time()
+time.sleep(2)  # The relay is down for as long as the whole wait.
+down = time.time() - stopped
 with running(flags) as relay:
     team = Client(f"TEAM {relay.token}", tls)
+    (stage,) = team.listing("ATTEMPTS ann")
+    assert re.fullmatch(r"1 waiting until [-0-9]+T[:0-9]+\.\d{3}Z|1 recommended", stage), stage
     team.await_notice("RECOMMENDED ann 1 restore")
-    assert time.time() - last_vouch >= 1.99
+    assert time.time() - last_vouch - down >= 1.99
     assert "link bob and cy share household elm" in team.listing("REPORT ann 1")
     team.ask("APPROVE ann 1 restore")
     assert len(Client(f"OWNER ann {claimant.welcome[-1]}", tls).listing("FRIENDS")) == 3
