@@ -61,6 +61,9 @@ fn approve(edit state: State, id: AttemptId, advice: Advice, now: Moment) {
       and state.accounts.row(id.0)?.owner_key == was.applicant.ticket
   }
 
+  // The right advice is never refused as changed.
+  claim if fails Refusal.changed { (old state).advice(id) != advice }
+
   // An account is never handed over as "restore" while a friend's "no" is kept.
   claim if succeeds and advice is :restore { not (old state).keeps_a_no(id.0) }
 
@@ -70,8 +73,7 @@ fn approve(edit state: State, id: AttemptId, advice: Advice, now: Moment) {
   if state.advice(id) is some(current) and current != advice { fail Refusal.changed }
   state.apply(id, :approval, now)
 
-  // These steps keep the proof short.
-  prove (old state).cases.row(id) is some(was) and was.attempt.stage is :recommended(_)
+  // This step keeps the proof short.
   prove state.cases.row(id) is some(case) and case.attempt.stage == :ended(:approved, now)
 
   state.apply_to_open(id.0, :supersession, now)
