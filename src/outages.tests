@@ -159,6 +159,7 @@ test "the wait starts again if the clock went back during the outage" {
 }
 
 test "whatever fails after an outage, the owner keeps the rest of the wait" {
+  set_time_limit(120s)
   with_flags("--wait 10m", () => {
     _ = begin_waiting()
     kill()
