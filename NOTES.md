@@ -1,9 +1,9 @@
 # Notes
 
 ## Open questions about the spec
-- **What should an outage add after the disk has been full?** The relay can't then save that it's
-  running, and the next start can't tell that from being down. So all the time since its last saved
-  heartbeat is added. That can be over a minute too much, but is never more than starting again.
+- **Should wrong codes be limited?** A refused offer changes nothing, so they aren't. A signed-in
+  friend who tries all million can open their own call without having been rung. They still need a
+  conversation, and count for no more than if the relay had asked them.
 
 ## Rules that must always hold
 1. Friends who share a household or a device, even through others, count as one, so no one household
@@ -17,11 +17,26 @@
 7. Nobody acts as me, my friend, the claimant or the team without the key.
 8. The team is never advised `restore` while the relay keeps an attempt on my account in which a
    friend said no.
+9. A call only opens because the relay asked that friend, or because they themselves gave that
+   attempt's code.
+10. An offer by itself adds no support, and never stops or delays the asking of anyone else.
 
 ## Other rules
 - The relay asks just enough friends to make up the shortfall. It picks the one who would add the
   most, then one from the circle that it has asked least, then the one who was named first.
 - A friend who is late can still talk and answer. One who would add nothing is never asked.
+- Until a friend who offered gives a verdict, the relay asks whom it would have, at the same times. If
+  their own turn comes, their patience starts then, with no new notice. Any friend who has given a
+  verdict counts as having been asked, and isn't asked again.
+- An attempt's code is unpredictable, is no help in finding its ticket, and never changes. Only its
+  claimant is told it, and it isn't logged. A new attempt never has the code of another that's open on
+  that account. Attempts in older data have codes too.
+- An offer opens a call at any stage of an open attempt, until that friend's verdict or the attempt's
+  end. What other friends have said never makes an open attempt refuse one.
+- A friend who had signed in when an attempt opened may say `no` or `unsure` unasked, even if they
+  weigh nothing, with all the effects of that verdict. One who hadn't is told nothing, and has no say.
+- A friend's line in a report ends `(stepped forward)` if they opened their call or gave a verdict
+  before the relay asked them. Until they give one, its reason is `hasn't given a verdict`.
 - A message counts once the relay has written it to the other side's connection. It isn't saved, so
   it's refused while they're away, and may be lost if they hang up. A call holds 16 undelivered ones.
 - A friend can take back a `yes` until the attempt ends, and turn `unsure` into `no`. Neither `no`
@@ -32,8 +47,10 @@
 - Just before `history`, a report has `denied by NAME in attempt N` for each friend who said no in
   another kept attempt, in order of name. N is the highest such attempt.
 - When the disk or memory is full, the owner can still object, and friends can still sign in and give
-  verdicts. Only a friend who has been asked in an open attempt can then use a new device, and a
-  message that there's no room to record doesn't count.
+  verdicts, asked or not. Only a friend who has been asked or has stepped forward in an open attempt
+  can then use a new device, and a message that there's no room to record doesn't count.
+- Codes and offers take none of the disk's reserve. `CODE` still works on a full disk, but an offer
+  that would open a call gets `ERR down`, which closes the connection as it always does.
 - Objections share the disk's small reserve with verdicts and those devices. About 250 verdicts on the
   largest account use it up, and then nobody can object, though nothing can be approved either. A relay
   that can't save is still running, so waits go on.
@@ -44,7 +61,8 @@
 - A wait starts again if the relay can't tell how long it was down: with data from before it kept
   track, or with a clock that's behind its last heartbeat. It never starts from before it first began.
 - Keeping track of outages takes none of the disk's reserve, and nothing is written for it unless an
-  attempt is waiting.
+  attempt is waiting. So an outage after the disk has been full adds all the time since the last saved
+  heartbeat. That can be over a minute too much, but is never more than starting again.
 - An attempt ends if it's short of support 7 days or more after it opened, or as soon as it can't get
   enough. One that couldn't from the start is refused. An ended attempt is forgotten after 90 days.
 - An attempt keeps the flags that it was opened under. Its times follow the machine's clock, so a
@@ -64,7 +82,8 @@
 - A friend who hadn't signed in when an attempt opened weighs nothing in it, whatever the flags, and
   the report says so. Its `named recently` and `named too recently` go by the first sign-in too.
 - In data from before first sign-ins were saved, friends who had signed in count from when they were
-  named, and open attempts keep their weights, even for friends who hadn't.
+  named, and open attempts keep their weights, even for friends who hadn't. The relay may still ask
+  those, but until it does they're told nothing and can't step forward.
 - An account can be enrolled again, with a new key, only while it has no friends. Its attempts keep
   their numbers, and new ones go on from there.
 - A friend or a claimant has one connection, and a newer one replaces it.
