@@ -2,6 +2,7 @@
 import ./access_keys { KeyHash }
 import ./attempts
 import ./calls
+import ./codes
 import ./protocol { ClaimantRequest }
 import ./refusal { Refusal }
 import ./state { Applicant, Case, State }
@@ -22,9 +23,36 @@ pub fn run(edit state: State, id: AttemptId, request: ClaimantRequest) -> Text {
     message.attempt == id and request == :say(message.seat, message.text)
   }
 
-  :say(seat, text) = request
-  calls.say(edit state, :friend, Message { attempt: id, seat, text })
-  "OK"
+  // A claimant is told their own attempt's code, and asking for it changes nothing.
+  claim if request is :code {
+    identical(state, old state) and match state.cases.row(id) {
+      some(case) if case.attempt.is_open() => succeeds and result == code_reply(case)
+      else => fails
+    }
+  }
+
+  match request {
+    :say(seat, text) => {
+      calls.say(edit state, :friend, Message { attempt: id, seat, text })
+      "OK"
+    }
+    :code => {
+      case = state.case(id)
+      if not case.attempt.is_open() { fail Refusal.ended }
+      code_reply(case)
+    }
+  }
+}
+
+fn code_reply(case: Case) -> Text { "OK {codes.format(case.code())}" }
+
+// Returns a ticket for a new attempt, whose code none of the account's open attempts has.
+pub fn draw_ticket(state: State, account: Name) -> Text {
+  taken = state.open_cases(account).map(((_, case)) => case.code())
+  loop {
+    ticket = access_keys.generate()
+    if not taken.has(codes.of_ticket(access_keys.hash(ticket))) { return ticket }
+  }
 }
 
 pub fn open_case(

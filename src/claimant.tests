@@ -1,3 +1,4 @@
+import codec
 import tasks
 import server/scenarios
 import ./accounts { Account, Friend }
@@ -66,16 +67,19 @@ test "an address that tries too many accounts has to wait" {
   })
 }
 
-// Enrolling an account again used to reset its count, and stores from then may still be in use.
-test "an account whose count is behind its kept attempts can still be claimed" {
-  friends = ["bob", "cy"].map(name => Friend {
+fn two_friends() -> List<Friend> {
+  ["bob", "cy"].map(name => Friend {
     name,
     named: Moment.epoch(),
     ties: [:household(name)],
     invitation: none,
     joined: Moment.epoch(),
   })
+}
 
+// Enrolling an account again used to reset its count, and stores from then may still be in use.
+test "an account whose count is behind its kept attempts can still be claimed" {
+  friends = two_friends()
   var state = State {}
   for number in 1..=3 {
     state.accounts.put("ann", Account { owner_key: access_keys.hash("owner"), friends })
@@ -83,4 +87,44 @@ test "an account whose count is behind its kept attempts can still be claimed" {
     expect open_case(edit state, "ann", applicant, Policy {}, Moment.epoch() + 720h)
       == ("ann", number)
   }
+}
+
+test "a claimant's code is six digits that never change, and nobody else is told them" {
+  with_relay(() => {
+    _ = scene.gather(["bob elm", "cy oak", "di ash"])
+    since = scenarios.checkpoint()
+    ticket = open_claim("claimant")
+    others: List<Text> = ["ann", "bob", "cy", "di", "team"]
+    for other in others { _ = scene.receive(other) }
+
+    code = scene.ask_code()
+    expect code.size == 6 and code.bytes.all(c => c.is_digit())
+    for other in others {
+      expect scene.receive(other) == [] and ask(other, "CODE") == "ERR unknown"
+    }
+
+    expect ask("claimant", "CODE 1") == "ERR args"
+    expect not ask("team", "REPORT ann 1").contains(code) and not since.was_logged(code)
+
+    scene.vouch("bob", 1)
+    scenarios.power_loss()
+    scenarios.start([])
+    expect ask("back", "RESUME ann 1 {ticket}") == "OK" and scene.ask_code("back") == code
+  })
+}
+
+test "a ticket is drawn again if an open attempt has its code" {
+  var state = State {}
+  state.accounts.put("ann", Account {
+    owner_key: access_keys.hash("owner"),
+    friends: two_friends(),
+  })
+
+  (first, second) = (List.filled(16, u8(1)), List.filled(16, u8(2)))
+  ticket = access_keys.hash(codec.hex(first))
+  applicant = Applicant { ticket, contact: "me", source: "here" }
+  _ = open_case(edit state, "ann", applicant, Policy {}, Moment.epoch() + 720h)
+
+  for bytes in [first, second] { Random.bytes.answer_next(bytes) }
+  expect draw_ticket(state, "ann") == codec.hex(second)
 }

@@ -77,12 +77,13 @@ pub fn admit(connection: Connection, greeting: Greeting, setup: Setup) -> (Text,
     :new_claim(account, contact) => {
       source = source_of(connection.address() else fail listener.EndReason.closed)
       if not rate.spend(claims, source, 1) { fail Refusal.later }
-      ticket = access_keys.generate()
-      applicant = Applicant { ticket: access_keys.hash(ticket), contact, source }
-      id = state.change(
-        (draft, tx) => claimant.open_case(edit draft, account, applicant, setup.policy, tx.now)
-      )
-      ("OK {id.1} {ticket}", :claimant(id, applicant.ticket))
+      (id, ticket) = state.change((draft, tx) => {
+        drawn = claimant.draw_ticket(draft, account)
+        applicant = Applicant { ticket: access_keys.hash(drawn), contact, source }
+        (claimant.open_case(edit draft, account, applicant, setup.policy, tx.now), drawn)
+      })
+
+      ("OK {id.1} {ticket}", :claimant(id, access_keys.hash(ticket)))
     }
   }
 }

@@ -18,11 +18,7 @@ pub fn claimant_gets_the_same_reply(
   id: AttemptId,
   request: ClaimantRequest,
 ) -> Bool fails nothing {
-  claim if every seat: Seat {
-    calls.status(old a, id, seat, :friend) == calls.status(old b, id, seat, :friend)
-  } {
-    result
-  }
+  claim if alike_to_claimant(old a, old b, id, request) { result }
 
   outcome(() => claimant.run(edit a, id, request))
     == outcome(() => claimant.run(edit b, id, request))
@@ -46,6 +42,15 @@ type Outcome = replied(Text) | refused(Refusal)
 
 fn outcome(request: fn() -> Text fails Refusal) -> Outcome {
   :replied(request() catch reason { return :refused(reason) })
+}
+
+// A claimant who asks may also know their own code.
+spec fn alike_to_claimant(a: State, b: State, id: AttemptId, request: ClaimantRequest) -> Bool {
+  match request {
+    :say(seat, _) => calls.status(a, id, seat, :friend) == calls.status(b, id, seat, :friend)
+    :code => a.cases.row(id)?.code() == b.cases.row(id)?.code()
+      and a.cases.row(id)?.attempt.is_open() == b.cases.row(id)?.attempt.is_open()
+  }
 }
 
 spec fn alike_to_friend(a: State, b: State, account: Name, name: Name) -> Bool {

@@ -32,7 +32,7 @@ pub type OwnerRequest =
 
 pub type FriendRequest = say(attempt: Int, text: Speech) | verdict(attempt: Int, verdict: Verdict)
 
-pub type ClaimantRequest = say(seat: Seat, text: Speech)
+pub type ClaimantRequest = say(seat: Seat, text: Speech) | code
 
 pub fn text_of(line: [u8]) -> Text { line.utf8() else fail Refusal.bad }
 
@@ -92,7 +92,8 @@ pub fn parse_claimant(line: Str) -> ClaimantRequest {
   match line.words().list() {
     ["SAY", call, _, ..] =>
       :say(Seat.of(parse_number(call) - 1) else fail Refusal.bad, parse_speech(line))
-    ["SAY", ..] => fail Refusal.args
+    ["CODE"] => :code
+    ["SAY" | "CODE", ..] => fail Refusal.args
     else => fail Refusal.unknown
   }
 }

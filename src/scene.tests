@@ -78,6 +78,9 @@ pub fn name_friends(friends: [Str]) -> List<Text> {
 // Opens an attempt on ann's account from the named connection, and returns its ticket.
 pub fn open_claim(connection: Str) -> Text { key_in(ask(connection, "CLAIM ann call 555 0100")) }
 
+// Returns the code that the claimant on the named connection is told.
+pub fn ask_code(connection: Str = "claimant") -> Text { key_in(ask(connection, "CODE")) }
+
 // Has a friend of ann's take up an invitation, and returns their key.
 pub fn accept_invitation(name: Str, invitation: Str) -> Text {
   key = key_in(ask("joining", "JOIN ann {name} {invitation}"))

@@ -8,6 +8,7 @@ import ./access_keys { KeyHash }
 import ./accounts { Account, Friend }
 import ./attempts { Attempt, Event }
 import ./circles { Tie }
+import ./codes { Code }
 import ./refusal { Refusal }
 import ./switchboard { Switchboard }
 import ./uptime { Uptime }
@@ -26,6 +27,8 @@ pub data Applicant {
 }
 
 pub data Case { attempt: Attempt, applicant: Applicant }
+
+pub fn Case.code(self) -> Code { codes.of_ticket(@applicant.ticket) }
 
 // Returns what the event makes of this case, or none if it's refused. Only claims call it.
 fn Case.after(self, event: Event, now: Moment) -> Case? {
