@@ -6,7 +6,7 @@ import ./circles { Circles, Link, Seat }
 import ./refusal { Refusal }
 import ./support { Policy, Voice }
 import ./uptime { Outage }
-import ./witnesses { Verdict, Witness, follow_up, has_independent_vouches, points }
+import ./witnesses { Verdict, Witness, follow_up, has_independent_vouches, has_open_call, points }
 
 const time_to_gather = 168h
 
@@ -30,6 +30,8 @@ pub type Event =
   | time_passed(List<Outage>)  // Only this can end a wait, since it says when the relay was down.
   | delivered(seat: Seat, to: Party)  // A message on that friend's call has reached one side.
   | verdict(seat: Seat, verdict: Verdict)
+  // That friend steps forward, with this attempt's code or not.
+  | offer(seat: Seat, has_code: Bool)
   | regrouped(Circles)
   | objection
   | supersession
@@ -69,6 +71,7 @@ pub fn open(account: Account, policy: Policy, now: Moment) -> Attempt {
           and witness.call is not :answered(_)
           and not witness.has_heard
           and not witness.was_heard
+          and not witness.stepped_forward
       }
   }
 
@@ -114,14 +117,29 @@ pub fn Attempt.apply(edit self, event: Event, now: Moment) {
 
   claim if fails { identical(self, old self) }
 
+  // **Offers.** One opens that friend's call, if it isn't open already, and changes nothing else.
+  claim if succeeds and event is :offer(seat, _) {
+    identical(self, Attempt { ..old self, witnesses: @witnesses })
+      and has_open_call(@witnesses[seat])
+      and every at, was in old @witnesses {
+        @witnesses[at] == was
+          or (at == seat
+            and not has_open_call(was)
+            and @witnesses[at] == Witness { ..was, stepped_forward: true })
+      }
+  }
+
+  // Any other event that it accepts, short of a decision, has it work out its stage afresh.
+  spec is_reviewed = event is not :offer(_, _)
+
   // **Waiting.** It only goes on while there's enough support, and so from at least two circles.
-  claim if succeeds and @stage is :waiting(_) | :recommended(_) {
+  claim if succeeds and is_reviewed and @stage is :waiting(_) | :recommended(_) {
     points(@witnesses, :given) >= @policy.friends_needed * 100
       and has_independent_vouches(@witnesses)
   }
 
   // An attempt that has enough support isn't kept gathering, or waiting for longer than it should.
-  claim if succeeds and @stage is :gathering | :ended(:unsupported, _) {
+  claim if succeeds and is_reviewed and @stage is :gathering | :ended(:unsupported, _) {
     points(@witnesses, :given) < @policy.friends_needed * 100
   }
 
@@ -175,19 +193,29 @@ pub fn Attempt.apply(edit self, event: Event, now: Moment) {
   }
 
   claim if succeeds and is_decision(event) { @stage is :ended(_, _) }
-  claim if succeeds and @stage is :gathering {
+  claim if succeeds and is_reviewed and @stage is :gathering {
     now < @opened + 168h and points(@witnesses, :possible) >= @policy.friends_needed * 100
   }
 
   // **Refusals.** An open attempt accepts everything that it should, and nothing else.
   claim if old @stage is not :ended(_, _) { succeeds == is_acceptable(old self, event) }
   claim if fails reason and event is :verdict(seat, _) { reason == why_refused(old self, seat) }
+  claim if event is :offer(seat, has_code) {
+    match why_offer_refused(old self, seat, has_code) {
+      some(expected) => fails reason and reason == expected
+      none => succeeds
+    }
+  }
 
   // **Witnesses.** Only its own event makes a vouch or a side of a conversation, and none is lost.
   claim @policy == old @policy and @opened == old @opened
   claim @witnesses.size == old @witnesses.size
   claim every seat, was in old @witnesses { follows_from(event, seat, was, @witnesses[seat]) }
   claim every seat, was in old @witnesses { keeps_record(event, seat, was, @witnesses[seat]) }
+  claim every seat, was in old @witnesses {
+    steps_forward_fairly(event, seat, was, @witnesses[seat])
+  }
+
   claim if succeeds {
     match event {
       :delivered(seat, :friend) => @witnesses[seat].has_heard
@@ -213,6 +241,7 @@ pub fn Attempt.apply(edit self, event: Event, now: Moment) {
     :time_passed(outages) => if @stage is :waiting(since) { @delay = @delay_by(outages, since) }
     :delivered(seat, to) => record_delivery(edit @witnesses, seat, to)
     :verdict(seat, verdict) => record_verdict(edit @witnesses, seat, verdict)
+    :offer(seat, has_code) => return record_offer(edit @witnesses, seat, has_code)
     :regrouped(circles) => {
       for seat, edit witness in @witnesses { witness.circle = circles.of_seat[seat] }
       @links = circles.links
@@ -243,11 +272,21 @@ spec fn keeps_record(event: Event, seat: Int, was: Witness, witness: Witness) ->
     and (witness.has_heard or not was.has_heard)
     and (witness.was_heard or not was.was_heard)
     and match was.call {
-      :unasked => witness.call is not :answered(_)
+      :unasked => witness.call is not :answered(_) or is_own_verdict
       :expected(_) | :overdue => witness.call is :expected(_) | :overdue or is_own_verdict
       :answered(:no) => witness.call is :answered(:no)
       :answered(_) => witness.call == was.call or (is_own_verdict and witness.call is :answered(_))
     }
+}
+
+// Only a friend's own offer, with the code, opens a call that the relay hasn't asked for.
+spec fn steps_forward_fairly(event: Event, seat: Int, was: Witness, witness: Witness) -> Bool {
+  witness.stepped_forward == was.stepped_forward
+    or (witness.stepped_forward
+      and was.call is :unasked
+      and was.had_joined
+      and event is :offer(at, true)
+      and at == seat)
 }
 
 spec fn is_decision(event: Event) -> Bool {
@@ -257,8 +296,8 @@ spec fn is_decision(event: Event) -> Bool {
 // Whether an open attempt has to accept this event.
 pub spec fn is_acceptable(attempt: Attempt, event: Event) -> Bool {
   match event {
-    :delivered(seat, _) =>
-      attempt.witnesses.get(seat) is some(witness) and witness.call is :expected(_) | :overdue
+    :delivered(seat, _) => attempt.witnesses.get(seat) is some(witness) and has_open_call(witness)
+    :offer(seat, has_code) => why_offer_refused(attempt, seat, has_code) is none
     :verdict(seat, verdict) =>
       attempt.witnesses.get(seat) is some(witness) and may_answer(witness, verdict)
     :approval => attempt.stage is :recommended(_)
@@ -268,8 +307,9 @@ pub spec fn is_acceptable(attempt: Attempt, event: Event) -> Bool {
 
 spec fn may_answer(witness: Witness, verdict: Verdict) -> Bool {
   match witness.call {
-    :unasked => false
-    :expected(_) | :overdue => verdict is not :yes or (witness.has_heard and witness.was_heard)
+    :unasked if not witness.stepped_forward => false
+    :unasked | :expected(_) | :overdue =>
+      verdict is not :yes or (witness.has_heard and witness.was_heard)
     :answered(:yes) => true
     :answered(:unsure) => verdict is not :yes
     :answered(:no) => verdict is :no
@@ -279,7 +319,20 @@ spec fn may_answer(witness: Witness, verdict: Verdict) -> Bool {
 // What a friend is told if their verdict is refused.
 pub spec fn why_refused(attempt: Attempt, seat: Seat) -> Refusal {
   if attempt.stage is :ended(_, _) { return :ended }
-  if attempt.witnesses.get(seat)?.call is some(:expected(_) | :overdue) { :silent } else { :closed }
+  if attempt.witnesses.get(seat) is some(witness) and has_open_call(witness) {
+    :silent
+  } else {
+    :closed
+  }
+}
+
+// What a friend is told if their offer is refused. No other friend comes into it.
+pub spec fn why_offer_refused(attempt: Attempt, seat: Seat, has_code: Bool) -> Refusal? {
+  if attempt.stage is :ended(_, _) { return :ended }
+  witness = attempt.witnesses.get(seat) else return :closed
+  if witness.call is :answered(_) or not witness.had_joined { return :closed }
+  if not has_code { return :wrong }
+  if witness.weight == 0 { :few } else { none }
 }
 
 fn Attempt.end(edit self, ending: Ending, now: Moment) { @stage = :ended(ending, now) }
@@ -353,14 +406,24 @@ fn record_delivery(edit friends: List<Witness>, seat: Seat, to: Party) {
   }
 }
 
+fn record_offer(edit friends: List<Witness>, seat: Seat, has_code: Bool) {
+  edit witness = friends.get(seat) else fail Refusal.closed
+  if witness.call is :answered(_) or not witness.had_joined { fail Refusal.closed }
+  if not has_code { fail Refusal.wrong }
+  if witness.weight == 0 { fail Refusal.few }
+  if witness.call is :unasked { witness.stepped_forward = true }
+}
+
 // A friend can always turn against the claimant, but can never turn in their favor.
 fn record_verdict(edit friends: List<Witness>, seat: Seat, verdict: Verdict) {
   edit witness = friends.get(seat) else fail Refusal.closed
   match (witness.call, verdict) {
-    (:expected(_) | :overdue, :yes) => if not witness.has_conversed() { fail Refusal.silent }
-    (:expected(_) | :overdue, _) | (:answered(:yes), _) | (:answered(_), :no) => {}
+    _ if witness.is_on_call() => if verdict is :yes and not witness.has_conversed() {
+      fail Refusal.silent
+    }
+    (:answered(:yes), _) | (:answered(_), :no) => {}
     (:answered(:unsure), :unsure) => {}  // It's a retry.
-    (:unasked | :answered(_), _) => fail Refusal.closed
+    else => fail Refusal.closed
   }
 
   witness.call = :answered(verdict)

@@ -6,6 +6,7 @@ import ./circles { Seat }
 import ./refusal { Refusal }
 import ./state { State }
 import ./switchboard { Message, Session }
+import ./witnesses { has_open_call }
 import ./words { AttemptId }
 
 // Returns the key of whoever is on one side of a call. A friend has none until they've joined.
@@ -22,7 +23,8 @@ pub spec type CallStatus = missing | ended | closed | away | open(backlog: Int)
 pub spec fn status(state: State, id: AttemptId, seat: Seat, to: Party) -> CallStatus {
   case = state.cases.row(id) else return :missing
   if case.attempt.stage is :ended(_, _) { return :ended }
-  if case.attempt.witnesses.get(seat)?.call is not some(:expected(_) | :overdue) { return :closed }
+  witness = case.attempt.witnesses.get(seat) else return :closed
+  if not has_open_call(witness) { return :closed }
   listener: KeyHash? = match to {
     :claimant => case.applicant.ticket
     :friend => state.accounts.row(id.0)?.friends.get(seat)?.key

@@ -16,6 +16,13 @@ pub fn of_ticket(ticket: KeyHash) -> Code {
 
 pub fn format(code: Code) -> Text { code.zero_pad(6) }
 
+pub fn parse(word: Str) -> Code? {
+  if word.size != 6 { return none }
+  Code.of(try word.parse_digits(10))
+}
+
+test "a code is read as it was written" (code: Code) { expect parse(format(code)) == code }
+
 // These were worked out with Python's hashlib.
 expect format(of_ticket(access_keys.hash("abc"))) == "838813"
 expect format(of_ticket(access_keys.hash("23"))) == "095418"

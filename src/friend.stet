@@ -17,17 +17,22 @@ pub fn run(
   name: Name,
   request: FriendRequest,
 ) -> Text {
-  // A verdict is recorded as given, for this friend and in the attempt that they named.
+  // A verdict or an offer is recorded as given, for this friend and in the attempt that they named.
   claim before State.apply(current, id, event, _) {
-    request is :verdict(number, given)
-      and id == (account, number)
-      and event is :verdict(seat, verdict)
-      and verdict == given
-      and current.accounts.row(account) is some(found)
-      and found.friends.get(seat)?.name == name
+    current.accounts.row(account) is some(found) and match request {
+      :verdict(number, given) => id == (account, number)
+        and event is :verdict(seat, verdict)
+        and verdict == given
+        and found.friends.get(seat)?.name == name
+      :offer(number, code) => id == (account, number)
+        and event is :offer(seat, has_code)
+        and has_code == (current.cases.row(id)?.code() == code)
+        and found.friends.get(seat)?.name == name
+      :say(_, _) => false
+    }
   }
 
-  claim if succeeds and request is :verdict(_, _) { State.apply returned _ }
+  claim if succeeds and request is :verdict(_, _) | :offer(_, _) { State.apply returned _ }
 
   // What's posted is what the friend said, in the attempt that they named.
   claim before Switchboard.post(_, _, message) { request == :say(message.attempt.1, message.text) }
@@ -45,6 +50,10 @@ pub fn run(
     :verdict(number, verdict) => {
       tx.allow_when_full()
       state.apply((account, number), :verdict(seat, verdict), tx.now)
+    }
+    :offer(number, code) => {
+      has_code = state.case((account, number)).code() == code
+      state.apply((account, number), :offer(seat, has_code), tx.now)
     }
   }
 

@@ -10,7 +10,7 @@ import ./calls
 import ./circles { Seat }
 import ./state { Case, State }
 import ./uptime { Outage }
-import ./witnesses { Witness }
+import ./witnesses { Witness, has_open_call }
 import ./words { AttemptId, Name }
 
 const max_recommendations_shown = 100
@@ -88,7 +88,7 @@ fn claimant_view(state: State, id: AttemptId, outages: [Outage]) -> ClaimantView
       and view.is_friend_here.size == case.attempt.witnesses.size
       and every seat, witness in case.attempt.witnesses {
         view.is_friend_here[seat]
-          == if case.attempt.is_open() and is_open(witness) {
+          == if case.attempt.is_open() and has_open_call(witness) {
             some(is_here(state, id, seat))
           } else {
             none

@@ -14,12 +14,10 @@ spec fn alike_to_claimant(a: State, b: State, id: AttemptId) -> Bool {
     and first.attempt.delay == second.attempt.delay
     and first.attempt.witnesses.size == second.attempt.witnesses.size
     and every seat, witness in first.attempt.witnesses {
-      is_open(witness) == is_open(second.attempt.witnesses[seat])
-        and (not is_open(witness) or is_here(a, id, seat) == is_here(b, id, seat))
+      has_open_call(witness) == has_open_call(second.attempt.witnesses[seat])
+        and (not has_open_call(witness) or is_here(a, id, seat) == is_here(b, id, seat))
     }
 }
-
-spec fn is_open(witness: Witness) -> Bool { witness.call is :expected(_) | :overdue }
 
 spec fn is_here(state: State, id: AttemptId, seat: Int) -> Bool {
   state.accounts.row(id.0) is some(account)

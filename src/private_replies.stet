@@ -32,7 +32,10 @@ pub fn friend_gets_the_same_reply(
   name: Name,
   request: FriendRequest,
 ) -> Bool fails nothing {
-  claim if alike_to_friend(old a, old b, account, name) { result }
+  claim if alike_to_friend(old a, old b, account, name)
+      and gives_the_code(old a, account, request) == gives_the_code(old b, account, request) {
+    result
+  }
 
   first = outcome(() => friend.run(edit a, edit tx, account, name, request))
   first == outcome(() => friend.run(edit b, edit tx, account, name, request))
@@ -59,6 +62,11 @@ spec fn alike_to_friend(a: State, b: State, account: Name, name: Name) -> Bool {
     and every number: Int {
       own_call(a, (account, number), seat) == own_call(b, (account, number), seat)
     }
+}
+
+// All that a friend learns of an attempt's code is whether it's the one that they gave.
+spec fn gives_the_code(state: State, account: Name, request: FriendRequest) -> Bool {
+  request is :offer(number, code) and state.cases.row((account, number))?.code() == code
 }
 
 // A friend also knows their own verdict, and how far their own conversation has got.

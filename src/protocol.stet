@@ -1,5 +1,6 @@
 // Parses the lines that clients send. README.md lists them.
 import ./circles { Seat, Tie }
+import ./codes { Code }
 import ./refusal { Refusal }
 import ./state { Advice }
 import ./witnesses { Verdict }
@@ -30,7 +31,10 @@ pub type OwnerRequest =
   | friends
   | object
 
-pub type FriendRequest = say(attempt: Int, text: Speech) | verdict(attempt: Int, verdict: Verdict)
+pub type FriendRequest =
+  | say(attempt: Int, text: Speech)
+  | verdict(attempt: Int, verdict: Verdict)
+  | offer(attempt: Int, code: Code)
 
 pub type ClaimantRequest = say(seat: Seat, text: Speech) | code
 
@@ -83,7 +87,9 @@ pub fn parse_friend(line: Str) -> FriendRequest {
     ["SAY", attempt, _, ..] => :say(parse_number(attempt), parse_speech(line))
     ["VERDICT", attempt, verdict] =>
       :verdict(parse_number(attempt), Verdict.from_name(verdict) else fail Refusal.bad)
-    ["SAY" | "VERDICT", ..] => fail Refusal.args
+    ["OFFER", attempt, code] =>
+      :offer(parse_number(attempt), codes.parse(code) else fail Refusal.bad)
+    ["SAY" | "VERDICT" | "OFFER", ..] => fail Refusal.args
     else => fail Refusal.unknown
   }
 }

@@ -1,5 +1,6 @@
 test "no line makes a parser panic" (start: Text, rest: Text) {
-  line = "{start}{each("", "SAY 1 ", "CLAIM ann ", "VERDICT ", "REPORT ann ", "ADD ")}{rest}"
+  line =
+    "{start}{each("", "SAY 1 ", "CLAIM ann ", "VERDICT ", "OFFER 1 ", "REPORT ann ", "ADD ")}{rest}"
   _ = parse_greeting(line) catch _ {}
   _ = parse_team(line) catch _ {}
   _ = parse_owner(line) catch _ {}
@@ -17,6 +18,16 @@ expect parse_friend("SAY 99999999999999999999 hello") fails :bad
 expect parse_friend("SAY 1 {"a".repeat(2_001)}") fails :bad
 expect parse_friend("SAY 1 \u{202e}sey") fails :bad
 expect text_of([0xff]) fails :bad
+
+test "a code is exactly six ASCII digits" {
+  expect parse_friend("OFFER 1 000042") == :offer(1, 42)
+  for code in ["42", "12345", "0123456", "+12345", "-00000", "12_345", "0x1234", "12345a", "١٢٣"] {
+    expect parse_friend("OFFER 1 {code}") fails :bad
+  }
+
+  expect parse_friend("OFFER one 123456") fails :bad
+  expect parse_friend(each("OFFER", "OFFER 1", "OFFER 1 123 456")) fails :args
+}
 
 // Control characters, separators of lines, the embeddings, overrides and isolates that reorder
 // other text, and the stand-ins for bytes that aren't UTF-8.

@@ -8,9 +8,10 @@ pub type Refusal =
   | exists    // That name is taken.
   | missing   // There's no such account, friend or attempt.
   | full      // A limit has been reached.
-  | few       // The account's friends couldn't give enough independent support.
+  | few       // The account's friends couldn't give enough support, or this one weighs nothing.
   | ended     // The attempt has ended.
-  | closed    // That friend hasn't been asked, or has given a verdict.
+  | closed    // That friend has no call, has given a verdict, or has no say in the attempt.
+  | wrong     // That isn't the attempt's code.
   | silent    // The friend and the claimant haven't both heard from each other.
   | early     // The attempt has no recommendation.
   | changed   // The recommendation isn't the one that the team named.

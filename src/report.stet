@@ -21,9 +21,9 @@ pub fn explain(state: State, id: AttemptId, outages: [Outage]) -> List<Text> {
 
   for seat, friend in friends {
     (counted, reason) = contribution(friends, seat)
-    lines.push(
-      "friend {friend.name} {counted} {reason}{describe_weight(friend.had_joined, friend.weight)}"
-    )
+    weight_note = describe_weight(friend.had_joined, friend.weight)
+    step_note = if friend.stepped_forward { " (stepped forward)" } else { "" }
+    lines.push("friend {friend.name} {counted} {reason}{weight_note}{step_note}")
   }
 
   for link in attempt.links {
@@ -47,6 +47,7 @@ table describe_advice(advice: Advice?) -> Str {
 fn contribution(friends: [Witness], seat: Size) -> (Weight, Text) {
   friend = friends[seat]
   match friend.call {
+    :unasked | :expected(_) | :overdue if friend.stepped_forward => (0, "hasn't given a verdict")
     :unasked => (0, "wasn't asked")
     :expected(_) | :overdue => (0, "was asked, and hasn't given a verdict")
     :answered(:no) => (0, "says that it isn't the owner")

@@ -5,6 +5,8 @@ import ./words { Name }
 
 pub type Verdict = yes | no | unsure
 
+// How far the relay has got in asking a friend. An offer doesn't move this on, so whom the relay
+// asks, and when, can't depend on one.
 pub type Call =
   | unasked
   | expected(until: Moment)
@@ -16,15 +18,29 @@ pub data Witness {
   weight: Weight,
   circle: Seat,
   call: Call = :unasked,
-  has_heard: Bool = false,  // Something that the claimant said has reached this friend.
-  was_heard: Bool = false,  // Something that this friend said has reached the claimant.
-  had_joined: Bool = true,  // This friend had signed in when the attempt opened.
+  has_heard: Bool = false,        // Something that the claimant said has reached this friend.
+  was_heard: Bool = false,        // Something that this friend said has reached the claimant.
+  had_joined: Bool = true,        // This friend had signed in when the attempt opened.
+  stepped_forward: Bool = false,  // They opened their call before the relay asked them.
 }
 
 pub fn Witness.has_conversed(self) -> Bool { @has_heard and @was_heard }
 
 // Whether this friend and the claimant may talk.
-pub fn Witness.is_on_call(self) -> Bool { @call is :expected(_) | :overdue }
+pub fn Witness.is_on_call(self) -> Bool {
+  claim result == has_open_call(self)
+
+  @call is :expected(_) | :overdue or (@call is :unasked and @stepped_forward)
+}
+
+// A call is open from when the relay asks a friend, or they step forward, until their verdict.
+pub spec fn has_open_call(witness: Witness) -> Bool {
+  match witness.call {
+    :unasked => witness.stepped_forward
+    :expected(_) | :overdue => true
+    :answered(_) => false
+  }
+}
 
 // Three ways to count support, from the most certain to the most hopeful.
 pub type Outlook = given | promised | possible
@@ -120,7 +136,7 @@ pub spec fn only_calls_moved(before: [Witness], after: [Witness]) -> Bool {
   after.size == before.size and every seat, was in before {
     after[seat] == was
       or (was.call is not :answered(_)
-        and after[seat].is_on_call()
+        and after[seat].call is :expected(_) | :overdue
         and after[seat] == Witness { ..was, call: after[seat].call })
   }
 }

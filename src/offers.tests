@@ -1,0 +1,165 @@
+// Friends who step forward with an attempt's code.
+import tasks
+import server/scenarios { close, kill, start }
+import ./scene {
+  ask, ask_code, converse, gather, open_claim, pass, receive, send, sign_in_team, vouch, with_flags,
+}
+
+with scenarios
+
+const four_friends: List<Text> = ["bob elm", "cy oak", "di ash", "ed yew"]
+
+data Opened { keys: List<Text>, ticket: Text, code: Text }
+
+// Opens attempt 1, in which bob and cy are asked.
+fn with_attempt(flags: Str = "--wait 2s", friends: [Text] = four_friends, scene: fn(Opened)) {
+  with_flags("--half-after 0s --full-after 0s {flags}", () => {
+    keys = gather(friends.map(friend => friend[..]))
+    ticket = open_claim("claimant")
+    scene(Opened { keys, ticket, code: ask_code() })
+  })
+}
+
+fn report() -> List<Text> { ask("team", "REPORT ann 1").lines().map(line => copy line) }
+
+fn step_forward(name: Str, code: Str) { expect ask(name, "OFFER 1 {code}") == "OK" }
+
+// Throws away the notices that have arrived so far.
+fn catch_up(connections: [Str]) {
+  for connection in connections { _ = receive(connection) }
+}
+
+test "two friends who weren't asked step forward, talk and vouch" {
+  with_attempt(scene: opened => {
+    catch_up(["di", "ed"])
+    expect ask("claimant", "SAY 3 hello") == "ERR closed"
+    expect send("di", "OFFER 1 {opened.code}") == ["OK", "* CALL 1 here"]
+    expect receive("claimant") == ["* CALL 3 here"]
+    expect ask("di", "VERDICT 1 yes") == "ERR silent"
+    vouch("di", 3)
+    step_forward("ed", opened.code)
+    vouch("ed", 4)
+    pass(2s)
+    expect receive("team") == ["* RECOMMENDED ann 1 restore"]
+    expect report().has("friend bob 0 was asked, and hasn't given a verdict")
+    expect report().has("friend di 100 vouched after a two-way conversation (stepped forward)")
+  })
+}
+
+test "an offer needs that attempt's code, which an asked friend can check too" {
+  with_attempt(scene: opened => {
+    _ = open_claim("impostor")
+    expect ask_code("impostor") != opened.code
+    before = report()
+    expect ask("di", "OFFER 2 {opened.code}") == "ERR wrong"
+    expect ask("di", "OFFER 1 12345") == "ERR bad"
+    expect ask("di", "OFFER 9 {opened.code}") == "ERR missing"
+    expect ask("bob", "OFFER 2 {opened.code}") == "ERR wrong"
+    expect send("bob", "OFFER 1 {opened.code}") == ["OK"]
+    expect receive("claimant") == [] and receive("impostor") == []
+    expect report() == before
+
+    expect ask("ann", "OBJECT") == "OK 2"
+    expect ask("di", "OFFER 1 {opened.code}") == "ERR ended"
+  })
+}
+
+test "the relay asks the same friends at the same times, though one has stepped forward" {
+  with_attempt("--patience 10m", four_friends + ["fay fir"], opened => {
+    pass(5m)
+    step_forward("di", opened.code)
+    catch_up(["claimant", "di", "fay"])
+    pass(5m - 15s)
+    expect receive("claimant") == []
+    pass(15s)
+    expect receive("claimant") == ["* CALL 4 here"] and receive("di") == []
+    pass(10m - 15s)
+    expect receive("fay") == []
+    pass(15s)
+    expect receive("fay") == ["* CALL 1 here"]
+    expect report().has("friend di 0 hasn't given a verdict (stepped forward)")
+  })
+}
+
+test "friends who step forward from one household count as one" {
+  with_attempt(friends: ["bob elm", "cy oak", "di ash", "ed ash"], scene: opened => {
+    for (name, call) in [("di", 3), ("ed", 4)] {
+      step_forward(name, opened.code)
+      vouch(name, call)
+    }
+
+    expect report().has("stage gathering") and report().has("support 100 of the 200 points needed")
+    expect report().has("friend ed 0 vouched, but counts as one with di (stepped forward)")
+    expect ask("di", "OFFER 1 {opened.code}") == "ERR closed"
+  })
+}
+
+test "an offer and the code outlast a crash" {
+  with_attempt(scene: opened => {
+    step_forward("di", opened.code)
+    kill()
+    start([])
+    expect send("back", "RESUME ann 1 {opened.ticket}").has("* CALL 3 away")
+    expect ask_code("back") == opened.code
+    expect send("di again", "FRIEND ann di {opened.keys[2]} di-phone") == ["OK", "* CALL 1 here"]
+  })
+}
+
+test "a vouch that's offered during the wait keeps it going when another is taken back" {
+  with_attempt("--wait 10m", scene: opened => {
+    vouch("bob", 1)
+    vouch("cy", 2)
+    waiting = ask("team", "ATTEMPTS ann")
+    expect waiting.contains("waiting until")
+    pass(3m)
+    step_forward("di", opened.code)
+    vouch("di", 3)
+    pass(2m)
+    expect ask("bob", "VERDICT 1 unsure") == "OK"
+    pass(4m)
+    expect ask("team", "ATTEMPTS ann") == waiting
+    pass(1m)
+    expect receive("team") == ["* RECOMMENDED ann 1 restore"]
+    expect report().has("friend ed 0 wasn't asked")
+  })
+}
+
+test "a friend can step forward after the recommendation, until the attempt ends" {
+  with_attempt(scene: opened => {
+    vouch("bob", 1)
+    vouch("cy", 2)
+    pass(2s)
+    step_forward("di", opened.code)
+    converse("di", 3)
+    expect report().has("stage recommended")
+    catch_up(["di"])
+    expect ask("team", "APPROVE ann 1 restore") == "OK"
+    expect receive("di") == ["* CALL 1 closed", "* VERDICT 1 closed"]
+  })
+}
+
+test "of offers and an objection at the same time, the objection stands" {
+  with_attempt(scene: opened => {
+    offer = "OFFER 1 {opened.code}"
+    (di, ed, objection) = simulate(
+      only: [],
+      () => tasks.all(() => ask("di", offer), () => ask("ed", offer), () => ask("ann", "OBJECT")),
+    )
+    expect objection == "OK 1" and report().has("stage ended objected")
+    for (name, reply) in [("di", di), ("ed", ed)] {
+      expect reply is "OK" | "ERR ended"
+      expect report().has("friend {name} 0 hasn't given a verdict (stepped forward)")
+        == (reply == "OK")
+    }
+  })
+}
+
+test "whatever fails, a confirmed offer is kept" {
+  with_attempt(scene: opened => {
+    reply = simulate(() => ask("di", "OFFER 1 {opened.code}"))
+    close("team")
+    sign_in_team()
+    expect report().has("friend di 0 hasn't given a verdict (stepped forward)")
+      or (report().has("friend di 0 wasn't asked") and reply != "OK")
+  })
+}
