@@ -279,14 +279,16 @@ spec fn keeps_record(event: Event, seat: Int, was: Witness, witness: Witness) ->
     }
 }
 
-// Only a friend's own offer, with the code, opens a call that the relay hasn't asked for.
+// A friend only steps forward by their own offer, with the code, or by a verdict that isn't a
+// vouch.
 spec fn steps_forward_fairly(event: Event, seat: Int, was: Witness, witness: Witness) -> Bool {
   witness.stepped_forward == was.stepped_forward
-    or (witness.stepped_forward
-      and was.call is :unasked
-      and was.had_joined
-      and event is :offer(at, true)
-      and at == seat)
+    or (witness.stepped_forward and was.call is :unasked and was.had_joined and match event {
+      :offer(at, has_code) => at == seat and has_code
+      :verdict(at, verdict) =>
+        at == seat and verdict is not :yes and witness.call == :answered(verdict)
+      else => false
+    })
 }
 
 spec fn is_decision(event: Event) -> Bool {
@@ -307,7 +309,7 @@ pub spec fn is_acceptable(attempt: Attempt, event: Event) -> Bool {
 
 spec fn may_answer(witness: Witness, verdict: Verdict) -> Bool {
   match witness.call {
-    :unasked if not witness.stepped_forward => false
+    :unasked if not witness.stepped_forward => witness.had_joined and verdict is not :yes
     :unasked | :expected(_) | :overdue =>
       verdict is not :yes or (witness.has_heard and witness.was_heard)
     :answered(:yes) => true
@@ -421,6 +423,7 @@ fn record_verdict(edit friends: List<Witness>, seat: Seat, verdict: Verdict) {
     _ if witness.is_on_call() => if verdict is :yes and not witness.has_conversed() {
       fail Refusal.silent
     }
+    (:unasked, :no | :unsure) if witness.had_joined => witness.stepped_forward = true
     (:answered(:yes), _) | (:answered(_), :no) => {}
     (:answered(:unsure), :unsure) => {}  // It's a retry.
     else => fail Refusal.closed

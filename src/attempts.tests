@@ -51,7 +51,7 @@ test "a vouch needs both sides of a conversation, with that same friend" {
   attempt.apply(:delivered(0, each(Party.all)), start)
   expect attempt.apply(:verdict(0, :yes), start) fails :silent
   expect attempt.apply(:delivered(2, :friend), start) fails :closed
-  expect attempt.apply(:verdict(2, each(Verdict.all)), start) fails :closed
+  expect attempt.apply(:verdict(2, :yes), start) fails :closed
 }
 
 test "the recommendation comes when the wait is over, and only then can the team approve" {

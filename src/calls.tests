@@ -11,6 +11,7 @@ test "each friend has a private conversation, and only then is asked for a verdi
       == ["* ATTEMPT 1 gathering", "* CALL 1 here", "* CALL 2 here"]
     expect receive("bob").last() == "* CALL 1 here"
     expect receive("cy").last() == "* CALL 1 here"
+    expect receive("di") == ["* CALL 1 unasked"]
     _ = receive("ann")
 
     expect send("bob", "SAY 1 Where  did we meet?") == ["OK"]
@@ -111,7 +112,7 @@ test "when a friend doesn't answer in half an hour, another is asked" {
     _ = open_claim("claimant")
     vouch("bob", 1)
     pass(29m)
-    expect receive("di") == []
+    expect receive("di") == ["* CALL 1 unasked"]
     pass(1m)
     expect receive("di") == ["* CALL 1 here"]
     vouch("cy", 2)

@@ -32,7 +32,7 @@ test "--patience says when another friend is asked, and --wait when the team is 
     _ = open_claim("claimant")
     vouch("bob", 1)
     pass(4m)
-    expect receive("di") == []
+    expect receive("di") == ["* CALL 1 unasked"]
     pass(1m)
     expect receive("di") == ["* CALL 1 here"]
 

@@ -69,6 +69,8 @@ fn friend_board(views: [FriendView]) -> Board {
       if witness.has_conversed() { statuses["VERDICT {view.number}"] = "wanted" }
     } else if witness.call is :answered(verdict) {
       statuses["VERDICT {view.number}"] = verdict.name
+    } else if witness.had_joined {
+      statuses["CALL {view.number}"] = "unasked"
     }
   }
 

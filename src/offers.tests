@@ -1,8 +1,9 @@
-// Friends who step forward with an attempt's code.
+// Friends who step forward, with an attempt's code or to raise the alarm.
 import tasks
 import server/scenarios { close, kill, start }
 import ./scene {
-  ask, ask_code, converse, gather, open_claim, pass, receive, send, sign_in_team, vouch, with_flags,
+  accept_invitation, ask, ask_code, befriend, converse, gather, invite, open_claim, pass, receive,
+  send, sign_in_team, vouch, with_flags, with_relay,
 }
 
 with scenarios
@@ -31,7 +32,7 @@ fn catch_up(connections: [Str]) {
 
 test "two friends who weren't asked step forward, talk and vouch" {
   with_attempt(scene: opened => {
-    catch_up(["di", "ed"])
+    for name in ["di", "ed"] { expect receive(name) == ["* CALL 1 unasked"] }
     expect ask("claimant", "SAY 3 hello") == "ERR closed"
     expect send("di", "OFFER 1 {opened.code}") == ["OK", "* CALL 1 here"]
     expect receive("claimant") == ["* CALL 3 here"]
@@ -60,6 +61,7 @@ test "an offer needs that attempt's code, which an asked friend can check too" {
     expect report() == before
 
     expect ask("ann", "OBJECT") == "OK 2"
+    expect receive("di") == ["* CALL 1 closed", "* CALL 2 closed"]
     expect ask("di", "OFFER 1 {opened.code}") == "ERR ended"
   })
 }
@@ -102,6 +104,7 @@ test "an offer and the code outlast a crash" {
     expect send("back", "RESUME ann 1 {opened.ticket}").has("* CALL 3 away")
     expect ask_code("back") == opened.code
     expect send("di again", "FRIEND ann di {opened.keys[2]} di-phone") == ["OK", "* CALL 1 here"]
+    expect send("ed again", "FRIEND ann ed {opened.keys[3]} ed-phone") == ["OK", "* CALL 1 unasked"]
   })
 }
 
@@ -135,6 +138,70 @@ test "a friend can step forward after the recommendation, until the attempt ends
     catch_up(["di"])
     expect ask("team", "APPROVE ann 1 restore") == "OK"
     expect receive("di") == ["* CALL 1 closed", "* VERDICT 1 closed"]
+  })
+}
+
+test "a friend who wasn't asked can say no, but not yes" {
+  with_attempt(scene: opened => {
+    expect ask("ed", "VERDICT 1 yes") == "ERR closed" and ask("ed", "SAY 1 hello") == "ERR closed"
+    expect send("ed", "VERDICT 1 no") == ["OK", "* CALL 1 closed", "* VERDICT 1 no"]
+    expect receive("claimant") == []
+    expect ask("ed", "OFFER 1 {opened.code}") == "ERR closed"
+    vouch("bob", 1)
+    vouch("cy", 2)
+    pass(2s)
+    expect receive("team") == ["* RECOMMENDED ann 1 investigate"]
+    expect report().has("friend ed 0 says that it isn't the owner (stepped forward)")
+  })
+}
+
+test "a friend who is unsure before they're asked is passed over, and can leave too few" {
+  with_attempt(scene: opened => {
+    expect ask("di", "VERDICT 1 unsure") == "OK" and ask("bob", "VERDICT 1 no") == "OK"
+    expect receive("claimant") == ["* CALL 1 closed", "* CALL 4 here"] and receive("di") == []
+    expect report().has("friend di 0 couldn't tell (stepped forward)")
+    expect report().has("friend bob 0 says that it isn't the owner")
+
+    // A verdict comes before a wrong code.
+    _ = open_claim("impostor")
+    expect ask("di", "OFFER 1 {ask_code("impostor")}") == "ERR closed"
+    for name in ["bob", "di", "ed"] { expect ask(name, "VERDICT 2 unsure") == "OK" }
+    expect receive("impostor").last() == "* ATTEMPT 2 ended unsupported"
+    expect ask("di", "OFFER 2 {opened.code}") == "ERR ended"
+  })
+}
+
+test "a friend who wasn't asked isn't told whether the claimant is connected" {
+  with_attempt(scene: opened => {
+    catch_up(["bob", "di"])
+    close("claimant")
+    expect receive("bob") == ["* CALL 1 away"] and receive("di") == []
+    expect send("di", "OFFER 1 {opened.code}") == ["OK", "* CALL 1 away"]
+  })
+}
+
+test "a friend who weighs nothing can only raise the alarm, and one who signs in later has no say" {
+  with_relay(() => {
+    _ = gather(["bob elm", "cy oak"])
+    pass(192h)
+    befriend("di ash")
+    ed_key = accept_invitation("ed", invite("ed yew"))
+    pass(48h)
+    _ = open_claim("claimant")
+    code = ask_code()
+    expect send("ed", "FRIEND ann ed {ed_key} ed-phone") == ["OK"]
+
+    expect receive("di") == ["* CALL 1 unasked"]
+    wrong_code = if code == "000000" { "000001" } else { "000000" }
+    expect ask("di", "OFFER 1 {wrong_code}") == "ERR wrong"
+    expect ask("di", "OFFER 1 {code}") == "ERR few" and ask("di", "VERDICT 1 no") == "OK"
+    expect report().has(
+      "friend di 0 says that it isn't the owner (named too recently to count) (stepped forward)"
+    )
+
+    for line in ["OFFER 1 {code}", "OFFER 1 {wrong_code}", "VERDICT 1 no", "VERDICT 1 unsure"] {
+      expect send("ed", line) == ["ERR closed"]
+    }
   })
 }
 

@@ -41,7 +41,8 @@ pub proof fn claimant_gets_the_same_notices(
 }
 
 // A friend may know which attempts are open, their own part in each, and whether its claimant is
-// connected. So the other friends, their calls, their verdicts and every message may all differ.
+// connected if their call is open. So the other friends, their calls, their verdicts, the codes and
+// every message may all differ.
 spec fn alike_to_friend(
   a: State,
   b: State,
@@ -53,12 +54,17 @@ spec fn alike_to_friend(
     (other_id, other) = second[i]
     id == other_id
       and part_in(case, name) == part_in(other, name)
-      and is_connected(a, case.applicant.ticket) == is_connected(b, other.applicant.ticket)
+      and (not is_on_call_in(case, name)
+        or is_connected(a, case.applicant.ticket) == is_connected(b, other.applicant.ticket))
   }
 }
 
 spec fn part_in(case: Case, name: Name) -> Witness? {
   case.attempt.witnesses.first_where(witness => witness.name == name)
+}
+
+spec fn is_on_call_in(case: Case, name: Name) -> Bool {
+  part_in(case, name) is some(witness) and has_open_call(witness)
 }
 
 spec fn is_connected(state: State, key: KeyHash) -> Bool {

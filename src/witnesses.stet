@@ -21,7 +21,7 @@ pub data Witness {
   has_heard: Bool = false,        // Something that the claimant said has reached this friend.
   was_heard: Bool = false,        // Something that this friend said has reached the claimant.
   had_joined: Bool = true,        // This friend had signed in when the attempt opened.
-  stepped_forward: Bool = false,  // They opened their call before the relay asked them.
+  stepped_forward: Bool = false,  // They opened their call or gave a verdict before being asked.
 }
 
 pub fn Witness.has_conversed(self) -> Bool { @has_heard and @was_heard }
