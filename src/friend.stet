@@ -34,6 +34,9 @@ pub fn run(
 
   claim if succeeds and request is :verdict(_, _) | :offer(_, _) { State.apply returned _ }
 
+  // Only a verdict may use the room that's reserved for objections.
+  claim before Tx.allow_when_full(_) { request is :verdict(_, _) }
+
   // What's posted is what the friend said, in the attempt that they named.
   claim before Switchboard.post(_, _, message) { request == :say(message.attempt.1, message.text) }
   claim every key: KeyHash {
@@ -83,10 +86,10 @@ pub fn join(edit state: State, account: Name, name: Name, invitation: Str, now: 
   key
 }
 
-// Whether this friend has been called in any attempt that's still open.
-pub fn has_been_asked(state: State, account: Name, name: Name) -> Bool {
+// Whether this friend has been asked, or has stepped forward, in any attempt that's still open.
+pub fn is_taking_part(state: State, account: Name, name: Name) -> Bool {
   state.open_cases(account).any(((_, case)) => {
-    case.attempt.witnesses.any(witness => witness.name == name and witness.call is not :unasked)
+    case.attempt.witnesses.any(witness => witness.name == name and witness.is_taking_part())
   })
 }
 

@@ -1,6 +1,6 @@
 // The relay on a disk that has run out of space. test/full_memory.py has one that's out of memory.
 import server/scenarios { close }
-import ./scene { ask, fill_disk, gather, open_claim, pass, receive, vouch, with_relay }
+import ./scene { ask, ask_code, fill_disk, gather, open_claim, pass, receive, vouch, with_relay }
 
 with scenarios
 
@@ -46,6 +46,33 @@ test "on a full disk, a message doesn't count, and the reserve is kept from frie
     expect ask("bob", "VERDICT 2 yes") == "ERR silent"
     expect ask("laptop", "FRIEND ann di {keys[2]} di-laptop") == "ERR down"
     expect ask("phone", "FRIEND ann di {keys[2]} di-phone") == "OK"
+  })
+}
+
+test "on a full disk, codes are told and checked, and an unasked friend can say no but not offer" {
+  with_relay(() => {
+    keys = recommend_and_fill_disk()
+    pass(30m)  // The relay can't save that this has run out bob's time.
+    code = ask_code("stranger")
+    expect ask("bob", "OFFER 2 {code}") == "OK" and ask("di", "OFFER 1 {code}") == "ERR wrong"
+    expect ask("di", "OFFER 2 {code}") == "ERR down"
+    expect is_reported("friend di 0 wasn't asked", attempt: 2)
+
+    expect ask("phone", "FRIEND ann di {keys[2]} di-phone") == "OK"
+    expect ask("phone", "VERDICT 1 no") == "OK"
+    expect ask("team", "APPROVE ann 1 restore") == "ERR changed"
+    expect ask("ann", "OBJECT") == "OK 2"
+  })
+}
+
+test "on a full disk, a friend who has stepped forward can sign in from a new device" {
+  with_relay(() => {
+    keys = gather(["bob elm", "cy oak", "di ash"])
+    _ = open_claim("claimant")
+    expect ask("di", each("OFFER 1 {ask_code()}", "VERDICT 1 unsure")) == "OK"
+    fill_disk()
+    expect ask("laptop", "FRIEND ann di {keys[2]} di-laptop") == "OK"
+    expect ask("laptop", "VERDICT 1 no") == "OK"
   })
 }
 

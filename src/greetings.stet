@@ -67,7 +67,7 @@ pub fn admit(connection: Connection, greeting: Greeting, setup: Setup) -> (Text,
         caller.check(draft)
 
         // Objections need the store's reserve too, so it's only for those with a verdict to give.
-        if friend.has_been_asked(draft, account, name) { tx.allow_when_full() }
+        if friend.is_taking_part(draft, account, name) { tx.allow_when_full() }
         friend.record_sign_in(edit draft, account, name, device, tx.now)
       })
 

@@ -26,6 +26,8 @@ pub data Witness {
 
 pub fn Witness.has_conversed(self) -> Bool { @has_heard and @was_heard }
 
+pub fn Witness.is_taking_part(self) -> Bool { @call is not :unasked or @stepped_forward }
+
 // Whether this friend and the claimant may talk.
 pub fn Witness.is_on_call(self) -> Bool {
   claim result == has_open_call(self)
