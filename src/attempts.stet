@@ -45,6 +45,7 @@ pub type Attempt {
   pub readonly links: List<Link>,
   pub readonly stage: Stage = :gathering,
   pub readonly delay: Duration = 0s,  // What outages have added to this wait, as of its last timer.
+  pub readonly knows_sign_ins: Bool = false,  // Older attempts may be wrong about who `had_joined`.
 }
   // Every vouch came after a two-way conversation.
   claim every witness in @witnesses {
@@ -54,7 +55,9 @@ pub type Attempt {
 pub Attempt is store.Row, Equal
 
 pub fn open(account: Account, policy: Policy, now: Moment) -> Attempt {
-  claim if succeeds { result.policy == policy and result.opened == now }
+  claim if succeeds {
+    result.policy == policy and result.opened == now and result.knows_sign_ins
+  }
 
   // It's only refused if it wouldn't have enough support even with every friend's vouch.
   claim fails == (support.total(everyone_of(account, policy, now)) < policy.friends_needed * 100)
@@ -86,7 +89,7 @@ pub fn open(account: Account, policy: Policy, now: Moment) -> Attempt {
   if points(friends, :possible) < policy.points_needed() { fail Refusal.few }
 
   follow_up(edit friends, policy, now)
-  Attempt { policy, opened: now, witnesses: friends, links }
+  Attempt { policy, opened: now, witnesses: friends, links, knows_sign_ins: true }
 }
 
 spec fn everyone_of(account: Account, policy: Policy, now: Moment) -> [Voice] {
@@ -105,6 +108,16 @@ pub fn Attempt.is_open(self) -> Bool {
 
 pub fn Attempt.is_disputed(self) -> Bool {
   @witnesses.any(witness => witness.call is :answered(:no))
+}
+
+// Whether a friend who first signed in at `joined` is told nothing of this attempt, and has no say.
+// The oldest attempts have `had_joined` for everyone, and the relay may still ask any of them.
+pub fn Attempt.leaves_out(self, witness: Witness, joined: Moment?) -> Bool {
+  claim if @knows_sign_ins and witness.had_joined { not result }
+  claim if witness.had_joined and joined is some(at) and at <= @opened { not result }
+
+  was_in_time = @knows_sign_ins or (joined is some(at) and at <= @opened)
+  not witness.is_taking_part() and not (witness.had_joined and was_in_time)
 }
 
 pub fn Attempt.apply(edit self, event: Event, now: Moment) {
@@ -209,6 +222,7 @@ pub fn Attempt.apply(edit self, event: Event, now: Moment) {
 
   // **Witnesses.** Only its own event makes a vouch or a side of a conversation, and none is lost.
   claim @policy == old @policy and @opened == old @opened
+  claim @knows_sign_ins == old @knows_sign_ins
   claim @witnesses.size == old @witnesses.size
   claim every seat, was in old @witnesses { follows_from(event, seat, was, @witnesses[seat]) }
   claim every seat, was in old @witnesses { keeps_record(event, seat, was, @witnesses[seat]) }

@@ -51,10 +51,12 @@ pub fn run(
     :say(number, text) =>
       calls.say(edit state, :claimant, Message { attempt: (account, number), seat, text })
     :verdict(number, verdict) => {
+      if state.leaves_out((account, number), seat) { fail Refusal.closed }
       tx.allow_when_full()
       state.apply((account, number), :verdict(seat, verdict), tx.now)
     }
     :offer(number, code) => {
+      if state.leaves_out((account, number), seat) { fail Refusal.closed }
       has_code = state.case((account, number)).code() == code
       state.apply((account, number), :offer(seat, has_code), tx.now)
     }

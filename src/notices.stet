@@ -43,20 +43,23 @@ fn team_board(state: State) -> Board {
 
 // A friend sees only their own call in each open attempt, and nothing of what other friends have
 // said.
-data FriendView { number: Int, own: Witness?, is_claimant_here: Bool }
+data FriendView { number: Int, own: Witness?, is_left_out: Bool, is_claimant_here: Bool }
 
 fn friend_view(state: State, account: Name, name: Name) -> List<FriendView> {
   claim result.size == state.open_cases(account).size
   claim every i, (id, case) in state.open_cases(account) {
     result[i].number == id.1
       and result[i].own == part_in(case, name)
+      and result[i].is_left_out == is_left_out_of(case, name, state.joined(account, name))
       and result[i].is_claimant_here == is_connected(state, case.applicant.ticket)
   }
 
-  state.open_cases(account).map(((id, case)) => FriendView {
-    number: id.1,
-    own: copy case.attempt.witnesses.first_where(each => each.name == name),
-    is_claimant_here: state.switchboard.is_connected(case.applicant.ticket),
+  joined = state.joined(account, name)
+  state.open_cases(account).map(((id, case)) => {
+    own = copy case.attempt.witnesses.first_where(each => each.name == name)
+    is_left_out = own is some(witness) and case.attempt.leaves_out(witness, joined)
+    is_claimant_here = state.switchboard.is_connected(case.applicant.ticket)
+    FriendView { number: id.1, own, is_left_out, is_claimant_here }
   })
 }
 
@@ -69,7 +72,7 @@ fn friend_board(views: [FriendView]) -> Board {
       if witness.has_conversed() { statuses["VERDICT {view.number}"] = "wanted" }
     } else if witness.call is :answered(verdict) {
       statuses["VERDICT {view.number}"] = verdict.name
-    } else if witness.had_joined {
+    } else if not view.is_left_out {
       statuses["CALL {view.number}"] = "unasked"
     }
   }

@@ -1,6 +1,6 @@
 // Friends who step forward, with an attempt's code or to raise the alarm.
 import tasks
-import server/scenarios { close, kill, start }
+import server/scenarios { close, kill, move_clock, start }
 import ./scene {
   accept_invitation, ask, ask_code, befriend, converse, gather, invite, open_claim, pass, receive,
   send, sign_in_team, vouch, with_flags, with_relay,
@@ -202,6 +202,17 @@ test "a friend who weighs nothing can only raise the alarm, and one who signs in
     for line in ["OFFER 1 {code}", "OFFER 1 {wrong_code}", "VERDICT 1 no", "VERDICT 1 unsure"] {
       expect send("ed", line) == ["ERR closed"]
     }
+  })
+}
+
+test "a friend who had signed in can raise the alarm, even if the clock has been set back since" {
+  with_relay(() => {
+    _ = gather(["bob elm", "cy oak"])
+    pass(48h)
+    befriend("di ash")
+    move_clock(-24h)
+    _ = open_claim("claimant")
+    expect receive("di") == ["* CALL 1 unasked"] and ask("di", "VERDICT 1 no") == "OK"
   })
 }
 

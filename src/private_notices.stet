@@ -48,12 +48,15 @@ spec fn alike_to_friend(
   b: State,
   first: [(AttemptId, Case)],
   second: [(AttemptId, Case)],
+  account: Name,
   name: Name,
 ) -> Bool {
   first.size == second.size and every i, (id, case) in first {
     (other_id, other) = second[i]
     id == other_id
       and part_in(case, name) == part_in(other, name)
+      and is_left_out_of(case, name, a.joined(account, name))
+        == is_left_out_of(other, name, b.joined(account, name))
       and (not is_on_call_in(case, name)
         or is_connected(a, case.applicant.ticket) == is_connected(b, other.applicant.ticket))
   }
@@ -61,6 +64,10 @@ spec fn alike_to_friend(
 
 spec fn part_in(case: Case, name: Name) -> Witness? {
   case.attempt.witnesses.first_where(witness => witness.name == name)
+}
+
+spec fn is_left_out_of(case: Case, name: Name, joined: Moment?) -> Bool {
+  part_in(case, name) is some(witness) and case.attempt.leaves_out(witness, joined)
 }
 
 spec fn is_on_call_in(case: Case, name: Name) -> Bool {
@@ -80,7 +87,7 @@ pub proof fn friend_gets_the_same_notices(
   outages: [Outage],
 ) {
   spec caller = Caller.friend(account, name, key)
-  claim if alike_to_friend(a, b, a.open_cases(account), b.open_cases(account), name)
+  claim if alike_to_friend(a, b, a.open_cases(account), b.open_cases(account), account, name)
       and board(a, caller, outages) returns first
       and board(b, caller, outages) returns second {
     identical(first, second)

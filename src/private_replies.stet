@@ -61,6 +61,7 @@ spec fn alike_to_friend(a: State, b: State, account: Name, name: Name) -> Bool {
     and b.accounts.row(account)?.seat_of(name) == seat
     and every number: Int {
       own_call(a, (account, number), seat) == own_call(b, (account, number), seat)
+        and a.leaves_out((account, number), seat) == b.leaves_out((account, number), seat)
     }
 }
 

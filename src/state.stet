@@ -7,7 +7,7 @@ import server/store
 import ./access_keys { KeyHash }
 import ./accounts { Account, Friend }
 import ./attempts { Attempt, Event }
-import ./circles { Tie }
+import ./circles { Seat, Tie }
 import ./codes { Code }
 import ./refusal { Refusal }
 import ./switchboard { Switchboard }
@@ -82,7 +82,20 @@ pub spec fn State.has_tie(self, account: Name, friend: Name, tie: Tie) -> Bool {
   @accounts.row(account) is some(found) and found.has_tie(friend, tie)
 }
 
+// Returns when this friend first signed in.
+pub fn State.joined(self, account: Name, name: Name) -> Moment? {
+  (try (try @accounts.get(account)).friends.first_where(friend => friend.name == name)).joined
+}
+
 pub fn State.case(self, id: AttemptId) -> Case { @cases.get(id) else fail Refusal.missing }
+
+// Whether this attempt is open, and the friend in this seat has no say in it.
+pub fn State.leaves_out(self, id: AttemptId, seat: Seat) -> Bool {
+  @cases.get(id) is some(case)
+    and case.attempt.is_open()
+    and case.attempt.witnesses.get(seat) is some(witness)
+    and case.attempt.leaves_out(witness, @joined(id.0, witness.name))
+}
 
 // Whether a friend said no in any of the account's attempts that the relay still keeps.
 pub spec fn State.keeps_a_no(self, account: Name) -> Bool {

@@ -1,30 +1,45 @@
-// Starts the relay on a store that was written before first sign-ins and outages were saved.
-//
-// That relay had --half-after 0s --full-after 0s. On ann's account, bob and cy had signed in and di
-// was only invited, and attempt 1 had just begun to wait. On zed's, cy said no in attempt 1, and
-// then attempt 2 was recommended.
+// Starts the relay on stores that earlier builds wrote, with --half-after 0s --full-after 0s.
 import time
 import server/scenarios { checkpoint, move_clock, start }
 import ./main
-import ./scene { accept_invitation, ask, pass, receive, send, sign_in, team_token }
+import ./scene { accept_invitation, ask, ask_code, pass, receive, send, sign_in, team_token }
 
 with scenarios
 
+// This is from before first sign-ins and outages were saved. On ann's account, bob and cy had
+// signed in and di was only invited, and attempt 1 had just begun to wait. On zed's, cy said no in
+// attempt 1, and then attempt 2 was recommended.
 const journal: [u8] = embed "../test/old_store/state.0"
 const spare_journal: [u8] = embed "../test/old_store/state.1"
 
 const ann_key = "5e233b702c3674e1e38dbf60ed6915c6"
 const di_invitation = "0fcb8b66266c0a559e5eaa9597baf521"
 
+// This is from before there were codes. Attempt 1 on ann's account had just opened, with bob and cy
+// asked. di had signed in, and ed had a key but hadn't used it.
+const journal_before_codes: [u8] = embed "../test/store_before_codes/state.1"
+const spare_journal_before_codes: [u8] = embed "../test/store_before_codes/state.0"
+
+const di_key = "96de27e942e5eb0a4513ad81cba250e1"
+const ed_key = "d0308bcdb3697d123746a7316547a50d"
+const ticket = "2d372afad0cc69d2610a93afe2195316"
+
 // Starts the relay about a day after the store was written.
-fn with_old_store(scene: fn(Moment)) {
+fn with_store(first: [u8], second: [u8], scene: fn(Moment)) {
   line = "--listen 127.0.0.1:8090 TEAM_TOKENS=tess:{team_token}"
-  files: List<(Str, [u8])> = [("data/state.0", journal), ("data/state.1", spare_journal)]
+  files: List<(Str, [u8])> = [("data/state.0", first), ("data/state.1", second)]
   scenarios.run(main.main, autostart: false, settings: line.words().list(), files: files, () => {
     started = time.parse("2027-01-09T20:00:00Z") else panic("it's a time")
     move_clock(started - Moment.from_ms(checkpoint().at))
     start([])
-    expect ask("team", "TEAM {team_token}") == "OK" and ask("ann", "OWNER ann {ann_key}") == "OK"
+    expect ask("team", "TEAM {team_token}") == "OK"
+    scene(started)
+  })
+}
+
+fn with_old_store(scene: fn(Moment)) {
+  with_store(journal, spare_journal, started => {
+    expect ask("ann", "OWNER ann {ann_key}") == "OK"
     scene(started)
   })
 }
@@ -69,5 +84,26 @@ test "in old data, a recommendation stands, and an earlier no counts in it" {
   with_old_store(_ => {
     expect send("colleague", "TEAM {team_token}") == ["OK", "* RECOMMENDED zed 2 investigate"]
     expect ask("team", "APPROVE zed 2 investigate") == "OK"
+  })
+}
+
+test "in old data, a friend who hadn't signed in has no say, though the attempt kept their weight" {
+  with_old_store(_ => {
+    expect send("di", "FRIEND ann di {accept_invitation("di", di_invitation)} di-phone") == ["OK"]
+    for line in ["OFFER 1 000000", "VERDICT 1 no"] { expect send("di", line) == ["ERR closed"] }
+
+    // The relay may still ask her, as it would have before.
+    expect ask("ann", "DEVICE bob shared") == "OK" and ask("ann", "DEVICE cy shared") == "OK"
+    expect receive("di") == ["* CALL 1 away"] and ask("di", "VERDICT 1 no") == "OK"
+  })
+}
+
+test "an attempt from before there were codes has one, and friends can step forward in it" {
+  with_store(spare_journal_before_codes, journal_before_codes, _ => {
+    expect ask("claimant", "RESUME ann 1 {ticket}") == "OK" and ask_code() == "675607"
+    expect send("di", "FRIEND ann di {di_key} di-phone") == ["OK", "* CALL 1 unasked"]
+    expect send("di", "OFFER 1 675607") == ["OK", "* CALL 1 here"]
+    expect send("ed", "FRIEND ann ed {ed_key} ed-phone") == ["OK"]
+    expect ask("ed", "OFFER 1 675607") == "ERR closed"
   })
 }
