@@ -95,3 +95,44 @@ test "an attempt ends when it can't succeed, or after a week without enough supp
   slow.apply(:verdict(1, :yes), start + 168h)
   expect slow.stage is :ended(:lapsed, _)
 }
+
+type OneOfSix = Int where 0 <= it < 6
+type Step = offers(OneOfSix) | talks(OneOfSix) | answers(OneOfSix, Verdict) | ten_minutes | links
+type Steps = List<Step> where it.size <= 40
+
+// Has the friend give a verdict, after doing whatever that needs.
+fn Attempt.answer(edit self, seat: Seat, verdict: Verdict, now: Moment) {
+  if verdict is not :yes { return @apply(:verdict(seat, verdict), now) }
+  @apply(:offer(seat, true), now)
+  @vouch(seat, now)
+}
+
+test "the same friends are asked at the same times, however long before a verdict they offer" (
+  steps: Steps,
+) {
+  var early = open(account_with(["elm", "oak", "ash", "ash", "elm", "yew"]), Policy {}, start)
+  var late = copy early, now = start
+  relinked = account_with(["elm", "elm", "ash", "ash", "elm", "yew"]).circles()
+  for step in steps {
+    if not early.is_open() { return }
+    match step {
+      :offers(seat) => early.apply(:offer(seat, true), now) catch :closed {}
+      :talks(seat) => for to in Party.all {
+        early.apply(:delivered(seat, to), now) catch :closed {}
+      }
+      :answers(seat, verdict) => {
+        early.answer(seat, verdict, now) catch :closed {}
+        late.answer(seat, verdict, now) catch :closed {}
+      }
+      :ten_minutes | :links => {
+        if step is :ten_minutes { now += 10m }
+        event: Event = if step is :links { :regrouped(relinked) } else { :time_passed([]) }
+        early.apply(event, now)
+        late.apply(event, now)
+      }
+    }
+
+    expect early.witnesses.map(each => each.call) == late.witnesses.map(each => each.call)
+    expect early.stage == late.stage and early.next_deadline() == late.next_deadline()
+  }
+}

@@ -8,6 +8,8 @@ import ./attempts { Party }
 import ./claimant
 import ./friend
 import ./owner
+import ./protocol { FriendRequest }
+import ./refusal { Refusal }
 import ./report
 import ./state { Applicant, State }
 import ./support { Policy }
@@ -22,6 +24,10 @@ data Person {
   has_listened: Bool = false,
   has_spoken: Bool = false,
   vouches: Bool = false,
+  had_signed_in: Bool,
+  has_answered: Bool = false,
+  was_asked: Bool = false,  // The model doesn't choose whom to ask, and reads this from the report.
+  stepped_forward: Bool = false,
 }
 
 fn are_linked(people: [Person], a: Int, b: Int) -> Bool {
@@ -67,6 +73,7 @@ fn World.name_friends(edit self) {
     @people.push(Person {
       days_known: if has_signed_in { days_known } else { 0 },
       things: Set.of(["household {home}"]),
+      had_signed_in: has_signed_in,
     })
   }
 }
@@ -76,7 +83,8 @@ fn World.step(edit self) {
   seat = Sim.below(friend_count)
   edit person = @people[seat]
   var tx = saved_state.fake_tx("", @now)
-  match Sim.below(20) {
+  has_call = (person.was_asked or person.stepped_forward) and not person.has_answered
+  match Sim.below(22) {
     0 => {
       device = Sim.below(4)
       friend.record_sign_in(edit @state, "ann", "f{seat}", "device-{device}", @now)
@@ -88,15 +96,57 @@ fn World.step(edit self) {
     }
     2..=12 => {
       to = sim.one_of(Party.all)
-      @state.apply(("ann", 1), :delivered(seat, to), @now)
+      @state.apply(("ann", 1), :delivered(seat, to), @now) catch e {
+        expect e is :ended or not has_call
+        fail e
+      }
+
+      expect has_call
       if to is :friend { person.has_listened = true } else { person.has_spoken = true }
+    }
+    13..=14 => {
+      (code, is_right) = (@state.case(("ann", 1)).code(), Sim.below(4) > 0)
+      request = FriendRequest.offer(1, if is_right { code } else { (code + 1) % 1_000_000 })
+      _ = friend.run(edit @state, edit tx, "ann", "f{seat}", request) catch e {
+        if e is :ended { fail e }
+        expect why_no_offer(person, is_right) == e
+        return
+      }
+
+      expect why_no_offer(person, is_right) is none
+      if not person.was_asked { person.stepped_forward = true }
     }
     else => {
       verdict = if Sim.below(16) > 0 { Verdict.yes } else { sim.one_of(Verdict.all) }
-      _ = friend.run(edit @state, edit tx, "ann", "f{seat}", :verdict(1, verdict))
+      may_raise_alarm = person.had_signed_in and verdict is not :yes
+      _ = friend.run(edit @state, edit tx, "ann", "f{seat}", :verdict(1, verdict)) catch e {
+        expect e is :ended or person.has_answered or not may_raise_alarm
+        fail e
+      }
+
+      expect has_call or person.has_answered or may_raise_alarm
+      if not person.was_asked { person.stepped_forward = true }
+      person.has_answered = true
       person.vouches = verdict is :yes
       expect not person.vouches or (person.has_listened and person.has_spoken)
     }
+  }
+}
+
+fn why_no_offer(person: Person, is_right: Bool) -> Refusal? {
+  if person.has_answered or not person.had_signed_in { return :closed }
+  if not is_right { return :wrong }
+  if person.days_known < 7 { :few } else { none }
+}
+
+// Notes whom the relay has asked, and checks who it says stepped forward.
+fn World.read_friends(edit self, lines: [Text]) {
+  for seat, line in lines.filter(each => each.starts_with("friend ")) {
+    edit person = @people[seat]
+    if line.contains(" was asked, ") { person.was_asked = true }
+    expect line.ends_with(" (stepped forward)") == person.stepped_forward
+    expect line.contains(" 0 hasn't given a verdict")
+      == (person.stepped_forward and not person.has_answered)
   }
 }
 
@@ -130,9 +180,11 @@ test "support and stages match the model, and an objection is final" {
       return
     }
 
+    world.read_friends(report.explain(world.state, id, []))
     for _ in 0..Sim.below(300) {
       world.step() catch e { expect e is :closed | :silent }
       lines = report.explain(world.state, id, [])
+      world.read_friends(lines)
       if lines.has("stage ended lapsed") { return expect_lapsed(world) }
       expected = world.check(lines)
       if lines.has("stage ended unsupported") { return expect_hopeless(world, lines) }
