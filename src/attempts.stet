@@ -113,6 +113,7 @@ pub fn Attempt.is_disputed(self) -> Bool {
 // Whether a friend who first signed in at `joined` is told nothing of this attempt, and has no say.
 // The oldest attempts have `had_joined` for everyone, and the relay may still ask any of them.
 pub fn Attempt.leaves_out(self, witness: Witness, joined: Moment?) -> Bool {
+  claim if not witness.had_joined and not witness.is_taking_part() { result }
   claim if @knows_sign_ins and witness.had_joined { not result }
   claim if witness.had_joined and joined is some(at) and at <= @opened { not result }
 
@@ -134,6 +135,7 @@ pub fn Attempt.apply(edit self, event: Event, now: Moment) {
   claim if succeeds and event is :offer(seat, _) {
     identical(self, Attempt { ..old self, witnesses: @witnesses })
       and has_open_call(@witnesses[seat])
+      and points(@witnesses, :given) == points(old @witnesses, :given)
       and every at, was in old @witnesses {
         @witnesses[at] == was
           or (at == seat

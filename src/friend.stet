@@ -2,6 +2,7 @@
 import server/saved_state { Tx }
 import ./access_keys { KeyHash }
 import ./accounts { Friend }
+import ./attempts
 import ./calls
 import ./protocol { FriendRequest }
 import ./refusal { Refusal }
@@ -33,6 +34,29 @@ pub fn run(
   }
 
   claim if succeeds and request is :verdict(_, _) | :offer(_, _) { State.apply returned _ }
+
+  // Whatever the other friends have said, an offer is only refused for the reasons that are listed,
+  // and a friend who had signed in can always say no. The oldest attempts refuse more.
+  claim if (old state).accounts.row(account)?.seat_of(name) is some(seat) {
+    match request {
+      :offer(number, code) => match (old state).cases.row((account, number)) {
+        none => fails Refusal.missing
+        some(case) => if case.attempt.knows_sign_ins {
+          match attempts.why_offer_refused(case.attempt, seat, case.code() == code) {
+            some(expected) => fails reason and reason == expected
+            none => succeeds
+          }
+        }
+      }
+      :verdict(number, :no) => if (old state).cases.row((account, number)) is some(case)
+          and case.attempt.is_open()
+          and case.attempt.knows_sign_ins
+          and case.attempt.witnesses.get(seat)?.had_joined == true {
+        succeeds
+      }
+      else => true
+    }
+  }
 
   // Only a verdict may use the room that's reserved for objections.
   claim before Tx.allow_when_full(_) { request is :verdict(_, _) }

@@ -42,7 +42,7 @@ fn team_board(state: State) -> Board {
 }
 
 // A friend sees only their own call in each open attempt, and nothing of what other friends have
-// said.
+// said. They only see whether the claimant is connected while that call is open.
 data FriendView { number: Int, own: Witness?, is_left_out: Bool, is_claimant_here: Bool }
 
 fn friend_view(state: State, account: Name, name: Name) -> List<FriendView> {
@@ -51,14 +51,17 @@ fn friend_view(state: State, account: Name, name: Name) -> List<FriendView> {
     result[i].number == id.1
       and result[i].own == part_in(case, name)
       and result[i].is_left_out == is_left_out_of(case, name, state.joined(account, name))
-      and result[i].is_claimant_here == is_connected(state, case.applicant.ticket)
+      and result[i].is_claimant_here
+        == (is_on_call_in(case, name) and is_connected(state, case.applicant.ticket))
   }
 
   joined = state.joined(account, name)
   state.open_cases(account).map(((id, case)) => {
     own = copy case.attempt.witnesses.first_where(each => each.name == name)
     is_left_out = own is some(witness) and case.attempt.leaves_out(witness, joined)
-    is_claimant_here = state.switchboard.is_connected(case.applicant.ticket)
+    is_claimant_here = own is some(witness)
+      and witness.is_on_call()
+      and state.switchboard.is_connected(case.applicant.ticket)
     FriendView { number: id.1, own, is_left_out, is_claimant_here }
   })
 }

@@ -142,3 +142,16 @@ pub spec fn only_calls_moved(before: [Witness], after: [Witness]) -> Bool {
         and after[seat] == Witness { ..was, call: after[seat].call })
   }
 }
+
+// Who has stepped forward, and who has talked, make no difference to whether the relay asks another
+// friend, or to whom it picks.
+pub proof fn offers_leave_the_asking_alone(a: [Witness], b: [Witness]) {
+  require a.size == b.size and every seat, witness in a {
+    witness.call == b[seat].call
+      and witness.weight == b[seat].weight
+      and witness.circle == b[seat].circle
+  }
+
+  claim points(a, :promised) == points(b, :promised)
+  claim next_to_ask(a) == next_to_ask(b)
+}
