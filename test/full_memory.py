@@ -36,7 +36,7 @@ def fill_memory(relay, team):
 
 with running("--half-after 0s --full-after 0s --wait 1s".split()) as relay:
     team = Client(f"TEAM {relay.token}")
-    owner, (bob_key, cy_key) = enroll(team, "ann", ["bob", "cy"])
+    owner, (bob_key, cy_key, di_key) = enroll(team, "ann", ["bob", "cy", "di"])
     claimant = Client("CLAIM ann call me")
     for call, greeting in enumerate([f"bob {bob_key} bob-phone", f"cy {cy_key} cy-phone"], 1):
         friend = Client(f"FRIEND ann {greeting}")
@@ -48,7 +48,13 @@ with running("--half-after 0s --full-after 0s --wait 1s".split()) as relay:
     del friend  # Both have now hung up.
 
     team.await_notice("RECOMMENDED ann 1 restore")
+    offer = f"OFFER 1 {claimant.key('CODE')}"
+    Client(f"FRIEND ann di {di_key} di-phone").ask(offer)
     fill_memory(relay, team)
+    assert offer.endswith(claimant.key("CODE"))
+    di = Client(f"FRIEND ann di {di_key} di-laptop")
+    di.ask(offer)
+    di.ask("VERDICT 1 unsure")
     Client(f"FRIEND ann cy {cy_key} cy-laptop")
     Client(f"FRIEND ann bob {bob_key} bob-phone").ask("VERDICT 1 no")
     team.ask("APPROVE ann 1 restore", "ERR ended")

@@ -60,6 +60,15 @@ def largest(team):
         for seat in range(2):
             vouch(friends[seat], attempt, claimant, seat + 1, "é" * 1000)
 
+    # Everyone else steps forward in every attempt, by an offer or by an unasked verdict.
+    codes = timed("30 CODEs", lambda: [claimant.key("CODE") for claimant in claimants])
+    assert len(set(codes)) == 30
+    offers = [f"OFFER {attempt} {code}" for attempt, code in enumerate(codes, 1)]
+    timed("390 OFFERs", lambda: [friend.ask(offer) for friend in friends[2:15] for offer in offers])
+    timed("30 VERDICTs", lambda: [friends[15].ask(f"VERDICT {n} unsure") for n in range(1, 31)])
+    report = team.listing(f"REPORT {account} 30")
+    assert sum(line.endswith("(stepped forward)") for line in report) == 14
+
     assert len(timed("FRIENDS", lambda: owner.listing("FRIENDS"))) == 16
     assert len(timed("REPORT", lambda: team.listing(f"REPORT {account} 30"))) == 22
     timed("DEVICE", lambda: owner.ask(f"DEVICE {names[0]} {names[1]}"))
