@@ -51,7 +51,7 @@
   can then use a new device, and a message that there's no room to record doesn't count.
 - Codes and offers take none of the disk's reserve. `CODE` still works on a full disk, but an offer
   that would open a call gets `ERR down`, which closes the connection as it always does.
-- Objections share the disk's small reserve with verdicts and those devices. About 250 verdicts on the
+- Objections share the disk's small reserve with verdicts and those devices. About 240 verdicts on the
   largest account use it up, and then nobody can object, though nothing can be approved either. A relay
   that can't save is still running, so waits go on.
 - If support falls short, as when a link comes to light, the attempt goes back to gathering, and the
