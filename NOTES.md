@@ -1,9 +1,10 @@
 # Notes
 
 ## Open questions about the spec
-- **Should wrong codes be limited?** A refused offer changes nothing, so they aren't. A signed-in
-  friend who tries all million can open their own call without having been rung. They still need a
-  conversation, and count for no more than if the relay had asked them.
+- **Should withdrawing wash away a friend's no?** A fresh start would, but rule 8 forbids it, and an
+  impostor who was found out could then withdraw, claim again and be advised `restore`. So it doesn't.
+  A recommended attempt is still advised `investigate`, and its report has the `denied by` line that
+  says why. Every other report, and every `history` line, gives the fresh start in full.
 
 ## Rules that must always hold
 1. Friends who share a household or a device, even through others, count as one, so no one household
@@ -20,6 +21,8 @@
 9. A call only opens because the relay asked that friend, or because they themselves gave that
    attempt's code.
 10. An offer by itself adds no support, and never stops or delays the asking of anyone else.
+11. Only its own claimant can withdraw an attempt, and that ends no other.
+12. Once it's withdrawn, an attempt is never recommended or approved.
 
 ## Other rules
 - The relay asks just enough friends to make up the shortfall. It picks the one who would add the
@@ -28,6 +31,8 @@
 - Until a friend who offered gives a verdict, the relay asks whom it would have, at the same times. If
   their own turn comes, their patience starts then, with no new notice. Any friend who has given a
   verdict counts as having been asked, and isn't asked again.
+- Wrong codes aren't limited. A friend who finds one by trying them all still needs a conversation, and
+  counts for no more than if the relay had asked them.
 - An attempt's code is unpredictable, is no help in finding its ticket, and never changes. Only its
   claimant is told it, and it isn't logged. A new attempt never has the code of another that's open on
   that account. Attempts in older data have codes too.
@@ -42,15 +47,23 @@
 - A friend can take back a `yes` until the attempt ends, and turn `unsure` into `no`. Neither `no`
   nor `unsure` can become `yes`.
 - A `no` isn't a veto. It makes the advice `investigate` in all of the account's attempts, even those
-  already recommended, until its own is forgotten, and even if that friend is removed. It changes
-  nothing else in them, and claimants and friends aren't told.
+  already recommended, until its own is forgotten, and even if that friend is removed or its own is
+  withdrawn. It changes nothing else in them, and claimants and friends aren't told.
 - Just before `history`, a report has `denied by NAME in attempt N` for each friend who said no in
-  another kept attempt, in order of name. N is the highest such attempt.
+  another kept attempt, in order of name. N is the highest such attempt. A withdrawn one is only
+  counted here while the report's own attempt is recommended.
+- A claimant can withdraw at any stage. Everyone gets the notices of a rejection, with `withdrawn` for
+  `rejected`. Its place is free at once, but it still counts toward its address's claims for the hour.
+- A withdrawn attempt takes no more verdicts or objections, like any that has ended. So a claimant whose
+  call goes badly can withdraw before the friend says no, and is then only counted as withdrawn.
+- Apart from a friend's no, reports on the account's other attempts read as if a withdrawn one had never
+  been opened. Their `history` ends `, N withdrawn`, if any of the other kept attempts were.
 - When the disk or memory is full, the owner can still object, and friends can still sign in and give
   verdicts, asked or not. Only a friend who has been asked or has stepped forward in an open attempt
   can then use a new device, and a message that there's no room to record doesn't count.
-- Codes and offers take none of the disk's reserve. `CODE` still works on a full disk, but an offer
-  that would open a call gets `ERR down`, which closes the connection as it always does.
+- Codes, offers and withdrawals take none of the disk's reserve. `CODE` still works on a full disk, but
+  `WITHDRAW`, or an offer that would open a call, gets `ERR down`, which closes the connection as it
+  always does.
 - Objections share the disk's small reserve with verdicts and those devices. About 240 verdicts on the
   largest account use it up, and then nobody can object, though nothing can be approved either. A relay
   that can't save is still running, so waits go on.
@@ -99,6 +112,6 @@
   make room.
 - A claim needs no key, so ten addresses can fill an account's places for a week, and refill any that
   the team clears. Nothing limits how fast a claimant writes to a friend, and enough ended attempts
-  fill the relay's memory.
+  fill the relay's memory. By withdrawing each, one address can leave 60 an hour.
 - How much support is enough, how recent is recent and how long the wait is are flags, with the
   defaults in README.md.
