@@ -17,6 +17,7 @@ pub type Ending =
   | unsupported  // The friends who are left couldn't give enough.
   | approved     // The team approved it.
   | rejected     // The team rejected it.
+  | withdrawn    // Its claimant took it back.
 
 pub type Stage =
   | gathering
@@ -37,6 +38,7 @@ pub type Event =
   | supersession
   | approval
   | rejection
+  | withdrawal
 
 pub type Attempt {
   pub readonly policy: Policy,
@@ -186,7 +188,7 @@ pub fn Attempt.apply(edit self, event: Event, now: Moment) {
     }
   }
 
-  // While the support stands, the wait doesn't start again and a recommendation isn't withdrawn.
+  // While the support stands, the wait doesn't start again and a recommendation isn't undone.
   claim if not is_decision(event) and points(@witnesses, :given) >= @policy.friends_needed * 100 {
     match old @stage {
       :waiting(_) => @stage == old @stage or @stage is :recommended(_)
@@ -201,6 +203,7 @@ pub fn Attempt.apply(edit self, event: Event, now: Moment) {
       :objected => event is :objection
       :superseded => event is :supersession
       :rejected => event is :rejection
+      :withdrawn => event is :withdrawal
       :approved => event is :approval
       :lapsed => now >= @opened + 168h
       :unsupported => points(@witnesses, :possible) < @policy.friends_needed * 100
@@ -250,6 +253,7 @@ pub fn Attempt.apply(edit self, event: Event, now: Moment) {
     :objection => return @end(:objected, now)
     :supersession => return @end(:superseded, now)
     :rejection => return @end(:rejected, now)
+    :withdrawal => return @end(:withdrawn, now)
     :approval => {
       if @stage is not :recommended(_) { fail Refusal.early }
       return @end(:approved, now)
@@ -308,7 +312,7 @@ spec fn steps_forward_fairly(event: Event, seat: Int, was: Witness, witness: Wit
 }
 
 spec fn is_decision(event: Event) -> Bool {
-  event is :objection | :supersession | :rejection | :approval
+  event is :objection | :supersession | :rejection | :withdrawal | :approval
 }
 
 // Whether an open attempt has to accept this event.
@@ -319,7 +323,7 @@ pub spec fn is_acceptable(attempt: Attempt, event: Event) -> Bool {
     :verdict(seat, verdict) =>
       attempt.witnesses.get(seat) is some(witness) and may_answer(witness, verdict)
     :approval => attempt.stage is :recommended(_)
-    :time_passed(_) | :regrouped(_) | :objection | :supersession | :rejection => true
+    :time_passed(_) | :regrouped(_) | :objection | :supersession | :rejection | :withdrawal => true
   }
 }
 

@@ -15,7 +15,7 @@ const max_open_per_account = 30
 const max_open_per_source = 3
 
 // Returns the reply.
-pub fn run(edit state: State, id: AttemptId, request: ClaimantRequest) -> Text {
+pub fn run(edit state: State, id: AttemptId, request: ClaimantRequest, now: Moment) -> Text {
   claim every ticket: KeyHash { calls.is_private(old state, state, :claimant(id, ticket)) }
 
   // What's posted is what the claimant said, on the call that they named.
@@ -31,6 +31,10 @@ pub fn run(edit state: State, id: AttemptId, request: ClaimantRequest) -> Text {
     }
   }
 
+  claim before State.apply(_, target, event, _) {
+    request is :withdraw and target == id and event is :withdrawal
+  }
+
   match request {
     :say(seat, text) => {
       calls.say(edit state, :friend, Message { attempt: id, seat, text })
@@ -40,6 +44,10 @@ pub fn run(edit state: State, id: AttemptId, request: ClaimantRequest) -> Text {
       case = state.case(id)
       if not case.attempt.is_open() { fail Refusal.ended }
       code_reply(case)
+    }
+    :withdraw => {
+      state.apply(id, :withdrawal, now)
+      "OK"
     }
   }
 }

@@ -31,6 +31,16 @@ test "whatever fails, a confirmed objection is kept" {
   })
 }
 
+test "whatever fails, a confirmed withdrawal is kept" {
+  with_relay(() => {
+    _ = begin_waiting()
+    reply = simulate(() => ask("claimant", "WITHDRAW"))
+    pass(72h)
+    lines = report()
+    expect lines.has("stage ended withdrawn") or (lines.has("stage recommended") and reply != "OK")
+  })
+}
+
 test "whatever fails, the account changes hands exactly if the approval is saved" {
   with_relay(() => {
     ticket = begin_waiting()

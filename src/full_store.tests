@@ -76,6 +76,15 @@ test "on a full disk, a friend who has stepped forward can sign in from a new de
   })
 }
 
+test "on a full disk, a withdrawal is refused, and the owner can still object" {
+  with_relay(() => {
+    _ = recommend_and_fill_disk()
+    expect ask(each("claimant", "stranger"), "WITHDRAW") == "ERR down"
+    expect ask("team", "ATTEMPTS ann") == "OK 2\n1 recommended\n2 gathering"
+    expect ask("ann", "OBJECT") == "OK 2"
+  })
+}
+
 type Voucher = Int where 0 <= it < 2
 type Device = Int where 0 <= it < 3  // They've only used the first before.
 type Step = dials_in(Voucher, Device) | speaks(Voucher) | is_spoken_to(Voucher) | half_hour

@@ -62,13 +62,14 @@ claim never uses requests.answer except [sessions.serve]
 claim never uses sessions.serve except [talk.converse]
 
 // Only these can move an attempt on, and each claims which events it may send. So only a friend
-// gives a verdict, and only the team an approval.
+// gives a verdict, only the team an approval, and only a claimant a withdrawal.
 claim never uses Attempt.apply except [State.apply]
 
 claim never uses State.apply except [
   team.run,
   owner.run,
   friend.run,
+  claimant.run,
   friend.record_sign_in,
   calls.confirm_delivery,
   timers.step,

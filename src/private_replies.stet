@@ -17,11 +17,12 @@ pub fn claimant_gets_the_same_reply(
   edit b: State,
   id: AttemptId,
   request: ClaimantRequest,
+  now: Moment,
 ) -> Bool fails nothing {
   claim if alike_to_claimant(old a, old b, id, request) { result }
 
-  outcome(() => claimant.run(edit a, id, request))
-    == outcome(() => claimant.run(edit b, id, request))
+  outcome(() => claimant.run(edit a, id, request, now))
+    == outcome(() => claimant.run(edit b, id, request, now))
 }
 
 pub fn friend_gets_the_same_reply(
@@ -53,6 +54,7 @@ spec fn alike_to_claimant(a: State, b: State, id: AttemptId, request: ClaimantRe
     :say(seat, _) => calls.status(a, id, seat, :friend) == calls.status(b, id, seat, :friend)
     :code => a.cases.row(id)?.code() == b.cases.row(id)?.code()
       and a.cases.row(id)?.attempt.is_open() == b.cases.row(id)?.attempt.is_open()
+    :withdraw => a.cases.row(id)?.attempt.is_open() == b.cases.row(id)?.attempt.is_open()
   }
 }
 

@@ -36,7 +36,7 @@ pub type FriendRequest =
   | verdict(attempt: Int, verdict: Verdict)
   | offer(attempt: Int, code: Code)
 
-pub type ClaimantRequest = say(seat: Seat, text: Speech) | code
+pub type ClaimantRequest = say(seat: Seat, text: Speech) | code | withdraw
 
 pub fn text_of(line: [u8]) -> Text { line.utf8() else fail Refusal.bad }
 
@@ -99,7 +99,8 @@ pub fn parse_claimant(line: Str) -> ClaimantRequest {
     ["SAY", call, _, ..] =>
       :say(Seat.of(parse_number(call) - 1) else fail Refusal.bad, parse_speech(line))
     ["CODE"] => :code
-    ["SAY" | "CODE", ..] => fail Refusal.args
+    ["WITHDRAW"] => :withdraw
+    ["SAY" | "CODE" | "WITHDRAW", ..] => fail Refusal.args
     else => fail Refusal.unknown
   }
 }

@@ -25,7 +25,7 @@ pub fn answer(
   // Callers only act in their own role, and as themselves.
   claim before team.run(_, _, member, _, _) { caller == :team(member) }
   claim before owner.run(_, _, account, _) { caller is :owner(own, _) and own == account }
-  claim before claimant.run(_, id, _) { caller is :claimant(own, _) and own == id }
+  claim before claimant.run(_, id, _, _) { caller is :claimant(own, _) and own == id }
   claim before friend.run(_, _, account, name, _) {
     caller is :friend(own_account, own_name, _) and own_account == account and own_name == name
   }
@@ -44,6 +44,6 @@ pub fn answer(
     :owner(account, _) => owner.run(edit state, edit tx, account, protocol.parse_owner(request))
     :friend(account, name, _) =>
       friend.run(edit state, edit tx, account, name, protocol.parse_friend(request))
-    :claimant(id, _) => claimant.run(edit state, id, protocol.parse_claimant(request))
+    :claimant(id, _) => claimant.run(edit state, id, protocol.parse_claimant(request), tx.now)
   }
 }

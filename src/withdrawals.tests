@@ -1,0 +1,135 @@
+// Claimants who take their claim back.
+import tasks
+import server/scenarios { close, kill, start, write_bytes }
+import ./scene {
+  ask, ask_code, converse, enroll_ann, name_friends, open_claim, pass, receive, send, vouch,
+  with_flags,
+}
+
+with scenarios
+
+data Opened { owner_key: Text, ticket: Text }
+
+// Opens attempt 1, in which bob and cy are asked.
+fn with_attempt(wait: Str = "2s", scene: fn(Opened)) {
+  with_flags("--half-after 0s --full-after 0s --wait {wait}", () => {
+    owner_key = enroll_ann()
+    _ = name_friends(["bob elm", "cy oak", "di ash"])
+    scene(Opened { owner_key, ticket: open_claim("claimant") })
+  })
+}
+
+fn report(attempt: Int) -> List<Text> {
+  ask("team", "REPORT ann {attempt}").lines().map(line => copy line)
+}
+
+fn withdraw(connection: Str = "claimant") {
+  expect ask(connection, "WITHDRAW") == "OK"
+  close(connection)
+}
+
+fn gather_support(attempt: Int = 1) {
+  vouch("bob", 1, attempt)
+  vouch("cy", 2, attempt)
+}
+
+test "a withdrawal ends the attempt, and everyone is told" {
+  with_attempt(scene: opened => {
+    for name in ["ann", "bob", "cy", "di"] { _ = receive(name) }
+    expect send("claimant", "WITHDRAW now") == ["ERR args"]
+    farewell = write_bytes("claimant", "WITHDRAW\n", 10s)
+    expect farewell.is_closed()
+    expect farewell.bytes().utf8_lossy()
+      == "OK\n* CALL 1 closed\n* CALL 2 closed\n* ATTEMPT 1 ended withdrawn\n"
+
+    for name in ["bob", "cy", "di"] { expect receive(name) == ["* CALL 1 closed"] }
+    expect receive("ann") == ["* ATTEMPT 1 closed"]
+    expect ask("bob", "SAY 1 hello") == "ERR ended"
+    expect send("back", "RESUME ann 1 {opened.ticket}") == ["OK", "* ATTEMPT 1 ended withdrawn"]
+    expect report(1).has("stage ended withdrawn")
+    expect report(1).last()
+      == "history 0 other attempts, 0 stopped by the owner, 0 denied by a friend"
+  })
+}
+
+test "a recommended attempt can be withdrawn, and then can't be approved" {
+  with_attempt(scene: opened => {
+    gather_support()
+    pass(2s)
+    expect receive("team") == ["* RECOMMENDED ann 1 restore"]
+    withdraw()
+    expect receive("team") == ["* RECOMMENDED ann 1 closed"]
+    expect ask("team", "APPROVE ann 1 restore") == "ERR ended"
+    expect ask("laptop", "OWNER ann {opened.owner_key}") == "OK"
+    expect ask("thief", "OWNER ann {opened.ticket}") == "ERR denied"
+  })
+}
+
+test "only the claimant can withdraw, and a withdrawal outlasts a crash" {
+  with_attempt("10m", _ => {
+    gather_support()
+    for name in ["ann", "bob", "team"] { expect ask(name, "WITHDRAW") == "ERR unknown" }
+    withdraw()
+    kill()
+    start([])
+    pass(20m)
+    close("team")
+    expect send("team", "TEAM {scene.team_token}") == ["OK"]
+    expect report(1).has("stage ended withdrawn")
+  })
+}
+
+// Returns the lines that each person gets when this request ends attempt 1 at the given stage.
+fn notices_of(connection: Str, request: Str, stage: Str) -> List<List<Text>> {
+  everyone: List<Text> = ["claimant", "ann", "bob", "cy", "di", "team"]
+  var notices = List<List<Text>>()
+  with_attempt("10m", _ => {
+    expect ask("di", "OFFER 1 {ask_code()}") == "OK"
+    if stage == "gathering" { converse("bob", 1) } else { gather_support() }
+    if stage == "recommended" { pass(10m) }
+    expect report(1)[2].starts_with("stage {stage}")
+
+    for name in everyone { _ = receive(name) }
+    lines = send(connection, request)
+    expect lines.first() == "OK"
+    notices = everyone.map(name => if name == connection { copy lines[1..] } else { receive(name) })
+  })
+
+  notices
+}
+
+test "at any stage, everyone gets the notices of a rejection" {
+  stage = each("gathering", "waiting", "recommended")
+  expect notices_of("claimant", "WITHDRAW", stage) == notices_of("team", "REJECT ann 1", stage)
+    .map(lines => lines.map(line => line.replace("rejected", "withdrawn")))
+}
+
+test "a withdrawn attempt still counts toward its address's 60 claims an hour" {
+  with_attempt(scene: _ => {
+    withdraw()
+    for number in 2..=60 {
+      expect ask("claimant", "CLAIM ann call me").starts_with("OK {number} ")
+      withdraw()
+    }
+
+    expect ask("claimant", "CLAIM ann call me") == "ERR later"
+  })
+}
+
+test "of a withdrawal and an approval at the same time, exactly one takes effect" {
+  with_attempt(scene: opened => {
+    gather_support()
+    pass(2s)
+    (withdrawal, approval) = simulate(
+      only: [],
+      () => tasks.all(
+        () => send("claimant", "WITHDRAW").has("OK"),
+        () => ask("team", "APPROVE ann 1 restore"),
+      ),
+    )
+
+    sign_in = ask("recovered", "OWNER ann {opened.ticket}")
+    expect (withdrawal, approval, sign_in) is (true, "ERR ended", "ERR denied")
+      | (false, "OK", "OK")
+  })
+}
