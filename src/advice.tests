@@ -1,5 +1,5 @@
-// Opens, denies, ends and forgets attempts on two accounts in any order, and checks all that the
-// team is told against a list of the "no"s.
+// Opens, denies, withdraws, ends and forgets attempts on two accounts in any order, and checks all
+// that the team is told against a list of the "no"s.
 import server/saved_state
 import ./access_keys { hash }
 import ./accounts { Account }
@@ -22,6 +22,7 @@ type Step =
   | is_recommended(Who)
   | is_denied(Who, Doubter)
   | is_doubted(Who)
+  | withdraws_latest(Who)
   | replaces_friend(Who)
   | sixty_days_pass
 
@@ -32,6 +33,7 @@ type World {
   now: Moment = Moment.epoch(),
   count: Int = 0,
   denials: List<(AttemptId, Text)> = [],
+  withdrawn: List<AttemptId> = [],
 }
 
 fn World.ask_as_owner(edit self, account: Str, request: OwnerRequest) {
@@ -80,6 +82,11 @@ fn World.step(edit self, step: Step) {
       id = @open(who.name)
       @state.apply(id, :verdict(0, :unsure), @now)
     }
+    :withdraws_latest(who) => if @state.open_cases(who.name).last() is some((latest, _)) {
+      id = copy latest
+      expect claimant.run(edit @state, id, :withdraw, @now) == "OK"
+      @withdrawn.push(id)
+    }
     :replaces_friend(who) => {
       oldest = copy @state.account(who.name).friends[0].name
       @ask_as_owner(who.name, :remove(oldest))
@@ -97,16 +104,17 @@ fn World.step(edit self, step: Step) {
 
 fn World.check(self, id: AttemptId) {
   denials = @denials.filter(((other, _)) => other.0 == id.0)
+  lines = report.explain(@state, id, [])
+  is_recommended = lines.has("stage recommended")
   var highest = Map<Text, Int>()
   for (other, name) in denials {
-    if other != id { highest[name] = other.1 }
+    if other != id and (is_recommended or not @withdrawn.has(other)) { highest[name] = other.1 }
   }
 
-  lines = report.explain(@state, id, [])
   expect lines.filter(line => line.starts_with("denied "))
     == highest.keys().sorted().map(name => "denied by {name} in attempt {highest[name]}")
 
-  if not lines.has("stage recommended") { return }
+  if not is_recommended { return }
   advice = if denials.is_empty() { Advice.restore } else { Advice.investigate }
   expect lines[0].starts_with("advice {advice.name} ")
   expect notices.board(@state, :team("tess"), []).get("RECOMMENDED {id.0} {id.1}") == advice.name
@@ -120,7 +128,15 @@ fn World.check(self, id: AttemptId) {
   }
 }
 
-test "the team is told to investigate exactly while a no on that account is kept" (steps: Steps) {
+// Short random runs seldom withdraw an attempt that has a no in it.
+const denied_and_withdrawn: List<Step> = [
+  :is_denied(:ann, :first),
+  :is_denied(:ann, :first),
+  :withdraws_latest(:ann),
+]
+
+test "the team is told to investigate exactly while a no on that account is kept" (drawn: Steps) {
+  steps: List<Step> = each(drawn, denied_and_withdrawn)
   var world = World {}
   for who in Who.all {
     world.state.accounts.put(who.name, Account { owner_key: hash("owner") })

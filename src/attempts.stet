@@ -112,6 +112,8 @@ pub fn Attempt.is_disputed(self) -> Bool {
   @witnesses.any(witness => witness.call is :answered(:no))
 }
 
+pub fn Attempt.is_withdrawn(self) -> Bool { @stage is :ended(:withdrawn, _) }
+
 // Whether a friend who first signed in at `joined` is told nothing of this attempt, and has no say.
 // The oldest attempts have `had_joined` for everyone, and the relay may still ask any of them.
 pub fn Attempt.leaves_out(self, witness: Witness, joined: Moment?) -> Bool {

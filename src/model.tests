@@ -163,7 +163,7 @@ fn World.check(edit self, lines: [Text]) -> Text {
   if @now - since >= 72h { "recommended" } else { "waiting until {since + 72h}" }
 }
 
-test "support and stages match the model, and an objection is final" {
+test "support and stages match the model, and an objection or a withdrawal is final" {
   simulate(() => {
     var world = World {}
     world.name_friends()
@@ -192,12 +192,18 @@ test "support and stages match the model, and an objection is final" {
     }
 
     var tx = saved_state.fake_tx("", world.now)
-    expect owner.run(edit world.state, edit tx, "ann", :object) == "OK 1"
+    ending = sim.one_of(["objected", "withdrawn"])
+    if ending == "objected" {
+      expect owner.run(edit world.state, edit tx, "ann", :object) == "OK 1"
+    } else {
+      expect claimant.run(edit world.state, id, :withdraw, world.now) == "OK"
+    }
+
     for _ in 0..20 {
       world.step() catch e { expect e is :ended }
     }
 
-    expect report.explain(world.state, id, []).has("stage ended objected")
+    expect report.explain(world.state, id, []).has("stage ended {ending}")
   })
 }
 

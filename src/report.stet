@@ -75,11 +75,13 @@ table describe_weight(had_joined: Bool, weight: Weight) -> Str {
   true  | _                   => " (named recently, so counts for half)"
 }
 
-// Names each friend who said no in another attempt, with the highest such attempt.
+// Names each friend who said no in another attempt, with the highest such attempt. A withdrawn
+// attempt is left out, unless there's advice: its "no" still counts in that, so the team needs it.
 fn describe_denials(state: State, id: AttemptId) -> List<Text> {
+  has_advice = state.advice(id) is not none
   var highest = Map<Name, Int>()
   for row in state.cases.all_with_key(it => it.disputed, id.0) {
-    if row.key() == id { continue }
+    if row.key() == id or (row.value().attempt.is_withdrawn() and not has_advice) { continue }
     for friend in row.value().attempt.witnesses {
       if friend.call is :answered(:no) { highest[friend.name] = row.key().1 }
     }
@@ -90,17 +92,23 @@ fn describe_denials(state: State, id: AttemptId) -> List<Text> {
 
 // An impostor who is found out can try again, so the team is shown how other attempts went.
 fn describe_history(state: State, id: AttemptId) -> Text {
-  var others = 0, stopped = 0, denied = 0
+  var others = 0, stopped = 0, denied = 0, withdrawn = 0
   approvals = approval_times(state, id.0)
   for row in state.cases.all().under(id.0) {
     if row.key() == id { continue }
     attempt = row.value().attempt
+    if attempt.is_withdrawn() {
+      withdrawn += 1
+      continue
+    }
+
     others += 1
     if was_stopped_by_owner(attempt.stage, approvals) { stopped += 1 }
     if attempt.is_disputed() { denied += 1 }
   }
 
-  "{others.with_noun("other attempt", "other attempts")}, {stopped} stopped by the owner, {denied} denied by a friend"
+  withdrawn_note = if withdrawn > 0 { ", {withdrawn} withdrawn" } else { "" }
+  "{others.with_noun("other attempt", "other attempts")}, {stopped} stopped by the owner, {denied} denied by a friend{withdrawn_note}"
 }
 
 fn approval_times(state: State, account: Name) -> List<Moment> {

@@ -10,7 +10,7 @@ import ./state { Applicant }
 import ./support { Policy }
 import ./team
 
-type Step = opens | objects | changes_friends | is_rejected | is_denied | is_approved
+type Step = opens | objects | changes_friends | is_rejected | is_denied | is_approved | is_withdrawn
 type Steps = List<Step> where it.size <= 12
 
 // Ann's account, and a tally of what the relay has confirmed about it.
@@ -20,6 +20,7 @@ type World {
   opened: Int = 0,
   stopped: Int = 0,
   denied: Int = 0,
+  withdrawn: Int = 0,
 }
 
 fn World.open(edit self) -> AttemptId {
@@ -68,6 +69,11 @@ fn World.step(edit self, step: Step) {
       id = @open()
       @approve(id)
     }
+    :is_withdrawn => {
+      id = @open()
+      expect claimant.run(edit @state, id, :withdraw, @now) == "OK"
+      @withdrawn += 1
+    }
   }
 }
 
@@ -84,6 +90,7 @@ test "the history agrees with what the owner and the friends were told" (drawn: 
 
   id = world.open()
   history = explain(world.state, id, []).last() else panic("a report has lines")
-  expect history.words().filter_map(word => word.to_int())
-    == [world.opened - 1, world.stopped, world.denied]
+  var counts: List<Int> = [world.opened - 1 - world.withdrawn, world.stopped, world.denied]
+  if world.withdrawn > 0 { counts.push(world.withdrawn) }
+  expect history.words().filter_map(word => word.to_int()) == counts
 }

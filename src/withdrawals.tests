@@ -104,6 +104,71 @@ test "at any stage, everyone gets the notices of a rejection" {
     .map(lines => lines.map(line => line.replace("rejected", "withdrawn")))
 }
 
+test "a new attempt starts from nothing, and the withdrawn one isn't held against it" {
+  with_attempt(scene: _ => {
+    vouch("bob", 1)
+    withdraw()
+    expect ask("claimant", "CLAIM ann call me").starts_with("OK 2 ")
+    expect ask("bob", "VERDICT 2 yes") == "ERR silent"
+    gather_support(attempt: 2)
+    pass(2s)
+    expect receive("team") == ["* RECOMMENDED ann 2 restore"]
+    expect report(2).last()
+      == "history 0 other attempts, 0 stopped by the owner, 0 denied by a friend, 1 withdrawn"
+  })
+}
+
+test "a withdrawal frees its place, and leaves the other attempts alone" {
+  with_attempt(scene: _ => {
+    for connection in ["second", "third"] { _ = open_claim(connection) }
+    expect ask("fourth", "CLAIM ann call me") == "ERR full"
+    withdraw("second")
+    expect receive("claimant") == [] and receive("third") == []
+    expect ask("second", "CLAIM ann call me").starts_with("OK 4 ")
+    expect ask("team", "ATTEMPTS ann") == "OK 3\n1 gathering\n3 gathering\n4 gathering"
+    expect report(1).last()
+      == "history 2 other attempts, 0 stopped by the owner, 0 denied by a friend, 1 withdrawn"
+  })
+}
+
+test "the history counts withdrawn attempts apart, for the 90 days that they're kept" {
+  with_attempt(scene: _ => {
+    expect ask("ann", "OBJECT") == "OK 1"
+    for connection in ["second", "third"] {
+      _ = open_claim(connection)
+      withdraw(connection)
+    }
+
+    _ = open_claim("fourth")
+    expect report(4).last()
+      == "history 1 other attempt, 1 stopped by the owner, 0 denied by a friend, 2 withdrawn"
+    expect report(2).last()
+      == "history 2 other attempts, 1 stopped by the owner, 0 denied by a friend, 1 withdrawn"
+
+    pass(2_159h)
+    expect report(2).has("stage ended withdrawn")
+    pass(1h)
+    expect report(2) == ["ERR missing"]
+    expect report(4).last()
+      == "history 0 other attempts, 0 stopped by the owner, 0 denied by a friend"
+  })
+}
+
+test "withdrawing doesn't wash away a no, and the advice is explained" {
+  with_attempt(scene: _ => {
+    history = "history 0 other attempts, 0 stopped by the owner, 0 denied by a friend, 1 withdrawn"
+    doubter = each("cy", "di")
+    expect ask(doubter, "VERDICT 1 no") == "OK"
+    withdraw()
+    _ = open_claim("claimant")
+    gather_support(attempt: 2)
+    pass(2s)
+    expect receive("team") == ["* RECOMMENDED ann 2 investigate"]
+    expect ask("team", "APPROVE ann 2 restore") == "ERR changed"
+    expect report(2).last_items(2) == ["denied by {doubter} in attempt 1", history]
+  })
+}
+
 test "a withdrawn attempt still counts toward its address's 60 claims an hour" {
   with_attempt(scene: _ => {
     withdraw()
