@@ -31,9 +31,31 @@ pub fn run(edit state: State, id: AttemptId, request: ClaimantRequest, now: Mome
     }
   }
 
+  // An open attempt can always be withdrawn, and nothing but that attempt changes.
+  claim if request is :withdraw {
+    match (old state).cases.row(id) {
+      some(was) if was.attempt.is_open() => succeeds
+        and result == "OK"
+        and state.cases.row(id)?.attempt.stage == :ended(:withdrawn, now)
+      some(_) => fails Refusal.ended
+      none => fails Refusal.missing
+    }
+  }
+
+  claim if request is :withdraw { identical(state, State { ..old state, cases: state.cases }) }
+  claim every other: AttemptId {
+    other == id or identical(state.cases.row(other), (old state).cases.row(other))
+  }
+
   claim before State.apply(_, target, event, _) {
     request is :withdraw and target == id and event is :withdrawal
   }
+
+  // A claimant who has been found out can't wash away a friend's "no".
+  claim if (old state).keeps_a_no(id.0) { state.keeps_a_no(id.0) }
+
+  claim if succeeds { state.may_follow(old state, now) }
+  claim if succeeds and (old state).is_valid() { state.is_valid() }
 
   match request {
     :say(seat, text) => {

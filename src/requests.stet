@@ -35,6 +35,9 @@ pub fn answer(
     succeeds and owner.run(account: account, request: :object) returned _
   }
 
+  // A claimant's request never takes the room that's reserved for objections.
+  claim before Tx.allow_when_full(_) { caller is not :claimant(_, _) }
+
   // A request adds to nobody's inbox, except that a message goes to the other side of its call.
   claim calls.is_private(old state, state, caller)
 
