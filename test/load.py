@@ -27,6 +27,12 @@ def vouch(friend, attempt, claimant, call, text):
     friend.ask(f"VERDICT {attempt} yes")
 
 
+def withdraw_and_claim(claimant, claim):
+    source = claimant.socket.getsockname()[0]
+    claimant.ask("WITHDRAW")
+    Client(claim, source=source)
+
+
 def timed(label, action):
     start = time.monotonic()
     result = action()
@@ -73,6 +79,12 @@ def largest(team):
     assert len(timed("REPORT", lambda: team.listing(f"REPORT {account} 30"))) == 22
     timed("DEVICE", lambda: owner.ask(f"DEVICE {names[0]} {names[1]}"))
     assert team.listing(f"ATTEMPTS {account}") == [f"{n} gathering" for n in range(1, 31)]
+
+    # Each withdrawal from a full account makes room for another claim, even from the same address.
+    timed("30 WITHDRAWs", lambda: [withdraw_and_claim(each, claim) for each in claimants])
+    assert team.listing(f"REPORT {account} 60")[-1] == (
+        "history 29 other attempts, 0 stopped by the owner, 0 denied by a friend, 30 withdrawn"
+    )
     timed("OBJECT", lambda: owner.ask("OBJECT", "OK 30"))
 
 
