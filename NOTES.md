@@ -112,6 +112,7 @@
   make room.
 - A claim needs no key, so ten addresses can fill an account's places for a week, and refill any that
   the team clears. Nothing limits how fast a claimant writes to a friend, and enough ended attempts
-  fill the relay's memory. By withdrawing each, one address can leave 60 an hour.
+  fill the relay's memory. By withdrawing each, one address can leave 60 an hour, which over 90 days
+  is about 330 MB on the largest account.
 - How much support is enough, how recent is recent and how long the wait is are flags, with the
   defaults in README.md.
