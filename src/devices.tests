@@ -1,6 +1,9 @@
 // Whoever knows a device's name can sign in as that device, so the relay never gives one.
-import server/scenarios
-import ./scene { accept_invitation, ask, enroll_ann, invite, key_in, open_claim, vouch, with_flags }
+import server/scenarios { Checkpoint, close }
+import ./scene {
+  accept_invitation, ask, enroll_ann, invite, key_in, open_claim, pass, receive, send, vouch,
+  with_flags,
+}
 
 with scenarios
 
@@ -75,5 +78,72 @@ test "a friend who has named the same friends learns nothing to sign in with" {
     }
 
     expect ask("team", "ATTEMPTS ann") == waiting and links() == []
+  })
+}
+
+type Seat = Int where 0 <= it < 3
+type Device = Int where 0 <= it < 4
+
+type Step =
+  | dials_in(Seat, Device)
+  | is_declared(Seat, Device)
+  | moves_in(Seat)
+  | vouches(Seat)
+  | is_removed(Seat)
+  | wait_passes
+
+type Steps = List<Step> where it.size <= 8
+
+// Returns the requests that make up a step, each with its connection.
+fn requests(step: Step, keys: [Text]) -> List<(Text, Text)> {
+  match step {
+    :dials_in(seat, device) => [
+      (names[seat], "FRIEND ann {names[seat]} {keys[seat]} {devices[device]}"),
+    ]
+    :is_declared(seat, device) => [("ann", "DEVICE {names[seat]} {devices[device]}")]
+    :moves_in(seat) => [("ann", "HOUSEHOLD {names[seat]} oak")]
+    :vouches(seat) => [
+      (names[seat], "SAY 1 Hello"),
+      ("claimant", "SAY {seat + 1} Hello"),
+      (names[seat], "VERDICT 1 yes"),
+    ]
+    :is_removed(seat) => [("ann", "REMOVE {names[seat]}")]
+    :wait_passes => []
+  }
+}
+
+const listings: List<(Text, Text)> = [
+  ("ann", "FRIENDS"),
+  ("team", "ATTEMPTS ann"),
+  ("team", "REPORT ann 1"),
+  ("claimant", "CODE"),
+]
+
+const linked_late: List<Step> = [
+  :vouches(0),
+  :vouches(1),
+  :wait_passes,
+  :dials_in(1, 0),
+  :is_declared(2, 3),
+  :moves_in(2),
+]
+
+test "no line that anyone gets, and none in the log, has a device's name" (drawn: Steps) {
+  steps: List<Step> = each(drawn, linked_late)
+  with_attempt(keys => {
+    var lines = List<Text>()
+    for step in steps {
+      if step is :dials_in(seat, _) { close(names[seat]) }
+      if step is :wait_passes { pass(10m) }
+      for (connection, request) in requests(step, keys) + listings {
+        lines.extend(send(connection, request))
+      }
+
+      for connection in names + ["ann", "team", "claimant"] { lines.extend(receive(connection)) }
+    }
+
+    log = Checkpoint {}.log_lines()
+    expect not log.is_empty()
+    expect (lines + log).filter(line => devices.any(device => line.contains(device))) == []
   })
 }
