@@ -23,6 +23,7 @@
 10. An offer by itself adds no support, and never stops or delays the asking of anyone else.
 11. Only its own claimant can withdraw an attempt, and that ends no other.
 12. Once it's withdrawn, an attempt is never recommended or approved.
+13. The relay never tells anyone the name of a device.
 
 ## Other rules
 - The relay asks just enough friends to make up the shortfall. It picks the one who would add the

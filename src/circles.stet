@@ -8,14 +8,8 @@ pub const max_friends = 16
 // A friend's place in the account's list.
 pub type Seat = Int where 0 <= it < max_friends
 
+// Never show a device's name, since whoever knows it can sign in as that device.
 pub type Tie = household(Name) | device(Name)
-
-pub fn Tie.describe(self) -> Text {
-  match self {
-    :household(name) => "household {name}"
-    :device(name) => "device {name}"
-  }
-}
 
 // Why two friends are in the same circle.
 pub data Link { first: Seat, second: Seat, tie: Tie }

@@ -25,7 +25,7 @@ test "on a full disk, a friend who vouched can sign in from a new device, which 
   with_relay(() => {
     keys = recommend_and_fill_disk()
     expect ask("laptop", "FRIEND ann bob {keys[0]} cy-phone") == "OK"
-    expect is_reported("link bob and cy share device cy-phone") and is_reported("stage gathering")
+    expect is_reported("link bob and cy share a device") and is_reported("stage gathering")
   })
 }
 

@@ -2,6 +2,7 @@
 import server/saved_state { Tx }
 import ./access_keys
 import ./accounts { Account, Friend }
+import ./circles { Tie }
 import ./protocol { OwnerRequest, listing }
 import ./state { State }
 import ./words { AttemptId, Name }
@@ -66,12 +67,24 @@ pub fn run(edit state: State, edit tx: Tx, account: Name, request: OwnerRequest)
 
 fn describe_friends(account: Account, now: Moment) -> List<Text> {
   circles = account.circles()
+  var device_numbers = Map<Name, Int>()
   List.filled_by(account.friends.size, seat => {
     friend = account.friends[seat]
     circle = account.friends[circles.of_seat[seat]].name
-    ties = friend.ties.map(tie => tie.describe()).join(" ")
+    ties = friend.ties.map(tie => describe_tie(tie, edit device_numbers)).join(" ")
     "{friend.name} {describe_status(friend, now)} named {friend.named} circle {circle} {ties}"
   })
+}
+
+// Devices are numbered from 1, as they first appear in the listing.
+fn describe_tie(tie: Tie, edit device_numbers: Map<Name, Int>) -> Text {
+  match tie {
+    :household(name) => "household {name}"
+    :device(name) => {
+      next = device_numbers.size + 1
+      "device {device_numbers.get_or_insert(name, next)}"
+    }
+  }
 }
 
 fn describe_status(friend: Friend, now: Moment) -> Text {

@@ -20,13 +20,13 @@ test "the owner names friends, and sees which of them count as one" {
     }
 
     expect friends() == [
-      "bob circle bob household elm device tablet",
+      "bob circle bob household elm device 1",
       "cy circle bob household oak",
-      "di circle bob household oak device tablet",
+      "di circle bob household oak device 1",
     ]
 
     expect ask("ann", "REMOVE di") == "OK 0"
-    expect friends() == ["bob circle bob household elm device tablet", "cy circle cy household oak"]
+    expect friends() == ["bob circle bob household elm device 1", "cy circle cy household oak"]
     expect ask("ann", "REMOVE di") == "ERR missing"
     expect ask("ann", "HOUSEHOLD di elm") == "ERR missing"
     expect ask("ann", "ADD bob ash") == "ERR exists"

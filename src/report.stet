@@ -27,9 +27,12 @@ pub fn explain(state: State, id: AttemptId, outages: [Outage]) -> List<Text> {
   }
 
   for link in attempt.links {
-    lines.push(
-      "link {friends[link.first].name} and {friends[link.second].name} share {link.tie.describe()}"
-    )
+    shared = match link.tie {
+      :household(name) => "household {name}"
+      :device(_) => "a device"
+    }
+
+    lines.push("link {friends[link.first].name} and {friends[link.second].name} share {shared}")
   }
 
   lines.append(describe_denials(state, id))

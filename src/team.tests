@@ -95,7 +95,7 @@ test "the report says what each friend counted for, and why" {
         "friend flo 50 vouched after a two-way conversation (named recently, so counts for half)",
         "friend gus 50 vouched after a two-way conversation (named recently, so counts for half)",
         "friend hal 0 wasn't asked (named too recently to count)",
-        "link bob and cy share device bob-phone",
+        "link bob and cy share a device",
         "link di and ed share household ash",
         "denied by bob in attempt 2",
         "history 1 other attempt, 0 stopped by the owner, 1 denied by a friend",
