@@ -5,7 +5,7 @@ import server/scenarios {
   stored_rows, wait, write_bytes,
 }
 import ./scene {
-  ask, enroll_ann, fill_disk, name_friends, open_claim, pass, receive, send, sign_in, sign_in_team,
+  ask, enroll_ann, fill_disk, name_friends, open_claim, pass, receive, reserve_size, send, sign_in, sign_in_team,
   vouch, with_flags,
 }
 
@@ -185,10 +185,6 @@ test "a wait doesn't end while the relay shuts down, when the owner can't dial i
     start_after(1h)
     expect ask("team", "APPROVE ann 1 restore") == "ERR early"
   })
-}
-
-fn reserve_size() -> Size {
-  main_host().edit_disk(disk => disk.files.get("data/state.room")?.size else panic("it's there"))
 }
 
 test "an outage counts on a full disk, where keeping track takes none of the reserve" {

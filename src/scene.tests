@@ -122,3 +122,7 @@ pub fn fill_disk() {
   close("team")
   sign_in_team()
 }
+
+pub fn reserve_size() -> Size {
+  main_host().edit_disk(disk => disk.files.get("data/state.room")?.size else panic("it's there"))
+}
