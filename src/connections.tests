@@ -1,7 +1,8 @@
 // An owner has at most 8 connections, so that one key can't keep other owners from objecting.
+import tasks
 import server/scenarios { close, stored_rows, write_bytes }
 import ./scene {
-  ask, enroll_ann, fill_disk, name_friends, open_claim, reserve_size, send, with_relay,
+  ask, enroll_ann, fill_disk, key_in, name_friends, open_claim, reserve_size, send, with_relay,
 }
 
 with scenarios
@@ -43,5 +44,71 @@ test "an owner's ninth connection replaces the oldest, even on a full disk" {
 
     expect stored_rows() == rows and reserve_size() >= reserve
     expect ask("2", "OBJECT") == "OK 1"
+  })
+}
+
+type Holder = ann | zed | bob | claimant
+
+table Burst | times: Int {
+  flood     | 9
+  several   | 4
+  once      | 1
+}
+
+type Age = Int where 0 <= it < 8
+type Step = signs_in(Holder, Burst) | hangs_up(Holder, Age) | guesses_a_key
+type Steps = List<Step> where it.size <= 6
+
+test "each key keeps just its newest connections, and never costs another key one" (steps: Steps) {
+  with_relay(() => {
+    ann_key = enroll_ann()
+    friend_keys = name_friends(["bob elm", "cy oak"])
+    greetings: List<Text> = [
+      "OWNER ann {ann_key}",
+      "OWNER zed {key_in(ask("team", "ENROLL zed"))}",
+      "FRIEND ann bob {friend_keys[0]} bob-phone",
+      "RESUME ann 1 {open_claim("claimant")}",
+    ]
+
+    for connection in ["ann", "bob", "claimant"] { close(connection) }
+    var open = List.filled(4, List<Int>()), count = 0
+    for step in steps {
+      var replaced = List<Int>()
+      match step {
+        :signs_in(holder, burst) => for _ in 0..burst.times {
+          count += 1
+          expect ask("{count}", greetings[Int(holder)]) == "OK"
+          edit own = open[Int(holder)]
+          own.push(count)
+          if own.size > if holder is :ann | :zed { 8 } else { 1 } { replaced.push(own.remove(0)) }
+        }
+        :hangs_up(holder, age) => if age < open[Int(holder)].size {
+          close("{open[Int(holder)].remove(age)}")
+        }
+        :guesses_a_key => {
+          expect ask("thief", "OWNER ann guess") == "ERR denied"
+          close("thief")
+        }
+      }
+
+      for number in replaced + open.flat_map(own => own) {
+        news = write_bytes("{number}", "", 10ms)
+        expect news.is_closed() == replaced.has(number)
+        expect news.bytes().ends_with("ERR replaced\n") == replaced.has(number)
+      }
+    }
+  })
+}
+
+test "of 12 sign-ins at the same time, all get in and 8 stay" {
+  with_attempt(key => {
+    replies = simulate(only: [], () => tasks.map_index(12, i => send("{i}", "OWNER ann {key}")))
+    var stayed = 0
+    for number, lines in replies {
+      expect lines.first() == "OK"
+      if lines.last() != "ERR replaced" and not is_replaced("{number}") { stayed += 1 }
+    }
+
+    expect stayed == 8
   })
 }
