@@ -24,6 +24,7 @@
 11. Only its own claimant can withdraw an attempt, and that ends no other.
 12. Once it's withdrawn, an attempt is never recommended or approved.
 13. The relay never tells anyone the name of a device.
+14. No other owner's key can use up the connections that I need to object.
 
 ## Other rules
 - The relay asks just enough friends to make up the shortfall. It picks the one who would add the
@@ -100,7 +101,8 @@
   those, but until it does they're told nothing and can't step forward.
 - An account can be enrolled again, with a new key, only while it has no friends. Its attempts keep
   their numbers, and new ones go on from there.
-- A friend or a claimant has one connection, and a newer one replaces it.
+- A friend or a claimant has one connection, and an owner 8. One more replaces the oldest. An owner can
+  sign in when the disk or memory is full, and that takes none of the reserve.
 - A report's history counts an attempt as stopped by the owner if `OBJECT`, `ADD` or `REMOVE` ended it.
 - The team is shown the 100 oldest recommendations, and later ones as it deals with those.
 - Names of accounts, friends, households and devices are 1 to 64 of `a-z 0-9 - _ . @ +`. A message is

@@ -1,6 +1,6 @@
 // An owner has at most 8 connections, so that one key can't keep other owners from objecting.
 import tasks
-import server/scenarios { close, stored_rows, write_bytes }
+import server/scenarios { close, set_disk_fault, stored_rows, write_bytes }
 import ./scene {
   ask, enroll_ann, fill_disk, key_in, name_friends, open_claim, reserve_size, send, with_relay,
 }
@@ -27,9 +27,17 @@ fn is_replaced(connection: Str) -> Bool {
 
 fn replaced_among(numbers: [Int]) -> List<Int> { numbers.filter(number => is_replaced("{number}")) }
 
-test "an owner's ninth connection replaces the oldest, even on a full disk" {
+type DiskState = works | is_full | refuses_every_write
+
+test "an owner's ninth connection replaces the oldest, whatever state the disk is in" {
   with_attempt(key => {
-    if each(false, true) { fill_disk() }
+    disk = each(DiskState.all)
+    if disk is :is_full { fill_disk() }
+    if disk is :refuses_every_write {
+      set_disk_fault(:error)
+      expect ask("team", "ENROLL zed") == "ERR down"
+    }
+
     (rows, reserve) = (stored_rows(), reserve_size())
     welcome: List<Text> = ["OK", "* ATTEMPT 1 gathering"]
     for number in 1..=8 { expect send("{number}", "OWNER ann {key}") == welcome }
@@ -43,7 +51,7 @@ test "an owner's ninth connection replaces the oldest, even on a full disk" {
     expect replaced_among([2, 3, 4, 6, 7, 8, 9, 10]) == []
 
     expect stored_rows() == rows and reserve_size() >= reserve
-    expect ask("2", "OBJECT") == "OK 1"
+    expect ask("2", "OBJECT") == if disk is :refuses_every_write { "ERR down" } else { "OK 1" }
   })
 }
 

@@ -15,6 +15,7 @@ import ./claimant
 import ./friend
 import ./greetings { Setup }
 import ./owner
+import ./owner_lines { Lines, OwnerLines }
 import ./private_replies
 import ./requests
 import ./sessions
@@ -115,7 +116,7 @@ fn main() {
   team_tokens = config.tokens_from_env("TEAM_TOKENS")
   identity = options.load_identity()
   data: Path = options.data?.path() else "data"
-  with saved_state.Store = database.open_in(data, saved_state.Options {}) {
+  with saved_state.Store = database.open_in(data, saved_state.Options {}), OwnerLines = Lines() {
     database.upkeep().run(() => {
       setup = Setup { team_tokens, policy: options.policy(), outages: timers.find_outages() }
       serve(options.listen, setup, identity)

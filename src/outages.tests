@@ -5,8 +5,8 @@ import server/scenarios {
   stored_rows, wait, write_bytes,
 }
 import ./scene {
-  ask, enroll_ann, fill_disk, name_friends, open_claim, pass, receive, reserve_size, send, sign_in, sign_in_team,
-  vouch, with_flags,
+  ask, enroll_ann, fill_disk, name_friends, open_claim, pass, receive, reserve_size, send, sign_in,
+  sign_in_team, vouch, with_flags,
 }
 
 with scenarios

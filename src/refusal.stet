@@ -16,4 +16,4 @@ pub type Refusal =
   | early     // The attempt has no recommendation.
   | changed   // The recommendation isn't the one that the team named.
   | away      // The other side of the call isn't connected.
-  | replaced  // A newer connection has signed in with the same key.
+  | replaced  // A newer connection with the same key has taken this one's place.

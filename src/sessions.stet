@@ -6,6 +6,7 @@ import ./attempts { Party }
 import ./callers { Caller, has_key }
 import ./calls
 import ./notices { Board }
+import ./owner_lines { Line }
 import ./protocol { max_line_size, text_of }
 import ./refusal { Refusal }
 import ./requests
@@ -51,11 +52,13 @@ pub fn serve(edit connection: Connection, caller: Caller, welcome: Str, outages:
   }
 
   presence = pick_up(caller)
+  own_line: Line? = if caller is :owner(_, key) { owner_lines.open(key) } else { none }
   connection.send("{welcome}\n")
   var shown = Board()
   loop {
     is_last = send_notices(edit connection, caller, edit shown, outages)
     if presence is some(present) { deliver_messages(edit connection, present) }
+    if is_replaced(own_line) { fail Refusal.replaced }
     if is_last { return }
 
     news = database.watch(saved => {
@@ -64,8 +67,13 @@ pub fn serve(edit connection: Connection, caller: Caller, welcome: Str, outages:
         or (presence is some(present) and saved.switchboard.undelivered(present.session) != [])
     })
 
+    if own_line is some(own) { own.wake_when_replaced(news.key) }
     connection.mark_idle()
-    line = connection.read_line_or(max_line_size, news.key, () => news.is_due()) else continue
+    line = connection.read_line_or(
+      max_line_size,
+      news.key,
+      () => news.is_due() or is_replaced(own_line),
+    ) else continue
     reply = respond(caller, line, outages) catch Refusal(reason) {
       if reason is :denied { fail reason }
       "ERR {reason.name}"
@@ -74,6 +82,8 @@ pub fn serve(edit connection: Connection, caller: Caller, welcome: Str, outages:
     connection.send("{reply}\n")
   }
 }
+
+fn is_replaced(line: Line?) -> Bool { line is some(own) and own.is_replaced() }
 
 // Returns true if there will be no more.
 fn send_notices(

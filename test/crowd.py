@@ -4,6 +4,8 @@ import resource
 
 from relay import Client, running
 
+SOURCE = "127.0.4.1"  # The other scripts need the ports of 127.0.0.1.
+
 _, most_files = resource.getrlimit(resource.RLIMIT_NOFILE)
 resource.setrlimit(resource.RLIMIT_NOFILE, (most_files, most_files))
 
@@ -25,8 +27,8 @@ with running("--half-after 0s --full-after 0s --wait 10m".split()) as relay:
         friend.await_notice("VERDICT 1 wanted")
         friend.ask("VERDICT 1 yes")
 
-    crowd = [Client(f"OWNER zed {zed_key}") for _ in range(16_000)]
-    Client(f"OWNER ann {ann_key}").ask("OBJECT", "OK 1")
+    crowd = [Client(f"OWNER zed {zed_key}", source=SOURCE) for _ in range(16_000)]
+    Client(f"OWNER ann {ann_key}", source=SOURCE).ask("OBJECT", "OK 1")
     for zed in crowd[:-8]:
         assert zed.lines.read() == "ERR replaced\n"
     for zed in crowd[-8:]:

@@ -1,5 +1,5 @@
 #!/usr/bin/env python3
-"""Fills the relay's memory, and has friends dial in to take back their vouches."""
+"""Fills the relay's memory, and has an owner dial in, and friends who take back their vouches."""
 import itertools
 import os
 
@@ -50,7 +50,11 @@ with running("--half-after 0s --full-after 0s --wait 1s".split()) as relay:
     team.await_notice("RECOMMENDED ann 1 restore")
     offer = f"OFFER 1 {claimant.key('CODE')}"
     Client(f"FRIEND ann di {di_key} di-phone").ask(offer)
+    yan_key = team.key("ENROLL yan")
     fill_memory(relay, team)
+    yans = [Client(f"OWNER yan {yan_key}") for _ in range(9)]
+    assert yans[0].lines.read() == "ERR replaced\n"
+    yans[1].ask("OBJECT", "OK 0")
     assert offer.endswith(claimant.key("CODE"))
     di = Client(f"FRIEND ann di {di_key} di-laptop")
     di.ask(offer)
