@@ -1,6 +1,8 @@
 // An owner has at most 8 connections, so that one key can't keep other owners from objecting.
 import tasks
-import server/scenarios { close, set_disk_fault, stored_rows, write_bytes }
+import server/scenarios {
+  checkpoint, send_sigterm, wait, close, set_disk_fault, stored_rows, write_bytes,
+}
 import ./scene {
   ask, enroll_ann, fill_disk, key_in, name_friends, open_claim, reserve_size, send, with_relay,
 }
@@ -118,5 +120,39 @@ test "of 12 sign-ins at the same time, all get in and 8 stay" {
     }
 
     expect stayed == 8
+  })
+}
+
+type Dismissal =
+  | owner_is_replaced
+  | friend_is_replaced
+  | friend_is_removed
+  | claimant_is_replaced
+  | attempt_ends
+  | nobody
+
+test "a connection that has lost its place is closed, even if its client has stopped reading" {
+  with_relay(() => {
+    owner = "OWNER ann {enroll_ann()}"
+    friend = "FRIEND ann bob {name_friends(["bob elm", "cy oak"])[0]} bob-phone"
+    claimant = "RESUME ann 1 {open_claim("claimant")}"
+    (stalled, connections, request): (Str, List<Text>, Text) = match each(Dismissal.all) {
+      :owner_is_replaced => ("ann", List.filled_by(8, i => "{i}"), owner)
+      :friend_is_replaced => ("bob", ["new"], friend)
+      :friend_is_removed => ("bob", ["ann"], "REMOVE bob")
+      :claimant_is_replaced => ("claimant", ["new"], claimant)
+      :attempt_ends => ("claimant", ["ann"], "OBJECT")
+      :nobody => ("ann", [], "")
+    }
+
+    _ = write_bytes(stalled, "\n".repeat(12_000), 0s)
+    wait(1s)
+    for connection in connections { expect ask(connection, request).starts_with("OK") }
+    wait(5s)
+
+    // A shutdown waits for any connection that's still being written to.
+    since = checkpoint()
+    send_sigterm()
+    expect (checkpoint().at - since.at < 1_000) == not connections.is_empty()
   })
 }
