@@ -103,6 +103,8 @@
   their numbers, and new ones go on from there.
 - A friend or a claimant has one connection, and an owner 8. One more replaces the oldest. An owner can
   sign in when the disk or memory is full, and that takes none of the reserve.
+- A connection that has been replaced or signed out, or whose attempt has ended, is cut off if its
+  client hasn't taken its last lines within about 2 seconds.
 - A report's history counts an attempt as stopped by the owner if `OBJECT`, `ADD` or `REMOVE` ended it.
 - The team is shown the 100 oldest recommendations, and later ones as it deals with those.
 - Names of accounts, friends, households and devices are 1 to 64 of `a-z 0-9 - _ . @ +`. A message is

@@ -17,8 +17,10 @@ pub fn open(key: KeyHash) -> Line {
 
 pub fn Line.is_replaced(self) -> Bool { not OwnerLines.has(@key, @id) }
 
-// Has `waiting_on` woken if this line is replaced, in place of any that was given before.
-pub fn Line.wake_when_replaced(self, waiting_on: Notify) { OwnerLines.set_alarm(@id, waiting_on) }
+pub fn Line.wait_until_replaced(self) { _ = @id.wait_until(forever, () => @is_replaced()) }
+
+// For a task that's waiting on something else. Only the latest alarm is kept.
+pub fn Line.wake_when_replaced(self, alarm: Notify) { OwnerLines.set_alarm(@id, alarm) }
 
 pub shared port OwnerLines = Lines { connect, disconnect, has, set_alarm }
 
@@ -38,7 +40,11 @@ fn Lines.connect(edit self, key: KeyHash, id: Notify) {
 
   edit own = @ids.get_or_insert(key, [])
   own.push(id)
-  if own.size > max_per_owner and @alarms.get(own.remove(0)) is some(alarm) { alarm.wake_all() }
+  if own.size <= max_per_owner { return }
+
+  oldest = own.remove(0)
+  oldest.wake_all()
+  if @alarms.get(oldest) is some(alarm) { alarm.wake_all() }
 }
 
 fn Lines.disconnect(edit self, key: KeyHash, id: Notify) {

@@ -1,5 +1,6 @@
 // Serves a caller who has signed in: it answers their requests, and sends them what's new.
 import error
+import tasks
 import server/listener { Connection }
 import ./access_keys
 import ./attempts { Party }
@@ -13,6 +14,10 @@ import ./requests
 import ./state { State, database }
 import ./switchboard { Session, Switchboard }
 import ./uptime { Outage }
+
+// How long a client that has lost its place has to read its last lines. If one that had stopped
+// reading could linger, a single key could fill the relay with those.
+pub const time_to_leave = 2s
 
 // Friends and claimants have a place on the switchboard for as long as they're connected.
 unique type Presence { session: Session, side: Party } cleanup hang_up(session)
@@ -54,12 +59,49 @@ pub fn serve(edit connection: Connection, caller: Caller, welcome: Str, outages:
   presence = pick_up(caller)
   own_line: Line? = if caller is :owner(_, key) { owner_lines.open(key) } else { none }
   connection.send("{welcome}\n")
+  tasks.cancel_when(
+    () => attend(edit connection, caller, presence, own_line, outages),
+    () => {
+      if own_line is some(own) {
+        own.wait_until_replaced()
+      } else {
+        wait_until_dismissed(caller, presence)
+      }
+
+      _ = tasks.sleep(time_to_leave)
+    },
+  )
+}
+
+fn wait_until_dismissed(caller: Caller, presence: Presence?) {
+  while not is_dismissed(database.state(), caller, presence) {
+    news = database.watch(saved => is_dismissed(saved, caller, presence)) catch _ {
+      panic("the tables are in memory")
+    }
+
+    if not news.key.wait_until(forever, () => news.is_due()) { return }
+  }
+}
+
+fn is_dismissed(saved: State, caller: Caller, presence: Presence?) -> Bool {
+  not caller.is_valid(saved)
+    or caller.is_finished(saved)
+    or (presence is some(present) and saved.switchboard.undelivered(present.session) is none)
+}
+
+fn attend(
+  edit connection: Connection,
+  caller: Caller,
+  presence: Presence?,
+  own_line: Line?,
+  outages: [Outage],
+) {
   var shown = Board()
   loop {
     is_last = send_notices(edit connection, caller, edit shown, outages)
     if presence is some(present) { deliver_messages(edit connection, present) }
     if is_replaced(own_line) { fail Refusal.replaced }
-    if is_last { return }
+    if is_last { return connection.flush() }
 
     news = database.watch(saved => {
       not caller.is_valid(saved)

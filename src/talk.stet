@@ -23,6 +23,7 @@ pub fn handle_connection(edit connection: Connection, setup: Setup, identity: tl
   }
 
   converse(edit connection, setup) catch e {
+    connection.write_timeout = sessions.time_to_leave
     match e {
       Refusal(reason) => connection.send("ERR {reason.name}\n")
       error.Error(failure) => {
