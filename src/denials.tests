@@ -1,6 +1,6 @@
 // A friend's "no" counts in every attempt on the account.
 import server/scenarios
-import ./scene { ask, gather, open_claim, pass, receive, vouch, with_flags }
+import ./scene { ask, gather, open_claim, pass, skip, receive, vouch, with_flags }
 
 with scenarios
 
@@ -45,7 +45,7 @@ test "a no in a later attempt changes a recommendation at once, and only the tea
     expect receive("claimant") == []
 
     // The relay forgets attempt 2 90 days after it has ended, and the no along with it.
-    pass(2_159h)
+    skip(2_159h)
     expect receive("team") == []
     pass(1h)
     expect receive("team") == ["* RECOMMENDED ann 1 restore"]

@@ -1,7 +1,9 @@
 // What the relay has confirmed has to hold through crashes, a bad disk and races.
 import tasks
 import server/scenarios { close, move_clock, power_loss, set_disk_fault, start }
-import ./scene { ask, converse, gather, open_claim, pass, team_token, vouch, with_relay }
+import ./scene {
+  ask, converse, gather, open_claim, pass, team_token, vouch, with_flags, with_relay,
+}
 
 with scenarios
 
@@ -22,29 +24,29 @@ fn begin_waiting() -> Text {
 }
 
 test "whatever fails, a confirmed objection is kept" {
-  with_relay(() => {
+  with_flags("--wait 1m", () => {
     _ = begin_waiting()
     reply = simulate(() => ask("ann", "OBJECT"))
-    pass(72h)
+    pass(1m)
     lines = report()
     expect lines.has("stage ended objected") or (lines.has("stage recommended") and reply != "OK 1")
   })
 }
 
 test "whatever fails, a confirmed withdrawal is kept" {
-  with_relay(() => {
+  with_flags("--wait 1m", () => {
     _ = begin_waiting()
     reply = simulate(() => ask("claimant", "WITHDRAW"))
-    pass(72h)
+    pass(1m)
     lines = report()
     expect lines.has("stage ended withdrawn") or (lines.has("stage recommended") and reply != "OK")
   })
 }
 
 test "whatever fails, the account changes hands exactly if the approval is saved" {
-  with_relay(() => {
+  with_flags("--wait 1m", () => {
     ticket = begin_waiting()
-    pass(72h)
+    pass(1m)
     reply = simulate(() => ask("team", "APPROVE ann 1 restore"))
     is_approved = report().has("stage ended approved")
     expect is_approved or reply != "OK"
@@ -92,7 +94,7 @@ test "conversations, vouches and the wait outlast a power failure" {
 }
 
 test "when the last vouch and an objection come at once, the objection stands" {
-  with_relay(() => {
+  with_flags("--wait 1m", () => {
     _ = gather(["bob elm", "cy oak"])
     _ = open_claim("claimant")
     vouch("bob", 1)
@@ -102,7 +104,7 @@ test "when the last vouch and an objection come at once, the objection stands" {
       () => tasks.all(() => ask("cy", "VERDICT 1 yes"), () => ask("ann", "OBJECT")),
     )
     expect verdict is "OK" | "ERR ended" and objection == "OK 1"
-    pass(72h)
+    pass(1m)
     expect report().has("stage ended objected")
   })
 }

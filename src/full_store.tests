@@ -1,6 +1,6 @@
 // The relay on a disk that has run out of space. test/full_memory.py has one that's out of memory.
 import server/scenarios { close }
-import ./scene { ask, ask_code, fill_disk, gather, open_claim, pass, receive, vouch, with_relay }
+import ./scene { ask, ask_code, fill_disk, gather, open_claim, pass, receive, vouch, with_flags }
 
 with scenarios
 
@@ -11,7 +11,7 @@ fn recommend_and_fill_disk() -> List<Text> {
   _ = open_claim("claimant")
   vouch("bob", 1)
   vouch("cy", 2)
-  pass(72h)
+  pass(1m)
   _ = open_claim("stranger")
   fill_disk()
   keys
@@ -22,7 +22,7 @@ fn is_reported(line: Str, attempt: Int = 1) -> Bool {
 }
 
 test "on a full disk, a friend who vouched can sign in from a new device, which is recorded" {
-  with_relay(() => {
+  with_flags("--wait 1m", () => {
     keys = recommend_and_fill_disk()
     expect ask("laptop", "FRIEND ann bob {keys[0]} cy-phone") == "OK"
     expect is_reported("link bob and cy share a device") and is_reported("stage gathering")
@@ -30,7 +30,7 @@ test "on a full disk, a friend who vouched can sign in from a new device, which 
 }
 
 test "on a full disk, a message doesn't cut off the friend who gets it" {
-  with_relay(() => {
+  with_flags("--wait 1m", () => {
     _ = recommend_and_fill_disk()
     _ = receive("bob")
     expect ask("stranger", "SAY 1 hello") == "OK"
@@ -40,7 +40,7 @@ test "on a full disk, a message doesn't cut off the friend who gets it" {
 }
 
 test "on a full disk, a message doesn't count, and the reserve is kept from friends who aren't asked" {
-  with_relay(() => {
+  with_flags("--wait 1m", () => {
     keys = recommend_and_fill_disk()
     expect ask("stranger", "SAY 1 It's Ann") == "OK" and ask("bob", "SAY 2 Is it?") == "OK"
     expect ask("bob", "VERDICT 2 yes") == "ERR silent"
@@ -50,7 +50,7 @@ test "on a full disk, a message doesn't count, and the reserve is kept from frie
 }
 
 test "on a full disk, codes are told and checked, and an unasked friend can say no but not offer" {
-  with_relay(() => {
+  with_flags("--wait 1m", () => {
     keys = recommend_and_fill_disk()
     pass(30m)  // The relay can't save that this has run out bob's time.
     code = ask_code("stranger")
@@ -66,7 +66,7 @@ test "on a full disk, codes are told and checked, and an unasked friend can say 
 }
 
 test "on a full disk, a friend who has stepped forward can sign in from a new device" {
-  with_relay(() => {
+  with_flags("--wait 1m", () => {
     keys = gather(["bob elm", "cy oak", "di ash"])
     _ = open_claim("claimant")
     expect ask("di", each("OFFER 1 {ask_code()}", "VERDICT 1 unsure")) == "OK"
@@ -77,7 +77,7 @@ test "on a full disk, a friend who has stepped forward can sign in from a new de
 }
 
 test "on a full disk, a withdrawal is refused, and the owner can still object" {
-  with_relay(() => {
+  with_flags("--wait 1m", () => {
     _ = recommend_and_fill_disk()
     expect ask(each("claimant", "stranger"), "WITHDRAW") == "ERR down"
     expect ask("team", "ATTEMPTS ann") == "OK 2\n1 recommended\n2 gathering"
@@ -91,7 +91,7 @@ type Step = dials_in(Voucher, Device) | speaks(Voucher) | is_spoken_to(Voucher) 
 type Steps = List<Step> where it.size <= 8
 
 test "whatever happens on a full disk, a friend can take back a vouch" (steps: Steps) {
-  with_relay(() => {
+  with_flags("--wait 1m", () => {
     names: List<Text> = ["bob", "cy"]
     keys = recommend_and_fill_disk()
     for step in steps {

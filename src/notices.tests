@@ -1,5 +1,5 @@
 import server/scenarios { kill, move_clock, start, wait, write_bytes }
-import ./scene { ask, enroll_ann, name_friends, open_claim, pass, receive, send, with_relay }
+import ./scene { ask, enroll_ann, name_friends, open_claim, pass, skip, receive, send, with_relay }
 
 with scenarios
 
@@ -30,7 +30,7 @@ test "an attempt lapses after a week, even across a restart, and is forgotten 90
     pass(1h)
     expect receive("back").has("* ATTEMPT 1 ended lapsed")
 
-    pass(2_159h)
+    skip(2_159h)
     expect send("late", "RESUME ann 1 {ticket}") == ["OK", "* ATTEMPT 1 ended lapsed"]
     pass(1h)
     expect ask("too late", "RESUME ann 1 {ticket}") == "ERR denied"

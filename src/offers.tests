@@ -2,8 +2,8 @@
 import tasks
 import server/scenarios { close, kill, move_clock, start }
 import ./scene {
-  accept_invitation, ask, ask_code, befriend, converse, gather, invite, open_claim, pass, receive,
-  send, sign_in_team, vouch, with_flags, with_relay,
+  accept_invitation, ask, ask_code, befriend, converse, gather, invite, open_claim, pass, skip,
+  receive, send, sign_in_team, vouch, with_flags, with_relay,
 }
 
 with scenarios
@@ -183,10 +183,10 @@ test "a friend who wasn't asked isn't told whether the claimant is connected" {
 test "a friend who weighs nothing can only raise the alarm, and one who signs in later has no say" {
   with_relay(() => {
     _ = gather(["bob elm", "cy oak"])
-    pass(192h)
+    skip(192h)
     befriend("di ash")
     ed_key = accept_invitation("ed", invite("ed yew"))
-    pass(48h)
+    skip(48h)
     _ = open_claim("claimant")
     code = ask_code()
     expect send("ed", "FRIEND ann ed {ed_key} ed-phone") == ["OK"]
@@ -208,7 +208,7 @@ test "a friend who weighs nothing can only raise the alarm, and one who signs in
 test "a friend who had signed in can raise the alarm, even if the clock has been set back since" {
   with_relay(() => {
     _ = gather(["bob elm", "cy oak"])
-    pass(48h)
+    skip(48h)
     befriend("di ash")
     move_clock(-24h)
     _ = open_claim("claimant")

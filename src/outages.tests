@@ -69,7 +69,7 @@ table Span | time: Duration {
   instant  | 0s
   seconds  | 25s
   minutes  | 4m
-  hours    | 11h
+  hours    | 1h
 }
 
 type Stop = killed | loses_power | is_stopped
@@ -77,7 +77,7 @@ type Interruption { runs: Span, stop: Stop, is_down: Span }
 type Interruptions = List<Interruption> where it.size <= 4
 
 test "each outage adds its length to the wait, and at most a minute more" (drawn: Interruptions) {
-  with_flags("--wait 50h", () => {
+  with_flags("--wait 5h", () => {
     _ = begin_waiting()
     var until = waiting_until()
     for step in drawn {
@@ -176,6 +176,7 @@ test "a wait doesn't end while the relay shuts down, when the owner can't dial i
   with_flags("--wait 10m", () => {
     _ = begin_waiting()
     until = waiting_until()
+    pass(until - date() - 10s)
 
     // A client that has stopped reading holds up the shutdown.
     _ = write_bytes("ann", "FRIENDS\n".repeat(1_000), 0s)

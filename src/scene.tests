@@ -106,8 +106,15 @@ pub fn vouch(name: Str, call: Int, attempt: Int = 1) {
   expect ask(name, "VERDICT {attempt} yes") == "OK"
 }
 
-// Moves the date on, and gives the relay time to notice.
+// Lets the relay run for this long, and gives it time to notice. A scene takes a long wait in
+// jumps, which have to be under a minute or they'd be pauses.
 pub fn pass(time: Duration) {
+  wait(time, jumps: time / 50s + 1)
+  wait(3s)
+}
+
+// Sets the clock forward, and gives the relay time to notice. It's far quicker than `pass`.
+pub fn skip(time: Duration) {
   move_clock(time)
   wait(3s)
 }

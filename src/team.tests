@@ -1,16 +1,18 @@
 import tasks
 import server/scenarios
-import ./scene { ask, befriend, gather, open_claim, pass, receive, send, vouch, with_relay }
+import ./scene {
+  ask, befriend, gather, open_claim, pass, skip, receive, send, vouch, with_flags, with_relay,
+}
 
 with scenarios
 
 // Takes attempt 1 as far as its recommendation, and returns its ticket.
-fn recommend() -> Text {
+fn recommend(wait: Duration = 72h) -> Text {
   _ = gather(["bob elm", "cy oak", "di ash"])
   ticket = open_claim("claimant")
   vouch("bob", 1)
   vouch("cy", 2)
-  pass(72h - 1m)
+  pass(wait - 1m)
   expect receive("team") == []
   expect ask("team", "APPROVE ann 1 restore") == "ERR early"
   pass(1m)
@@ -32,8 +34,8 @@ test "an approved claimant becomes the owner, and other attempts end" {
 }
 
 test "a recommendation is withdrawn by an objection, a rejection, a new link or a change of mind" {
-  with_relay(() => {
-    ticket = recommend()
+  with_flags("--wait 2m", () => {
+    ticket = recommend(2m)
     (connection, line, refusal) = each(
       ("ann", "OBJECT", "ended"),
       ("colleague", "REJECT ann 1", "ended"),
@@ -49,8 +51,8 @@ test "a recommendation is withdrawn by an objection, a rejection, a new link or 
 }
 
 test "of an objection and an approval at the same time, exactly one takes effect" {
-  with_relay(() => {
-    ticket = recommend()
+  with_flags("--wait 2m", () => {
+    ticket = recommend(2m)
     (objection, approval) = simulate(
       only: [],
       () => tasks.all(() => ask("ann", "OBJECT"), () => ask("team", "APPROVE ann 1 restore")),
@@ -65,7 +67,7 @@ test "the report says what each friend counted for, and why" {
   with_relay(() => {
     _ = gather(["bob elm", "cy oak", "di ash", "ed ash"])
     for name in ["flo", "gus"] { befriend("{name} {name}-flat") }
-    pass(168h)
+    skip(168h)
     befriend("hal yew")
     _ = open_claim("claimant")
     vouch("bob", 1)

@@ -2,7 +2,7 @@
 import time
 import server/scenarios { checkpoint, move_clock, start }
 import ./main
-import ./scene { accept_invitation, ask, ask_code, pass, receive, send, sign_in, team_token }
+import ./scene { accept_invitation, ask, ask_code, pass, skip, receive, send, sign_in, team_token }
 
 with scenarios
 
@@ -53,7 +53,7 @@ test "in old data, friends who had signed in count from when they were named" {
       "di invited named 2027-01-08T19:47:22.342Z",
     ]
 
-    pass(696h)
+    skip(696h)
     expect ask("di", "JOIN ann di {di_invitation}") == "ERR denied"
     expect ask("claimant", "CLAIM ann call me").starts_with("OK 2 ")
     expect ask("team", "REPORT ann 2").contains("friend di 0 wasn't asked (hadn't signed in")

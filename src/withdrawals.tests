@@ -2,7 +2,7 @@
 import tasks
 import server/scenarios { close, kill, start, write_bytes }
 import ./scene {
-  ask, ask_code, converse, enroll_ann, name_friends, open_claim, pass, receive, send, vouch,
+  ask, ask_code, converse, enroll_ann, name_friends, open_claim, pass, skip, receive, send, vouch,
   with_flags,
 }
 
@@ -145,7 +145,7 @@ test "the history counts withdrawn attempts apart, for the 90 days that they're 
     expect report(2).last()
       == "history 2 other attempts, 1 stopped by the owner, 0 denied by a friend, 1 withdrawn"
 
-    pass(2_159h)
+    skip(2_159h)
     expect report(2).has("stage ended withdrawn")
     pass(1h)
     expect report(2) == ["ERR missing"]
