@@ -1,17 +1,14 @@
 // Time that the relay is down doesn't count toward a wait.
-import time
 import server/scenarios {
-  checkpoint, close, kill, main_host, move_clock, power_loss, send_sigterm, set_disk_fault, start,
+  close, kill, main_host, move_clock, power_loss, send_sigterm, set_disk_fault, start,
   stored_rows, wait, write_bytes,
 }
 import ./scene {
-  ask, enroll_ann, fill_disk, name_friends, open_claim, pass, receive, reserve_size, send, sign_in,
+  ask, date, time_in, enroll_ann, fill_disk, name_friends, open_claim, pass, receive, reserve_size, send, sign_in,
   sign_in_team, vouch, with_flags,
 }
 
 with scenarios
-
-fn date() -> Moment { Moment.from_ms(checkpoint().at) }
 
 data Issued { owner: Text, friends: List<Text> }
 
@@ -30,11 +27,6 @@ fn start_after(outage: Duration) {
   start([])
   close("team")
   sign_in_team()
-}
-
-fn time_in(line: Str?) -> Moment {
-  expect line is some(text) and text.contains("waiting until ")
-  time.parse(line?.words().last() else "") else panic("it ends with a time")
 }
 
 test "an outage that outlasts the wait leaves the owner the rest of it" {

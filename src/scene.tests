@@ -1,5 +1,6 @@
 // Helpers for tests that run the real main on a simulated network, disk and clock.
-import server/scenarios { close, main_host, move_clock, wait, write_bytes, write_bytes_until }
+import time
+import server/scenarios { checkpoint, close, main_host, move_clock, wait, write_bytes, write_bytes_until }
 import ./main
 
 pub const team_token = "a-token-for-the-recovery-team"
@@ -106,16 +107,23 @@ pub fn vouch(name: Str, call: Int, attempt: Int = 1) {
   expect ask(name, "VERDICT {attempt} yes") == "OK"
 }
 
+pub fn date() -> Moment { Moment.from_ms(checkpoint().at) }
+
+pub fn time_in(line: Str?) -> Moment {
+  expect line is some(text) and text.contains("waiting until ")
+  time.parse(line?.words().last() else "") else panic("it ends with a time")
+}
+
 // Lets the relay run for this long, and gives it time to notice. A scene takes a long wait in
 // jumps, which have to be under a minute or they'd be pauses.
-pub fn pass(time: Duration) {
-  wait(time, jumps: time / 50s + 1)
+pub fn pass(length: Duration) {
+  wait(length, jumps: length / 50s + 1)
   wait(3s)
 }
 
 // Sets the clock forward, and gives the relay time to notice. It's far quicker than `pass`.
-pub fn skip(time: Duration) {
-  move_clock(time)
+pub fn skip(length: Duration) {
+  move_clock(length)
   wait(3s)
 }
 
