@@ -1,5 +1,5 @@
 // A wrong clock or a pause never shortens a wait, and never lengthens a later one.
-import server/scenarios { close, kill, main_host, move_clock, start, wait }
+import server/scenarios { checkpoint, close, kill, main_host, move_clock, start, wait }
 import ./scene {
   ask, date, gather, key_in, open_claim, pass, receive, sign_in_team, time_in, vouch, with_flags,
 }
@@ -111,5 +111,95 @@ test "a fast clock at the start, which is then put right, doesn't lengthen later
     expect_early()
     wait(nine + 13m - date())
     expect receive("team") == ["* RECOMMENDED ann 1 restore", "* RECOMMENDED zed 1 restore"]
+  })
+}
+
+table Shift  | by: Duration {
+  far_on     | year
+  far_back   | -year
+  just_on    | 61s
+  just_back  | -61s
+  hours_on   | 8h
+  not_at_all | 0s
+}
+
+type Step =
+  | clock_is_set(Shift)
+  | restarts(Shift)
+  | is_paused(for_long: Bool)
+  | runs(for_long: Bool)
+  | wait_begins
+
+type Steps = List<Step> where it.size <= 7
+
+const drawn_wait = 4m
+
+// A wait, timed from outside the relay. It has to be over by `latest`.
+data Timed { account: Text, began: Duration, latest: Duration, is_over: Bool = false }
+
+type Observer { waits: List<Timed> = [], paused: Duration = 0s }
+
+// Returns how long the relay has really been running, whatever its clock says.
+fn Observer.running_time(self) -> Duration { Duration.from_ms(checkpoint().since) - @paused }
+
+fn Observer.check(edit self) {
+  for i in 0..@waits.size {
+    (timed, asked) = (copy @waits[i], @running_time())
+    is_over = ask("team", "ATTEMPTS {timed.account}") == "OK 1\n1 recommended"
+    expect if is_over { @running_time() >= timed.began + drawn_wait } else { asked < timed.latest }
+    expect is_over or not timed.is_over
+    @waits[i].is_over = is_over
+  }
+}
+
+fn Observer.step(edit self, step: Step) {
+  match step {
+    :clock_is_set(shift) => move_clock(shift.by)
+    :restarts(shift) => restart(shift.by)
+    :is_paused(for_long) => {
+      length = if for_long { 9m } else { 61s }
+      pause(length)
+      @paused += length
+    }
+    :runs(for_long) => return wait(if for_long { 100s } else { 5s })
+    :wait_begins => {
+      account = "user-{@waits.size}"
+      prepare(account)
+      (began, earliest) = (@running_time(), date() + drawn_wait)
+      begin_wait(account)
+      expect earliest <= time_in(receive(account).last()) < earliest + 1s
+      return @waits.push(Timed { account, began, latest: began + drawn_wait + 1s })
+    }
+  }
+
+  // Each wait may start again, and take a minute longer than that.
+  latest = @running_time() + drawn_wait + 1m
+  for edit timed in @waits { timed.latest = latest }
+}
+
+const fast_then_slow: List<Step> = [
+  :restarts(:hours_on),
+  :clock_is_set(:far_back),
+  :wait_begins,
+  :runs(true),
+  :is_paused(false),
+  :clock_is_set(:just_on),
+  :wait_begins,
+]
+
+test "whatever the clock does, each wait gets its time with the relay running" (drawn: Steps) {
+  steps: List<Step> = each(drawn, fast_then_slow)
+  with_flags("--half-after 0s --full-after 0s --wait {drawn_wait}", () => {
+    var observer = Observer {}
+    observer.step(:wait_begins)
+    for step in steps {
+      observer.step(step)
+      observer.check()
+    }
+
+    while not observer.waits.all(timed => timed.is_over) {
+      wait(5s)
+      observer.check()
+    }
   })
 }
