@@ -1,10 +1,7 @@
 # Notes
 
 ## Open questions about the spec
-- **Should withdrawing wash away a friend's no?** A fresh start would, but rule 8 forbids it, and an
-  impostor who was found out could then withdraw, claim again and be advised `restore`. So it doesn't.
-  A recommended attempt is still advised `investigate`, and its report has the `denied by` line that
-  says why. Every other report, and every `history` line, gives the fresh start in full.
+None.
 
 ## Rules that must always hold
 1. Friends who share a household or a device, even through others, count as one, so no one household
@@ -25,6 +22,7 @@
 12. Once it's withdrawn, an attempt is never recommended or approved.
 13. The relay never tells anyone the name of a device.
 14. No other owner's key can use up the connections that I need to object.
+15. A clock change or a pause of over a minute never shortens my time to object.
 
 ## Other rules
 - The relay asks just enough friends to make up the shortfall. It picks the one who would add the
@@ -73,15 +71,20 @@
   wait starts again from the beginning.
 - Time that the relay is down, by a stop or a crash, is added to each wait, with up to a minute more
   for each outage. Recommendations already made, patience and the 7 days to gather aren't affected.
-- A wait starts again if the relay can't tell how long it was down: with data from before it kept
-  track, or with a clock that's behind its last heartbeat. It never starts from before it first began.
-- Keeping track of outages takes none of the disk's reserve, and nothing is written for it unless an
-  attempt is waiting. So an outage after the disk has been full adds all the time since the last saved
-  heartbeat. That can be over a minute too much, but is never more than starting again.
+- A wait goes by how long the relay has run. After a pause, or a clock that's set with the relay up or
+  down, it carries on with the time that it had left, and its `waiting until` moves to match. README.md
+  has the limit for smaller changes.
+- A wait in older data keeps the time that it had. It starts again if that data doesn't say when the
+  relay was down, or if there's no room to convert it.
+- Keeping track of outages writes nothing unless an attempt is waiting, and takes none of the disk's
+  reserve, but for a few bytes in the vouch that begins a wait. So an outage after the disk has been
+  full adds all the time since the last saved heartbeat. That can be over a minute too much, but is
+  never more than starting again.
 - An attempt ends if it's short of support 7 days or more after it opened, or as soon as it can't get
-  enough. One that couldn't from the start is refused. An ended attempt is forgotten after 90 days.
-- An attempt keeps the flags that it was opened under. Its times follow the machine's clock, so a
-  jump forward while the relay runs, or a pause of its process or machine, counts toward a wait.
+  enough. One that couldn't from the start is refused. An ended attempt is forgotten after 90 days,
+  and there's no limit on how many are kept.
+- An attempt keeps the flags that it was opened under. Its times, other than the wait, follow the
+  machine's clock.
 - Anyone with the owner's key can object until the team approves, even after a recommendation. So a
   thief who has it can stop every recovery. Reports count the objections, but the team can't overrule one.
 - An approval ends the account's other attempts, and signs out the old owner key.

@@ -10,6 +10,7 @@ import ./notices
 import ./owner
 import ./protocol { OwnerRequest }
 import ./report
+import ./running { run_until }
 import ./state { Advice, Applicant, State }
 import ./support { Policy }
 import ./team
@@ -64,7 +65,8 @@ fn World.recommend(edit self, account: Str) {
   }
 
   @now += 1s
-  @state.apply(id, :time_passed([]), @now)
+  run_until(edit @state, @now)
+  @state.apply(id, :time_passed, @now)
 }
 
 fn World.step(edit self, step: Step) {
@@ -104,7 +106,7 @@ fn World.step(edit self, step: Step) {
 
 fn World.check(self, id: AttemptId) {
   denials = @denials.filter(((other, _)) => other.0 == id.0)
-  lines = report.explain(@state, id, [])
+  lines = report.explain(@state, id, Moment.epoch())
   is_recommended = lines.has("stage recommended")
   var highest = Map<Text, Int>()
   for (other, name) in denials {
@@ -117,12 +119,11 @@ fn World.check(self, id: AttemptId) {
   if not is_recommended { return }
   advice = if denials.is_empty() { Advice.restore } else { Advice.investigate }
   expect lines[0].starts_with("advice {advice.name} ")
-  expect notices.board(@state, :team("tess"), []).get("RECOMMENDED {id.0} {id.1}") == advice.name
+  expect notices.board(@state, :team("tess"), Moment.epoch()).get("RECOMMENDED {id.0} {id.1}")
+    == advice.name
   for named in Advice.all {
     var draft = copy @state, tx = saved_state.fake_tx("", @now)
-    reply = team.run(edit draft, edit tx, "tess", :approve(id, named), []) catch e {
-      "ERR {e.name}"
-    }
+    reply = team.run(edit draft, edit tx, "tess", :approve(id, named)) catch e { "ERR {e.name}" }
 
     expect reply == if named == advice { "OK" } else { "ERR changed" }
   }

@@ -5,7 +5,6 @@ import ./accounts { Account }
 import ./circles { Circles, Link, Seat }
 import ./refusal { Refusal }
 import ./support { Policy, Voice }
-import ./uptime { Outage }
 import ./witnesses { Verdict, Witness, follow_up, has_independent_vouches, has_open_call, points }
 
 const time_to_gather = 168h
@@ -28,7 +27,7 @@ pub type Stage =
 pub type Party = claimant | friend
 
 pub type Event =
-  | time_passed(List<Outage>)  // Only this can end a wait, since it says when the relay was down.
+  | time_passed  // Only this can end a wait, and it isn't sent while the relay shuts down.
   | delivered(seat: Seat, to: Party)  // A message on that friend's call has reached one side.
   | verdict(seat: Seat, verdict: Verdict)
   // That friend steps forward, with this attempt's code or not.
@@ -46,15 +45,18 @@ pub type Attempt {
   pub readonly witnesses: List<Witness>,  // The account's friends, by seat.
   pub readonly links: List<Link>,
   pub readonly stage: Stage = :gathering,
-  pub readonly delay: Duration = 0s,  // What outages have added to this wait, as of its last timer.
   pub readonly knows_sign_ins: Bool = false,  // Older attempts may be wrong about who `had_joined`.
+
+  // How long the relay had run when the latest wait began. Older data doesn't say.
+  pub readonly wait_began: Duration? = none,
 }
   // Every vouch came after a two-way conversation.
   claim every witness in @witnesses {
     if witness.call is :answered(:yes) { witness.has_heard and witness.was_heard }
   }
 
-pub Attempt is store.Row, Equal
+pub Attempt is store.Row { removed = ["delay"] }
+pub Attempt is Equal
 
 pub fn open(account: Account, policy: Policy, now: Moment) -> Attempt {
   claim if succeeds {
@@ -125,7 +127,8 @@ pub fn Attempt.leaves_out(self, witness: Witness, joined: Moment?) -> Bool {
   not witness.is_taking_part() and not (witness.had_joined and was_in_time)
 }
 
-pub fn Attempt.apply(edit self, event: Event, now: Moment) {
+// `running` is how long the relay has run, which is all that a wait goes by.
+pub fn Attempt.apply(edit self, event: Event, now: Moment, running: Duration) {
   // **Objections.** One stops an attempt at any stage, and nothing revives an attempt that's ended.
   claim if old @stage is :ended(_, _) {
     fails
@@ -162,33 +165,29 @@ pub fn Attempt.apply(edit self, event: Event, now: Moment) {
     points(@witnesses, :given) < @policy.friends_needed * 100
   }
 
-  claim if event is :time_passed(outages)
-      and old @stage is :waiting(since)
-      and now >= since + @policy.wait + max(old @delay, uptime.downtime(outages, since)) {
+  spec is_wait_over = running >= (old @wait_began else 0s) + (old @policy).wait
+  claim if event is :time_passed and old @stage is :waiting(_) and is_wait_over {
     succeeds
       and (@stage is :recommended(_) or points(@witnesses, :given) < @policy.friends_needed * 100)
   }
 
-  // No step is skipped, and the wait is never backdated, cut short or used up by an outage.
+  // No step is skipped, and the wait is never backdated or cut short, whatever the clock says.
   claim if @stage != old @stage {
     match @stage {
       :waiting(since) => since == now
-      :recommended(_) => old @stage is :waiting(since)
-        and event is :time_passed(outages)
-        and now >= since + @policy.wait + uptime.downtime(outages, since)
+      :recommended(_) => old @stage is :waiting(_) and event is :time_passed and is_wait_over
       :ended(:approved, _) => old @stage is :recommended(_) and event is :approval
       :gathering | :ended(_, _) => true
     }
   }
 
-  // Nothing but an outage in this same wait delays it.
-  claim if succeeds and @stage is :waiting(since) {
-    @delay == match event {
-      _ if @stage != old @stage => 0s
-      :time_passed(outages) => max(old @delay, uptime.downtime(outages, since))
-      else => old @delay
+  // A wait counts from when it begins, whatever came before, and nothing moves that.
+  claim @wait_began
+    == if @stage is :waiting(_) and old @stage is not :waiting(_) {
+      some(running)
+    } else {
+      old @wait_began
     }
-  }
 
   // While the support stands, the wait doesn't start again and a recommendation isn't undone.
   claim if not is_decision(event) and points(@witnesses, :given) >= @policy.friends_needed * 100 {
@@ -260,7 +259,7 @@ pub fn Attempt.apply(edit self, event: Event, now: Moment) {
       if @stage is not :recommended(_) { fail Refusal.early }
       return @end(:approved, now)
     }
-    :time_passed(outages) => if @stage is :waiting(since) { @delay = @delay_by(outages, since) }
+    :time_passed => {}
     :delivered(seat, to) => record_delivery(edit @witnesses, seat, to)
     :verdict(seat, verdict) => record_verdict(edit @witnesses, seat, verdict)
     :offer(seat, has_code) => return record_offer(edit @witnesses, seat, has_code)
@@ -270,8 +269,8 @@ pub fn Attempt.apply(edit self, event: Event, now: Moment) {
     }
   }
 
-  next = @next_stage(event, now)
-  if next != @stage { @delay = 0s }
+  next = @next_stage(event, now, running)
+  if next is :waiting(_) and next != @stage { @wait_began = running }
   @stage = next
   if @is_open() { follow_up(edit @witnesses, @policy, now) }
 }
@@ -325,7 +324,7 @@ pub spec fn is_acceptable(attempt: Attempt, event: Event) -> Bool {
     :verdict(seat, verdict) =>
       attempt.witnesses.get(seat) is some(witness) and may_answer(witness, verdict)
     :approval => attempt.stage is :recommended(_)
-    :time_passed(_) | :regrouped(_) | :objection | :supersession | :rejection | :withdrawal => true
+    :time_passed | :regrouped(_) | :objection | :supersession | :rejection | :withdrawal => true
   }
 }
 
@@ -361,24 +360,26 @@ pub spec fn why_offer_refused(attempt: Attempt, seat: Seat, has_code: Bool) -> R
 
 fn Attempt.end(edit self, ending: Ending, now: Moment) { @stage = :ended(ending, now) }
 
-// Returns when the wait that began at `since` is over.
-pub fn Attempt.wait_end(self, outages: [Outage], since: Moment) -> Moment {
-  since + @policy.wait + @delay_by(outages, since)
-}
+// Returns how long the relay will have run when the wait is over. One from older data starts again
+// with the count, unless it has been carried over.
+pub fn Attempt.wait_end(self) -> Duration { (@wait_began else 0s) + @policy.wait }
 
-// The timer goes by the saved delay, so that stands even if the clock has since been set back.
-fn Attempt.delay_by(self, outages: [Outage], since: Moment) -> Duration {
-  max(@delay, uptime.downtime(outages, since))
+// Credits a wait from older data with the time that it had before the relay began its count.
+pub fn Attempt.carry_over(edit self, time_had: Duration) {
+  claim identical(self, Attempt { ..old self, wait_began: @wait_began })
+  claim if old @wait_began is not none { @wait_began == old @wait_began }
+
+  if @wait_began is none { @wait_began = -time_had }
 }
 
 // Support can fall as well as rise, when a vouch is taken back or a link comes to light. If it
 // falls short, the wait starts again from the beginning.
-fn Attempt.next_stage(self, event: Event, now: Moment) -> Stage {
+fn Attempt.next_stage(self, event: Event, now: Moment, running: Duration) -> Stage {
   needed = @policy.points_needed()
   has_enough = points(@witnesses, :given) >= needed
   match @stage {
-    :waiting(since) if has_enough => {
-      is_over = event is :time_passed(outages) and now >= @wait_end(outages, since)
+    :waiting(_) if has_enough => {
+      is_over = event is :time_passed and running >= @wait_end()
       if is_over { :recommended(now) } else { @stage }
     }
     :recommended(_) if has_enough => @stage
@@ -389,24 +390,17 @@ fn Attempt.next_stage(self, event: Event, now: Moment) -> Stage {
   }
 }
 
-// Returns the next time at which `time_passed` would change something. After an outage, that may
-// only be to save the delay.
+// Returns the next time at which `time_passed` would change something, apart from ending a wait.
 pub fn Attempt.next_deadline(self) -> Moment? {
-  // It's never later than the end of the stage, or than a friend's time runs out.
-  claim match @stage {
-    :gathering => result is some(time) and time <= @opened + 168h
-    :waiting(since) => result is some(time) and time <= since + @policy.wait + @delay
-    :recommended(_) | :ended(_, _) => true
-  }
-
+  // It's never later than the end of gathering, or than a friend's time runs out.
+  claim if @stage is :gathering { result is some(time) and time <= @opened + 168h }
   claim every witness in @witnesses {
     if @is_open() and witness.call is :expected(until) { result is some(time) and time <= until }
   }
 
   var deadlines: List<Moment> = match @stage {
     :gathering => [@opened + time_to_gather]
-    :waiting(since) => [since + @policy.wait + @delay]
-    :recommended(_) => []
+    :waiting(_) | :recommended(_) => []
     :ended(_, _) => return none
   }
 

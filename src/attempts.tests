@@ -21,9 +21,12 @@ fn account_with(households: [Str]) -> Account {
 
 fn opened() -> Attempt { open(account_with(["elm", "oak", "ash"]), Policy {}, start) }
 
+// Applies an event in a relay that has never stopped, and whose clock is right.
+fn Attempt.meet(edit self, event: Event, now: Moment) { @apply(event, now, now - start) }
+
 fn Attempt.vouch(edit self, seat: Seat, now: Moment) {
-  for to in Party.all { @apply(:delivered(seat, to), now) }
-  @apply(:verdict(seat, :yes), now)
+  for to in Party.all { @meet(:delivered(seat, to), now) }
+  @meet(:verdict(seat, :yes), now)
 }
 
 fn waiting() -> Attempt {
@@ -35,7 +38,7 @@ fn waiting() -> Attempt {
 
 fn recommended() -> Attempt {
   var attempt = waiting()
-  attempt.apply(:time_passed([]), start + 72h)
+  attempt.meet(:time_passed, start + 72h)
   attempt
 }
 
@@ -47,52 +50,52 @@ test "an attempt isn't opened if it couldn't succeed" {
 
 test "a vouch needs both sides of a conversation, with that same friend" {
   var attempt = opened()
-  for to in Party.all { attempt.apply(:delivered(1, to), start) }
-  attempt.apply(:delivered(0, each(Party.all)), start)
-  expect attempt.apply(:verdict(0, :yes), start) fails :silent
-  expect attempt.apply(:delivered(2, :friend), start) fails :closed
-  expect attempt.apply(:verdict(2, :yes), start) fails :closed
+  for to in Party.all { attempt.meet(:delivered(1, to), start) }
+  attempt.meet(:delivered(0, each(Party.all)), start)
+  expect attempt.meet(:verdict(0, :yes), start) fails :silent
+  expect attempt.meet(:delivered(2, :friend), start) fails :closed
+  expect attempt.meet(:verdict(2, :yes), start) fails :closed
 }
 
 test "the recommendation comes when the wait is over, and only then can the team approve" {
   var attempt = waiting()
-  expect attempt.next_deadline() == start + 72h
-  attempt.apply(:time_passed([]), start + 72h - 1ms)
-  expect attempt.apply(:approval, start + 72h - 1ms) fails :early
-  attempt.apply(:time_passed([]), start + 72h)
+  expect attempt.wait_end() == 72h
+  attempt.meet(:time_passed, start + 72h - 1ms)
+  expect attempt.meet(:approval, start + 72h - 1ms) fails :early
+  attempt.meet(:time_passed, start + 72h)
   expect attempt.stage is :recommended(_) and attempt.next_deadline() is none
-  attempt.apply(:approval, start + 999h)
+  attempt.meet(:approval, start + 999h)
   expect attempt.stage is :ended(:approved, _)
 }
 
 test "a vouch that's taken back restarts the wait, and the no is remembered" {
   var attempt = each(waiting(), recommended())
-  attempt.apply(:verdict(0, :no), start + 72h)
+  attempt.meet(:verdict(0, :no), start + 72h)
   expect attempt.stage is :gathering
-  expect attempt.apply(:verdict(0, each(:yes, :unsure)), start + 72h) fails :closed
+  expect attempt.meet(:verdict(0, each(:yes, :unsure)), start + 72h) fails :closed
 
   attempt.vouch(2, start + 150h)
   expect attempt.stage == :waiting(start + 150h)
-  attempt.apply(:time_passed([]), start + 222h)
+  attempt.meet(:time_passed, start + 222h)
   expect attempt.stage is :recommended(_) and attempt.is_disputed()
 }
 
 test "a link that comes to light between two who vouched has another friend asked" {
   var attempt = each(waiting(), recommended())
-  attempt.apply(:regrouped(account_with(["elm", "elm", "ash"]).circles()), start + 72h)
+  attempt.meet(:regrouped(account_with(["elm", "elm", "ash"]).circles()), start + 72h)
   expect attempt.stage is :gathering and attempt.witnesses[2].is_on_call()
 }
 
 test "an attempt ends when it can't succeed, or after a week without enough support" {
   var hopeless = opened(), slow = opened()
-  hopeless.apply(:verdict(0, :unsure), start)
+  hopeless.meet(:verdict(0, :unsure), start)
   expect hopeless.is_open()
-  hopeless.apply(:verdict(1, :no), start)
+  hopeless.meet(:verdict(1, :no), start)
   expect hopeless.stage is :ended(:unsupported, _)
 
   slow.vouch(0, start)
-  for to in Party.all { slow.apply(:delivered(1, to), start + 168h - 1ms) }
-  slow.apply(:verdict(1, :yes), start + 168h)
+  for to in Party.all { slow.meet(:delivered(1, to), start + 168h - 1ms) }
+  slow.meet(:verdict(1, :yes), start + 168h)
   expect slow.stage is :ended(:lapsed, _)
 }
 
@@ -102,8 +105,8 @@ type Steps = List<Step> where it.size <= 40
 
 // Has the friend give a verdict, after doing whatever that needs.
 fn Attempt.answer(edit self, seat: Seat, verdict: Verdict, now: Moment) {
-  if verdict is not :yes { return @apply(:verdict(seat, verdict), now) }
-  @apply(:offer(seat, true), now)
+  if verdict is not :yes { return @meet(:verdict(seat, verdict), now) }
+  @meet(:offer(seat, true), now)
   @vouch(seat, now)
 }
 
@@ -116,9 +119,9 @@ test "the same friends are asked at the same times, however long before a verdic
   for step in steps {
     if not early.is_open() { return }
     match step {
-      :offers(seat) => early.apply(:offer(seat, true), now) catch :closed {}
+      :offers(seat) => early.meet(:offer(seat, true), now) catch :closed {}
       :talks(seat) => for to in Party.all {
-        early.apply(:delivered(seat, to), now) catch :closed {}
+        early.meet(:delivered(seat, to), now) catch :closed {}
       }
       :answers(seat, verdict) => {
         early.answer(seat, verdict, now) catch :closed {}
@@ -126,13 +129,14 @@ test "the same friends are asked at the same times, however long before a verdic
       }
       :ten_minutes | :links => {
         if step is :ten_minutes { now += 10m }
-        event: Event = if step is :links { :regrouped(relinked) } else { :time_passed([]) }
-        early.apply(event, now)
-        late.apply(event, now)
+        event: Event = if step is :links { :regrouped(relinked) } else { :time_passed }
+        early.meet(event, now)
+        late.meet(event, now)
       }
     }
 
     expect early.witnesses.map(each => each.call) == late.witnesses.map(each => each.call)
     expect early.stage == late.stage and early.next_deadline() == late.next_deadline()
+    expect early.wait_end() == late.wait_end()
   }
 }

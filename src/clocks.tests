@@ -1,7 +1,8 @@
 // A wrong clock or a pause never shortens a wait, and never lengthens a later one.
 import server/scenarios { checkpoint, close, kill, main_host, move_clock, start, wait }
 import ./scene {
-  ask, date, gather, key_in, open_claim, pass, receive, sign_in_team, time_in, vouch, with_flags,
+  ask, date, gather, key_in, open_claim, pass, receive, sign_in_team, skip, time_in, vouch,
+  with_flags,
 }
 
 with scenarios
@@ -57,6 +58,7 @@ fn begin_wait(account: Str) { expect ask("{account} bo", "VERDICT 1 yes") == "OK
 fn expect_early() { expect ask("team", "APPROVE ann 1 restore") == "ERR early" }
 
 test "a slow clock at the start, which is then put right, doesn't skip the wait" {
+  set_time_limit(120s)
   with_wait(72h, () => {
     behind = each(year, 72h)
     pass(1m)
@@ -201,5 +203,26 @@ test "whatever the clock does, each wait gets its time with the relay running" (
       wait(5s)
       observer.check()
     }
+  })
+}
+
+test "the owner is told the new end of the wait when the clock is set" {
+  with_wait(10m, () => {
+    until = time_in(receive("ann").last())
+    jump = each(20m, -24h)
+    skip(jump)
+    expect until + jump <= time_in(receive("ann").last()) <= until + jump + 1s
+    pass(1m)
+    expect receive("ann") == []
+  })
+}
+
+test "a recommendation stands when the clock is set, and a clock change of 50 seconds counts" {
+  with_wait(1m, () => {
+    skip(50s)
+    pass(5s)
+    expect receive("team") == ["* RECOMMENDED ann 1 restore"]
+    skip(each(year, -year))
+    expect ask("team", "APPROVE ann 1 restore") == "OK"
   })
 }

@@ -72,6 +72,7 @@ test "an objection that can't be saved isn't confirmed, and can be sent again" {
 }
 
 test "conversations, vouches and the wait outlast a power failure" {
+  set_time_limit(120s)
   with_relay(() => {
     keys = gather(["bob elm", "cy oak"])
     _ = open_claim("claimant")

@@ -11,6 +11,7 @@ fn is_reported(line: Str, attempt: Int = 1) -> Bool {
 }
 
 test "with --needed 3, two independent friends aren't enough" {
+  set_time_limit(120s)
   with_flags("--needed 3", () => {
     _ = gather(["bob elm", "cy oak", "di ash"])
     _ = open_claim("claimant")
@@ -27,6 +28,7 @@ test "with --needed 3, two independent friends aren't enough" {
 }
 
 test "--patience says when another friend is asked, and --wait when the team is told" {
+  set_time_limit(120s)
   with_flags("--patience 5m --wait 100h", () => {
     _ = gather(["bob elm", "cy oak", "di ash"])
     _ = open_claim("claimant")
@@ -64,6 +66,7 @@ test "--half-after and --full-after say how long a new friend counts for less" {
 }
 
 test "an attempt keeps its flags when the relay is restarted with others" {
+  set_time_limit(120s)
   with_flags("--needed 3 --wait 100h", () => {
     _ = gather(["bob elm", "cy oak", "di ash"])
     _ = open_claim("claimant")

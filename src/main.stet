@@ -65,6 +65,7 @@ claim never uses sessions.serve except [talk.converse]
 // Only these can move an attempt on, and each claims which events it may send. So only a friend
 // gives a verdict, only the team an approval, and only a claimant a withdrawal.
 claim never uses Attempt.apply except [State.apply]
+claim never uses Attempt.carry_over except [timers.start]
 
 claim never uses State.apply except [
   team.run,
@@ -74,6 +75,7 @@ claim never uses State.apply except [
   friend.record_sign_in,
   calls.confirm_delivery,
   timers.step,
+  timers.end_first_waits,
 ]
 
 // There's no other way to post a message, to read one, or to have one count as delivered.
@@ -103,7 +105,7 @@ fn serve(address: net.Address, setup: Setup, identity: tls.Identity?) {
     port => Console.line("listening on {address.line_with_port(port)}"),
     connection => talk.handle_connection(edit connection, setup, identity),
     talk.send_goodbye,
-    background: () => timers.run(setup.outages),
+    background: () => timers.run(setup.first_reading),
   )
   if not has_listened { tasks.quit(1) }
 }
@@ -118,7 +120,7 @@ fn main() {
   data: Path = options.data?.path() else "data"
   with saved_state.Store = database.open_in(data, saved_state.Options {}), OwnerLines = Lines() {
     database.upkeep().run(() => {
-      setup = Setup { team_tokens, policy: options.policy(), outages: timers.find_outages() }
+      setup = Setup { team_tokens, policy: options.policy(), first_reading: timers.start() }
       serve(options.listen, setup, identity)
     })
   }

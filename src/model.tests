@@ -11,9 +11,11 @@ import ./owner
 import ./protocol { FriendRequest }
 import ./refusal { Refusal }
 import ./report
+import ./running { run_until }
 import ./state { Applicant, State }
 import ./support { Policy }
 import ./witnesses { Verdict }
+import ./words { AttemptId }
 
 const friend_count = 6
 const opening = Moment.epoch() + 2_400h
@@ -84,7 +86,7 @@ fn World.step(edit self) {
   edit person = @people[seat]
   var tx = saved_state.fake_tx("", @now)
   has_call = (person.was_asked or person.stepped_forward) and not person.has_answered
-  match Sim.below(22) {
+  match Sim.below(23) {
     0 => {
       device = Sim.below(4)
       friend.record_sign_in(edit @state, "ann", "f{seat}", "device-{device}", @now)
@@ -92,7 +94,8 @@ fn World.step(edit self) {
     }
     1 => {
       @now += sim.one_of([1m, 31m, 12h, 36h - 1ms, 36h])
-      @state.apply(("ann", 1), :time_passed([]), @now)
+      run_until(edit @state, @now)
+      @state.apply(("ann", 1), :time_passed, @now)
     }
     2..=12 => {
       to = sim.one_of(Party.all)
@@ -116,6 +119,14 @@ fn World.step(edit self) {
       expect why_no_offer(person, is_right) is none
       if not person.was_asked { person.stepped_forward = true }
     }
+    15 => {
+      // The clock is set, or the relay is paused. That gives a wait no time, and takes none away.
+      jump = sim.one_of([61s, -61s, 36h, -36h])
+      @now += jump
+      @enough_since = @enough_since.map(since => since + jump)
+      @state.uptime.tick(@state.uptime.latest() else @state.uptime.read(@now), 0s, @now)
+      @state.apply(("ann", 1), :time_passed, @now)
+    }
     else => {
       verdict = if Sim.below(16) > 0 { Verdict.yes } else { sim.one_of(Verdict.all) }
       may_raise_alarm = person.had_signed_in and verdict is not :yes
@@ -137,6 +148,10 @@ fn why_no_offer(person: Person, is_right: Bool) -> Refusal? {
   if person.has_answered or not person.had_signed_in { return :closed }
   if not is_right { return :wrong }
   if person.days_known < 7 { :few } else { none }
+}
+
+fn World.report(self, id: AttemptId) -> List<Text> {
+  report.explain(@state, id, @state.uptime.read(@now).origin())
 }
 
 // Notes whom the relay has asked, and checks who it says stepped forward.
@@ -180,10 +195,10 @@ test "support and stages match the model, and an objection or a withdrawal is fi
       return
     }
 
-    world.read_friends(report.explain(world.state, id, []))
+    world.read_friends(world.report(id))
     for _ in 0..Sim.below(300) {
       world.step() catch e { expect e is :closed | :silent }
-      lines = report.explain(world.state, id, [])
+      lines = world.report(id)
       world.read_friends(lines)
       if lines.has("stage ended lapsed") { return expect_lapsed(world) }
       expected = world.check(lines)
@@ -203,7 +218,7 @@ test "support and stages match the model, and an objection or a withdrawal is fi
       world.step() catch e { expect e is :ended }
     }
 
-    expect report.explain(world.state, id, []).has("stage ended {ending}")
+    expect world.report(id).has("stage ended {ending}")
   })
 }
 

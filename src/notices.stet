@@ -9,7 +9,6 @@ import ./callers { Caller }
 import ./calls
 import ./circles { Seat }
 import ./state { Case, State }
-import ./uptime { Outage }
 import ./witnesses { Witness, has_open_call }
 import ./words { AttemptId, Name }
 
@@ -17,15 +16,15 @@ const max_recommendations_shown = 100
 
 pub type Board = Map<Text, Text>
 
-pub fn board(state: State, caller: Caller, outages: [Outage]) -> Board {
+pub fn board(state: State, caller: Caller, origin: Moment) -> Board {
   match caller {
     :team(_) => team_board(state)
     :owner(account, _) => Map.of(
       state.open_cases(account),
-      ((id, case)) => ("ATTEMPT {id.1}", describe_stage(case.attempt, outages)),
+      ((id, case)) => ("ATTEMPT {id.1}", describe_stage(case.attempt, origin)),
     )
     :friend(account, name, _) => friend_board(friend_view(state, account, name))
-    :claimant(id, _) => claimant_board(id, claimant_view(state, id, outages))
+    :claimant(id, _) => claimant_board(id, claimant_view(state, id, origin))
   }
 }
 
@@ -89,10 +88,10 @@ data ClaimantView {
   is_friend_here: List<Bool?>,  // By seat, and none if that call isn't open.
 }
 
-fn claimant_view(state: State, id: AttemptId, outages: [Outage]) -> ClaimantView? {
+fn claimant_view(state: State, id: AttemptId, origin: Moment) -> ClaimantView? {
   claim if state.cases.row(id) is some(case) {
     result is some(view)
-      and view.stage == describe_stage(case.attempt, outages)
+      and view.stage == describe_stage(case.attempt, origin)
       and view.is_friend_here.size == case.attempt.witnesses.size
       and every seat, witness in case.attempt.witnesses {
         view.is_friend_here[seat]
@@ -110,7 +109,7 @@ fn claimant_view(state: State, id: AttemptId, outages: [Outage]) -> ClaimantView
     state.switchboard.is_connected(calls.key_of(state, id, Seat(seat), :friend))
   })
 
-  ClaimantView { stage: describe_stage(attempt, outages), is_friend_here }
+  ClaimantView { stage: describe_stage(attempt, origin), is_friend_here }
 }
 
 fn claimant_board(id: AttemptId, seen: ClaimantView?) -> Board {
@@ -129,10 +128,11 @@ fn describe_presence(is_here: Bool) -> Str {
   if is_here { "here" } else { "away" }
 }
 
-pub fn describe_stage(attempt: Attempt, outages: [Outage]) -> Text {
+// `origin` is that of the relay's count of its running time.
+pub fn describe_stage(attempt: Attempt, origin: Moment) -> Text {
   match attempt.stage {
     :gathering => "gathering"
-    :waiting(since) => "waiting until {attempt.wait_end(outages, since)}"
+    :waiting(_) => "waiting until {origin + attempt.wait_end()}"
     :recommended(_) => "recommended"
     :ended(ending, _) => "ended {ending.name}"
   }

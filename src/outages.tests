@@ -1,11 +1,11 @@
 // Time that the relay is down doesn't count toward a wait.
 import server/scenarios {
-  close, kill, main_host, move_clock, power_loss, send_sigterm, set_disk_fault, start,
+  DiskFault, close, kill, main_host, move_clock, power_loss, send_sigterm, set_disk_fault, start,
   stored_rows, wait, write_bytes,
 }
 import ./scene {
-  ask, date, time_in, enroll_ann, fill_disk, name_friends, open_claim, pass, receive, reserve_size, send, sign_in,
-  sign_in_team, vouch, with_flags,
+  ask, date, time_in, enroll_ann, fill_disk, name_friends, open_claim, pass, receive, reserve_size,
+  send, sign_in, skip, sign_in_team, vouch, with_flags,
 }
 
 with scenarios
@@ -139,14 +139,14 @@ test "a recommendation outlasts an outage" {
   })
 }
 
-test "the wait starts again if the clock went back during the outage" {
+test "the owner keeps the rest of the wait if the clock went back during the outage" {
   with_flags("--wait 10h", () => {
     _ = begin_waiting()
     pass(4h)
     kill()
     start_after(-1h)
     now = date()
-    expect now + 10h - 1s <= waiting_until() <= now + 10h
+    expect now + 6h - 5s <= waiting_until() <= now + 6h + 1m
   })
 }
 
@@ -226,5 +226,22 @@ test "an outage counts, and the owner can sign in, on a disk that refuses every 
     kill()
     start_after(1h)
     expect time_in(send("laptop", "OWNER ann {keys.owner}").last()) >= until + 1h
+  })
+}
+
+test "a wait goes on while the relay can't save, but not through a clock change" {
+  with_flags("--wait 10m", () => {
+    _ = begin_waiting()
+    until = waiting_until()
+    set_disk_fault(each(DiskFault.full, :error))
+    expect ask("ann", "ADD di ash") == "ERR down"
+    pass(3m)
+    jump = each(0s, 1h)
+    skip(jump)
+    pass(3m)
+    set_disk_fault(:ok)
+    pass(1m)
+    expect until + jump <= waiting_until() <= until + jump + 5s
+    expect_recommended_at(waiting_until())
   })
 }

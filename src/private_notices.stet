@@ -3,15 +3,14 @@
 // calls this code.
 part of notices
 
-// A claimant may know the attempt's stage, its waiting period and what outages have added to that,
-// which calls are open, and whether the friend on each is connected. So the friends' names, ties,
-// weights and verdicts may all differ.
+// A claimant may know the attempt's stage, when its wait will be over, which calls are open, and
+// whether the friend on each is connected. So the friends' names, ties, weights and verdicts may
+// all differ.
 spec fn alike_to_claimant(a: State, b: State, id: AttemptId) -> Bool {
   a.cases.row(id) is some(first)
     and b.cases.row(id) is some(second)
     and first.attempt.stage == second.attempt.stage
-    and first.attempt.policy.wait == second.attempt.policy.wait
-    and first.attempt.delay == second.attempt.delay
+    and first.attempt.wait_end() == second.attempt.wait_end()
     and first.attempt.witnesses.size == second.attempt.witnesses.size
     and every seat, witness in first.attempt.witnesses {
       has_open_call(witness) == has_open_call(second.attempt.witnesses[seat])
@@ -30,12 +29,12 @@ pub proof fn claimant_gets_the_same_notices(
   b: State,
   id: AttemptId,
   ticket: KeyHash,
-  outages: [Outage],
+  origin: Moment,
 ) {
   require alike_to_claimant(a, b, id)
 
   spec caller = Caller.claimant(id, ticket)
-  claim if board(a, caller, outages) returns first and board(b, caller, outages) returns second {
+  claim if board(a, caller, origin) returns first and board(b, caller, origin) returns second {
     identical(first, second)
   }
 }
@@ -84,12 +83,12 @@ pub proof fn friend_gets_the_same_notices(
   account: Name,
   name: Name,
   key: KeyHash,
-  outages: [Outage],
+  origin: Moment,
 ) {
   spec caller = Caller.friend(account, name, key)
   claim if alike_to_friend(a, b, a.open_cases(account), b.open_cases(account), account, name)
-      and board(a, caller, outages) returns first
-      and board(b, caller, outages) returns second {
+      and board(a, caller, origin) returns first
+      and board(b, caller, origin) returns second {
     identical(first, second)
   }
 }

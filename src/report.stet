@@ -3,17 +3,16 @@ import ./attempts { Stage }
 import ./notices { describe_stage }
 import ./state { Advice, State }
 import ./support { Weight }
-import ./uptime { Outage }
 import ./witnesses { Witness, points }
 import ./words { AttemptId, Name }
 
-pub fn explain(state: State, id: AttemptId, outages: [Outage]) -> List<Text> {
+pub fn explain(state: State, id: AttemptId, origin: Moment) -> List<Text> {
   case = state.case(id)
   attempt = case.attempt
   friends = attempt.witnesses
   var lines: List<Text> = [
     "advice {describe_advice(state.advice(id))}",
-    "stage {describe_stage(attempt, outages)}",
+    "stage {describe_stage(attempt, origin)}",
     "opened {attempt.opened} from {case.applicant.source}",
     "contact {case.applicant.contact}",
     "support {points(friends, :given)} of the {attempt.policy.points_needed()} points needed",

@@ -6,6 +6,7 @@ import ./claimant
 import ./friend
 import ./owner
 import ./protocol { OwnerRequest }
+import ./running { run_until }
 import ./state { Applicant }
 import ./support { Policy }
 import ./team
@@ -42,10 +43,11 @@ fn World.approve(edit self, id: AttemptId) {
   }
 
   @now += 72h
-  @state.apply(id, :time_passed([]), @now)
+  run_until(edit @state, @now)
+  @state.apply(id, :time_passed, @now)
   var tx = saved_state.fake_tx("", @now)
   advice = if @denied > 0 { Advice.investigate } else { Advice.restore }
-  _ = team.run(edit @state, edit tx, "tess", :approve(id, advice), [])
+  _ = team.run(edit @state, edit tx, "tess", :approve(id, advice))
 }
 
 fn World.step(edit self, step: Step) {
@@ -89,7 +91,7 @@ test "the history agrees with what the owner and the friends were told" (drawn: 
   for step in steps { world.step(step) }
 
   id = world.open()
-  history = explain(world.state, id, []).last() else panic("a report has lines")
+  history = explain(world.state, id, Moment.epoch()).last() else panic("a report has lines")
   var counts: List<Int> = [world.opened - 1 - world.withdrawn, world.stopped, world.denied]
   if world.withdrawn > 0 { counts.push(world.withdrawn) }
   expect history.words().filter_map(word => word.to_int()) == counts

@@ -9,21 +9,14 @@ import ./protocol
 import ./refusal { Refusal }
 import ./state { State }
 import ./team
-import ./uptime { Outage }
 
 // Returns the reply.
-pub fn answer(
-  edit state: State,
-  edit tx: Tx,
-  caller: Caller,
-  request: Str,
-  outages: [Outage],
-) -> Text {
+pub fn answer(edit state: State, edit tx: Tx, caller: Caller, request: Str) -> Text {
   // Without the present key, nothing is done.
   claim if not has_key(caller, old state) { fails Refusal.denied and identical(state, old state) }
 
   // Callers only act in their own role, and as themselves.
-  claim before team.run(_, _, member, _, _) { caller == :team(member) }
+  claim before team.run(_, _, member, _) { caller == :team(member) }
   claim before owner.run(_, _, account, _) { caller is :owner(own, _) and own == account }
   claim before claimant.run(_, id, _, _) { caller is :claimant(own, _) and own == id }
   claim before friend.run(_, _, account, name, _) {
@@ -43,7 +36,7 @@ pub fn answer(
 
   caller.check(state)
   match caller {
-    :team(member) => team.run(edit state, edit tx, member, protocol.parse_team(request), outages)
+    :team(member) => team.run(edit state, edit tx, member, protocol.parse_team(request))
     :owner(account, _) => owner.run(edit state, edit tx, account, protocol.parse_owner(request))
     :friend(account, name, _) =>
       friend.run(edit state, edit tx, account, name, protocol.parse_friend(request))

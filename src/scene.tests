@@ -1,6 +1,8 @@
 // Helpers for tests that run the real main on a simulated network, disk and clock.
 import time
-import server/scenarios { checkpoint, close, main_host, move_clock, wait, write_bytes, write_bytes_until }
+import server/scenarios {
+  checkpoint, close, main_host, move_clock, wait, write_bytes, write_bytes_until,
+}
 import ./main
 
 pub const team_token = "a-token-for-the-recovery-team"

@@ -13,7 +13,6 @@ import ./refusal { Refusal }
 import ./requests
 import ./state { State, database }
 import ./switchboard { Session, Switchboard }
-import ./uptime { Outage }
 
 // How long a client that has lost its place has to read its last lines. If one that had stopped
 // reading could linger, a single key could fill the relay with those.
@@ -42,10 +41,10 @@ fn hang_up(session: Session) {
   }
 }
 
-pub fn serve(edit connection: Connection, caller: Caller, welcome: Str, outages: [Outage]) {
+pub fn serve(edit connection: Connection, caller: Caller, welcome: Str, first_origin: Moment) {
   // Notices are only worked out for this caller, and only while their key is good.
   claim before notices.board(saved, reader, _) { reader == caller and has_key(caller, saved) }
-  claim before requests.answer(_, _, asker, _, _) { asker == caller }
+  claim before requests.answer(_, _, asker, _) { asker == caller }
 
   // Only this caller's own inbox is read out to them.
   claim before deliver_messages(_, present) {
@@ -60,7 +59,7 @@ pub fn serve(edit connection: Connection, caller: Caller, welcome: Str, outages:
   own_line: Line? = if caller is :owner(_, key) { owner_lines.open(key) } else { none }
   connection.send("{welcome}\n")
   tasks.cancel_when(
-    () => attend(edit connection, caller, presence, own_line, outages),
+    () => attend(edit connection, caller, presence, own_line, first_origin),
     () => {
       if own_line is some(own) {
         own.wait_until_replaced()
@@ -94,18 +93,18 @@ fn attend(
   caller: Caller,
   presence: Presence?,
   own_line: Line?,
-  outages: [Outage],
+  first_origin: Moment,
 ) {
   var shown = Board()
   loop {
-    is_last = send_notices(edit connection, caller, edit shown, outages)
+    is_last = send_notices(edit connection, caller, edit shown, first_origin)
     if presence is some(present) { deliver_messages(edit connection, present) }
     if is_replaced(own_line) { fail Refusal.replaced }
     if is_last { return connection.flush() }
 
     news = database.watch(saved => {
       not caller.is_valid(saved)
-        or notices.board(saved, caller, outages) != shown
+        or board_for(saved, caller, first_origin) != shown
         or (presence is some(present) and saved.switchboard.undelivered(present.session) != [])
     })
 
@@ -116,13 +115,18 @@ fn attend(
       news.key,
       () => news.is_due() or is_replaced(own_line),
     ) else continue
-    reply = respond(caller, line, outages) catch Refusal(reason) {
+    reply = respond(caller, line) catch Refusal(reason) {
       if reason is :denied { fail reason }
       "ERR {reason.name}"
     }
 
     connection.send("{reply}\n")
   }
+}
+
+// A store that has refused every change since the relay started has no origin of its own.
+fn board_for(saved: State, caller: Caller, first_origin: Moment) -> Board {
+  notices.board(saved, caller, saved.uptime.origin() else first_origin)
 }
 
 fn is_replaced(line: Line?) -> Bool { line is some(own) and own.is_replaced() }
@@ -132,11 +136,11 @@ fn send_notices(
   edit connection: Connection,
   caller: Caller,
   edit shown: Board,
-  outages: [Outage],
+  first_origin: Moment,
 ) -> Bool {
   saved = database.state()
   caller.check(saved)
-  current = notices.board(saved, caller, outages)
+  current = board_for(saved, caller, first_origin)
   is_last = caller.is_finished(saved)
   connection.send(notices.changes(shown, current))
   shown = current
@@ -178,7 +182,7 @@ fn deliver_messages(edit connection: Connection, presence: Presence) {
   }
 }
 
-fn respond(caller: Caller, line: [u8], outages: [Outage]) -> Text {
+fn respond(caller: Caller, line: [u8]) -> Text {
   request = text_of(line)
-  state.change((draft, tx) => requests.answer(edit draft, edit tx, caller, request, outages))
+  state.change((draft, tx) => requests.answer(edit draft, edit tx, caller, request))
 }

@@ -18,7 +18,7 @@ fn save_largest_account() -> Caller {
   owner = Caller.owner("ann", hash("owner"))
   state.change((draft, _) => draft.accounts.put("ann", Account { owner_key: hash("owner") }))
   for seat in 0..16 {
-    _ = respond(owner, "ADD {longest("{seat}")} {longest("{seat % 2}")}", [])
+    _ = respond(owner, "ADD {longest("{seat}")} {longest("{seat % 2}")}")
     name = longest("{seat}")
     state.change((draft, tx) => friend.record_sign_in(edit draft, "ann", name, name, tx.now))
   }
@@ -43,7 +43,7 @@ fn save_largest_account() -> Caller {
 fn fill_disk() {
   Disk.free_bytes = 0
   for number in 0..100_000 {
-    _ = respond(:team("tess"), "ENROLL {longest("{number}")}", []) catch error.Error(failure) {
+    _ = respond(:team("tess"), "ENROLL {longest("{number}")}") catch error.Error(failure) {
       expect failure.status == 507
       return
     }
@@ -56,10 +56,10 @@ test "an objection is saved when the disk is too full for anything else" {
   with saved_state.Store = database.open_in("data") {
     owner = save_largest_account()
     fill_disk()
-    expect respond(owner, "OBJECT", []) == "OK 30"
+    expect respond(owner, "OBJECT") == "OK 30"
 
     // Other changes can't use up what's left of the reserve.
-    expect respond(:team("tess"), "ENROLL zed", []) fails error.Error { status: 507, .. }
+    expect respond(:team("tess"), "ENROLL zed") fails error.Error { status: 507, .. }
   }
 
   Disk.restart(0)

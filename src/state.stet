@@ -31,16 +31,16 @@ pub data Case { attempt: Attempt, applicant: Applicant }
 pub fn Case.code(self) -> Code { codes.of_ticket(@applicant.ticket) }
 
 // Returns what the event makes of this case, or none if it's refused. Only claims call it.
-fn Case.after(self, event: Event, now: Moment) -> Case? {
+fn Case.after(self, event: Event, now: Moment, uptime: Uptime) -> Case? {
   var attempt = copy @attempt
-  attempt.apply(event, now) catch _ { return none }
+  attempt.apply(event, now, uptime.read(now).total) catch _ { return none }
   Case { ..self, attempt }
 }
 
 pub data CaseIndexes {
   open: store.Index<Name>,
   disputed: store.Index<Name>,
-  waiting: store.Index<Moment>,
+  waiting: store.Index<Duration>,
   recommended: store.Index<Moment>,
   due: store.Due,
 }
@@ -49,7 +49,7 @@ pub CaseIndexes is store.Indexes<AttemptId, Case> {
   fn add_keys(edit self, id: AttemptId, case: Case) {
     if case.attempt.is_disputed() { @disputed.add(id.0) }
     if case.attempt.stage is :ended(_, at) { return @due.add(at + keep_ended_for) }
-    if case.attempt.stage is :waiting(since) { @waiting.add(since) }
+    if case.attempt.stage is :waiting(_) { @waiting.add(case.attempt.wait_end()) }
     if case.attempt.stage is :recommended(at) { @recommended.add(at) }
     @open.add(id.0)
     @due.add(case.attempt.next_deadline())
@@ -129,43 +129,72 @@ pub fn State.open_cases(self, account: Name) -> List<(AttemptId, Case)> {
   @cases.all_with_key(it => it.open, account).to_list()
 }
 
-// Returns when the oldest wait that's under way began.
-pub fn State.oldest_wait(self) -> Moment? {
-  oldest = @cases.all_by(it => it.waiting).limit(1).values()
-  :waiting(since) = (try oldest.first()).attempt.stage else panic("it's indexed as waiting")
-  since
+// Returns how long the relay will have run when the next wait is over.
+pub fn State.first_wait_end(self) -> Duration? {
+  first = @cases.all_by(it => it.waiting).limit(1).values()
+  (try first.first()).attempt.wait_end()
+}
+
+pub fn State.carry_over_old_waits(edit self) {
+  record = @uptime.take_old_record() else return
+  for id in @cases.all_by(it => it.waiting).keys() {
+    invariant @has_moved_on_from(old self)
+    invariant if (old self).is_valid() { @is_valid() }
+
+    var case = @case(id)
+    :waiting(since) = case.attempt.stage else panic("it's indexed as waiting")
+    case.attempt.carry_over(record.time_run_since(since))
+    @cases.put(id, case)
+  }
 }
 
 // The row is only written if the event changes it, so that most messages never touch the disk.
 pub fn State.apply(edit self, id: AttemptId, event: Event, now: Moment) {
-  // The event reaches this attempt, and nothing else changes.
-  claim identical(self, State { ..old self, cases: @cases })
+  // The event reaches this attempt, and nothing else changes, but that a new wait is noted.
+  claim identical(self, State { ..old self, cases: @cases, uptime: @uptime })
+  claim @uptime.read(now) == (old @uptime).read(now)
+  claim if @cases.row(id) is some(case)
+      and case.attempt.stage is :waiting(_)
+      and (old @cases).row(id)?.attempt.stage is not some(:waiting(_)) {
+    case.attempt.wait_began == @uptime.saved_total()
+      and case.attempt.wait_began == @uptime.latest()?.total
+  } else {
+    identical(@uptime, old @uptime)
+  }
+
   claim every other: AttemptId {
     other == id or identical(@cases.row(other), (old @cases).row(other))
   }
 
   claim if succeeds {
-    (old @cases).row(id) is some(was) and @cases.row(id) == was.after(event, now)
+    (old @cases).row(id) is some(was) and @cases.row(id) == was.after(event, now, old @uptime)
   }
 
   claim if fails { identical(self, old self) }
-  claim if (old @cases).row(id) is some(was) and was.after(event, now) is not none { succeeds }
+  claim if (old @cases).row(id) is some(was) and was.after(event, now, old @uptime) is not none {
+    succeeds
+  }
+
   claim if (old self).is_valid() and event is not :regrouped(_) { @is_valid() }
 
   case = @case(id)
   var attempt = copy case.attempt
-  attempt.apply(event, now)
+  attempt.apply(event, now, @uptime.read(now).total)
+  if attempt.stage is :waiting(_) and case.attempt.stage is not :waiting(_) {
+    @uptime.begin_wait(now)
+  }
+
   if attempt != case.attempt { @cases.put(id, Case { ..case, attempt }) }
 }
 
 // Returns how many attempts were open.
 pub fn State.apply_to_open(edit self, account: Name, event: Event, now: Moment) -> ignorable Size {
-  claim identical(self, State { ..old self, cases: @cases })
+  claim identical(self, State { ..old self, cases: @cases, uptime: @uptime })
   claim if event is :objection { succeeds }
   claim if succeeds {
     every id: AttemptId {
       if id.0 == account and (old @cases).row(id) is some(was) and was.attempt.is_open() {
-        @cases.row(id) is some(case) and was.after(event, now) == case
+        @cases.row(id) is some(case) and was.after(event, now, old @uptime) == case
       } else {
         identical(@cases.row(id), (old @cases).row(id))
       }
@@ -174,11 +203,12 @@ pub fn State.apply_to_open(edit self, account: Name, event: Event, now: Moment) 
 
   ids = @cases.all_with_key(it => it.open, account).keys()
   for done, id in ids {
+    invariant @uptime.read(now) == (old @uptime).read(now)
     invariant every other: AttemptId {
       if ids[..done].has(other) {
         (old @cases).row(other) is some(was)
           and @cases.row(other) is some(case)
-          and was.after(event, now) == case
+          and was.after(event, now, old @uptime) == case
       } else {
         identical(@cases.row(other), (old @cases).row(other))
       }

@@ -2,6 +2,7 @@
 import ./access_keys { hash }
 import ./attempts { Party }
 import ./claimant
+import ./running { run_until }
 import ./support { Policy }
 
 const start = Moment.epoch() + 720h
@@ -32,7 +33,8 @@ fn sample() -> State {
     state.apply(recommended, :verdict(seat, :yes), start)
   }
 
-  state.apply(recommended, :time_passed([]), now)
+  run_until(edit state, now)
+  state.apply(recommended, :time_passed, now)
   state
 }
 

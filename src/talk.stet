@@ -46,7 +46,7 @@ fn converse(edit connection: Connection, setup: Setup) {
   (welcome, admitted) = greetings.admit(connection, greeting, setup)
   caller = admitted else return connection.send("{welcome}\n")
   connection.idle_timeout = forever
-  sessions.serve(edit connection, caller, welcome, setup.outages)
+  sessions.serve(edit connection, caller, welcome, setup.first_reading.origin())
 }
 
 pub fn send_goodbye(socket: net.Conn, reason: listener.EndReason) {

@@ -7,17 +7,10 @@ import ./protocol { TeamRequest, listing }
 import ./refusal { Refusal }
 import ./report
 import ./state { Advice, State }
-import ./uptime { Outage }
 import ./words { AttemptId, Name }
 
 // Returns the reply.
-pub fn run(
-  edit state: State,
-  edit tx: Tx,
-  member: Str,
-  request: TeamRequest,
-  outages: [Outage],
-) -> Text {
+pub fn run(edit state: State, edit tx: Tx, member: Str, request: TeamRequest) -> Text {
   claim before State.apply(_, id, event, _) {
     event is :rejection | :supersession
       or (event is :approval and request is :approve(named, _) and named == id)
@@ -29,16 +22,17 @@ pub fn run(
   claim if succeeds { state.may_follow(old state, tx.now) }
   claim if succeeds and (old state).is_valid() { state.is_valid() }
 
+  origin = state.uptime.read(tx.now).origin()
   match request {
     :enroll(account) => enroll(edit state, account)
     :attempts(account) => {
       if not state.accounts.has(account) { fail Refusal.missing }
       listing(
         state.open_cases(account)
-          .map(((id, case)) => "{id.1} {describe_stage(case.attempt, outages)}")
+          .map(((id, case)) => "{id.1} {describe_stage(case.attempt, origin)}")
       )
     }
-    :report(id) => listing(report.explain(state, id, outages))
+    :report(id) => listing(report.explain(state, id, origin))
     :approve(id, advice) => {
       approve(edit state, id, advice, tx.now)
       tx.log_after_commit("{member} approved attempt {id.1} on {id.0}")

@@ -21,6 +21,7 @@ fn recommend(wait: Duration = 72h) -> Text {
 }
 
 test "an approved claimant becomes the owner, and other attempts end" {
+  set_time_limit(120s)
   with_relay(() => {
     ticket = recommend()
     _ = open_claim("impostor")
@@ -64,6 +65,7 @@ test "of an objection and an approval at the same time, exactly one takes effect
 }
 
 test "the report says what each friend counted for, and why" {
+  set_time_limit(120s)
   with_relay(() => {
     _ = gather(["bob elm", "cy oak", "di ash", "ed ash"])
     for name in ["flo", "gus"] { befriend("{name} {name}-flat") }

@@ -3,58 +3,117 @@ import tasks
 import server/jobs
 import server/saved_state { Tx }
 import ./state { State, database }
-import ./uptime { Outage }
+import ./uptime { Reading }
 import ./words { AttemptId }
+
+const tick = 1s
 
 // An outage is measured from the last heartbeat, and may only be a minute too long.
 const heartbeat = 30s
 
-// Call this once, as the relay starts. It saves nothing, so it works whatever state the disk is in.
-pub fn find_outages() -> List<Outage> {
-  saved = database.state()
-  now = Clock.now().round_up(1ms)  // The relay's other times are whole milliseconds.
-  saved.uptime.outages(saved.oldest_wait() else return [], now)
+const retry_after = 10s
+const max_waits_per_change = 100
+
+// Call this once, as the relay starts. It works whatever state the disk is in.
+pub fn start() -> Reading {
+  state.change((draft, _) => draft.carry_over_old_waits()) catch e {
+    Log.line("any waits in older data will start again: {e}")
+  }
+
+  // The relay's other times are whole milliseconds.
+  database.state().uptime.read(Clock.now().round_down(1ms))
 }
 
 // Once the relay is told to stop, the owner can't dial in, so it counts as down.
-pub fn run(outages: [Outage]) {
+pub fn run(first_reading: Reading) {
   tasks.cancel_when(
     () => { _ = Signal.wait_for_term() },
     () => {
-      _ = tasks.all(() => meet_deadlines(outages), () => send_heartbeats(outages))
+      _ = tasks.all(() => keep_count(first_reading), send_heartbeats, end_waits, meet_deadlines)
     },
   )
 }
 
-fn meet_deadlines(outages: [Outage]) {
-  jobs.when_due(
-    database,
-    state => state.cases.times(it => it.due),
-    (state, tx, id) => step(edit state, edit tx, id, outages),
-  )
+// A tick saves nothing, but a store whose disk is failing refuses it all the same. The relay is
+// still running then, so the next tick that gets through makes up for those that were missed.
+fn keep_count(first_reading: Reading) {
+  var latest = first_reading, missed = 0s
+  loop {
+    is_refused = state.change((draft, tx) => {
+      tx.allow_when_full()
+      draft.uptime.tick(latest, missed, tx.now)
+      false
+    }) catch _ {
+      true
+    }
+
+    if database.state().uptime.latest() is some(newer) and (newer != latest or not is_refused) {
+      (latest, missed) = (newer, 0s)
+    }
+
+    fell_asleep = Clock.monotonic()
+    if tasks.sleep(tick) is not :woke { return }
+    if is_refused {
+      missed += uptime.running_part(Clock.monotonic() - fell_asleep).round_down(1ms)
+    }
+  }
 }
 
-// Saves that the relay is running, while any attempt waits. It looks at the clock each second,
-// since that can jump. A full disk refuses these changes, which leaves the reserve to objections.
-fn send_heartbeats(outages: [Outage]) {
-  var last = Clock.now()
-  while tasks.sleep(1s) is :woke {
-    now = Clock.now()
-    if (now - last).abs() < heartbeat or database.state().oldest_wait() is none { continue }
+// Saves the count, while any attempt waits. A full disk refuses these changes, which leaves the
+// reserve to objections.
+fn send_heartbeats() {
+  var last = Clock.monotonic()
+  while tasks.sleep(tick) is :woke {
+    now = Clock.monotonic()
+    if now - last < heartbeat or database.state().first_wait_end() is none { continue }
     last = now
-    state.change((draft, tx) => draft.uptime.record(outages, tx.now)) catch e {
+    state.change((draft, _) => draft.uptime.save()) catch e {
       Log.line("can't record that the relay is running: {e}")
     }
   }
 }
 
-fn step(edit state: State, edit tx: Tx, id: AttemptId, outages: [Outage]) {
-  claim before State.apply(_, _, event, _) { event is :time_passed(given) and given == outages }
+fn end_waits() {
+  loop {
+    var nap = min(time_to_first_end() else tick, tick)
+    if nap <= 0s {
+      state.change((draft, tx) => end_first_waits(edit draft, tx.now)) catch e {
+        Log.line("can't record that a wait is over: {e}")
+        nap = retry_after
+      }
+    }
+
+    if tasks.sleep(max(nap, 1ms)) is not :woke { return }
+  }
+}
+
+fn time_to_first_end() -> Duration? {
+  saved = database.state()
+  (try saved.first_wait_end()) - saved.uptime.read(Clock.now()).total
+}
+
+fn end_first_waits(edit state: State, now: Moment) {
+  claim before State.apply(_, _, event, _) { event is :time_passed }
+
+  running = state.uptime.read(now).total
+  over = state.cases.all_by(it => it.waiting).through(running).limit(max_waits_per_change).keys()
+  for id in over {
+    invariant state.has_moved_on_from(old state) and identical(state.accounts, (old state).accounts)
+    invariant if (old state).is_valid() { state.is_valid() }
+
+    state.apply(id, :time_passed, now) catch _ { panic("time can pass for any open attempt") }
+  }
+}
+
+fn meet_deadlines() {
+  jobs.when_due(database, state => state.cases.times(it => it.due), step)
+}
+
+fn step(edit state: State, edit tx: Tx, id: AttemptId) {
+  claim before State.apply(_, _, event, _) { event is :time_passed }
 
   case = state.cases.get(id) else panic("a row that's due is there")
   if not case.attempt.is_open() { return state.forget_if_expired(id, tx.now) }
 
-  state.apply(id, :time_passed(outages), tx.now) catch _ {
-    panic("time can pass for any open attempt")
-  }
+  state.apply(id, :time_passed, tx.now) catch _ { panic("time can pass for any open attempt") }
 }

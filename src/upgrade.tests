@@ -1,8 +1,11 @@
 // Starts the relay on stores that earlier builds wrote, with --half-after 0s --full-after 0s.
 import time
-import server/scenarios { checkpoint, move_clock, start }
+import server/scenarios { checkpoint, close, kill, move_clock, start }
 import ./main
-import ./scene { accept_invitation, ask, ask_code, pass, skip, receive, send, sign_in, team_token }
+import ./scene {
+  date, accept_invitation, ask, ask_code, pass, skip, receive, send, sign_in, sign_in_team,
+  team_token, time_in,
+}
 
 with scenarios
 
@@ -24,7 +27,12 @@ const di_key = "96de27e942e5eb0a4513ad81cba250e1"
 const ed_key = "d0308bcdb3697d123746a7316547a50d"
 const ticket = "2d372afad0cc69d2610a93afe2195316"
 
-// Starts the relay about a day after the store was written.
+// This is from before the relay counted its running time. Attempt 1 on ann's account had waited
+// through one outage, and had 6 minutes and 50 seconds left of its 10 when the relay was stopped.
+const journal_before_count: [u8] = embed "../test/store_before_count/state.0"
+const spare_journal_before_count: [u8] = embed "../test/store_before_count/state.1"
+
+// Starts the relay up to about a day after the store was written.
 fn with_store(first: [u8], second: [u8], scene: fn(Moment)) {
   line = "--listen 127.0.0.1:8090 TEAM_TOKENS=tess:{team_token}"
   files: List<(Str, [u8])> = [("data/state.0", first), ("data/state.1", second)]
@@ -70,6 +78,7 @@ test "in old data, an open attempt keeps its weights" {
 }
 
 test "in old data, the wait starts again" {
+  set_time_limit(120s)
   with_old_store(started => {
     until = time.parse(ask("team", "ATTEMPTS ann").words().last() else "")
     expect until is some(end) and started + 72h <= end < started + 72h + 1s
@@ -105,5 +114,23 @@ test "an attempt from before there were codes has one, and friends can step forw
     expect send("di", "OFFER 1 675607") == ["OK", "* CALL 1 here"]
     expect send("ed", "FRIEND ann ed {ed_key} ed-phone") == ["OK"]
     expect ask("ed", "OFFER 1 675607") == "ERR closed"
+  })
+}
+
+test "a wait from before the count keeps the time that it had, and is only credited once" {
+  with_store(journal_before_count, spare_journal_before_count, started => {
+    if each(false, true) {
+      kill()
+      start([])
+      close("team")
+      sign_in_team()
+    }
+
+    until = time_in(ask("team", "ATTEMPTS ann"))
+    expect started + 6m + 50s <= until <= started + 7m + 50s
+    pass(until - date() - 5s)
+    expect receive("team") == []
+    pass(1s)
+    expect receive("team") == ["* RECOMMENDED ann 1 restore"]
   })
 }

@@ -1,41 +1,107 @@
-// Keeps track of when the relay was down, since the owner can't object then.
+// Counts how long the relay has been running, since that's when an owner can object. Waits are
+// measured by this count, and not by the machine's clock.
 import server/store
 
-// It begins when the relay was last known to be running, which may be a little before it stopped.
-pub data Outage { from: Moment, until: Moment }
+// The relay looks at the clock every second. If it finds that more than this has passed, it was
+// paused or the clock was set forward.
+const longest_gap = 1m
 
-// Returns how much of the time from `since` on was lost to these outages.
-pub fn downtime(outages: [Outage], since: Moment) -> Duration {
-  claim result >= 0s
-
-  var total = 0s
-  for outage in outages { total += max(outage.until - max(outage.from, since), 0s) }
-
-  total
+// Returns how much of the time between two looks at a clock counts as running.
+pub fn running_part(gap: Duration) -> Duration {
+  if 0s <= gap <= longest_gap { gap } else { 0s }
 }
 
-data Record { last_running: Moment, outages: List<Outage> }
+// The relay had run for `total`, over all of its starts, when its clock said `at`.
+pub data Reading { at: Moment, total: Duration }
+
+pub fn Reading.advance(self, now: Moment) -> Reading {
+  // It keeps step with a steady clock, and never goes back.
+  claim result.at == now and result.total >= @total
+  claim if @at <= now <= @at + 1m { result.total == @total + (now - @at) }
+
+  // A pause, or a clock that's set forward by over a minute or back at all, adds nothing.
+  claim if now > @at + 1m or now < @at { result.total == @total }
+
+  Reading { at: now, total: @total + running_part(now - @at) }
+}
+
+// Returns when the count would have been 0, had the relay never stopped and its clock never been
+// set. Adding a total to this gives the time at which the count will reach it.
+pub fn Reading.origin(self) -> Moment { @at - @total }
 
 const only_row = 0
 
-pub type Uptime { records: store.Table<Int, Record> = store.Table() }
+pub type Uptime {
+  readings: store.Table<Int, Reading, store.Unsaved> = store.Table(),
+  origins: store.Table<Int, Moment, store.Unsaved> = store.Table(),  // Notices watch just this.
+  totals: store.Table<Int, Duration> = store.Table(),  // The next start counts on from this.
+  records: store.Table<Int, Record> = store.Table(),  // Only older data has one.
+}
 
 pub Uptime is store.Tables
 
 pub fn Uptime.new() -> Uptime { Uptime {} }
 
-// Returns the outages since the oldest wait began, for a relay that's starting now. If there's no
-// telling how long the last one was, no wait has had any time yet.
-pub fn Uptime.outages(self, oldest_wait: Moment, now: Moment) -> List<Outage> {
-  match @records.get(only_row) {
-    some(record) if record.last_running <= now => record.outages.filter(
-      outage => outage.until > oldest_wait
-    ) + [Outage { from: record.last_running, until: now }]
-    else => [Outage { from: oldest_wait, until: now }]
-  }
+// These two return none until there has been a reading since the relay started.
+pub fn Uptime.latest(self) -> Reading? { @readings.get(only_row) }
+
+pub fn Uptime.origin(self) -> Moment? { @origins.get(only_row) }
+
+pub fn Uptime.saved_total(self) -> Duration { @totals.get(only_row) else 0s }
+
+pub fn Uptime.read(self, now: Moment) -> Reading {
+  // However long the relay was down, and whatever its clock says now, that adds nothing.
+  claim if @latest() is none { result.total == @saved_total() }
+  claim if @latest() is some(reading) { result == reading.advance(now) }
+
+  (@latest() else Reading { at: now, total: @saved_total() }).advance(now)
 }
 
-// If this is never saved, the next start takes all the time since the last record for one outage.
-pub fn Uptime.record(edit self, outages: [Outage], now: Moment) {
-  @records.put(only_row, Record { last_running: now, outages })
+// Takes a new reading. The relay has run for `missed` since the reading `since`, without being able
+// to take one. That only counts if there's been no later one, at which a wait may have begun.
+pub fn Uptime.tick(edit self, since: Reading, missed: Duration, now: Moment) {
+  claim if (old self).latest() is some(later) and later != since { @latest() == later.advance(now) }
+  claim if missed == 0s { @latest() == ((old self).latest() else since).advance(now) }
+
+  latest = @latest() else since
+  caught_up = Reading { at: since.at + missed, total: since.total + missed }
+  @set((if latest == since { caught_up } else { latest }).advance(now))
+}
+
+// If this is never saved, the next start takes all the time since the last one for an outage.
+pub fn Uptime.save(edit self) {
+  if @latest() is some(reading) { @totals.put(only_row, reading.total) }
+}
+
+// The count must never go back to before a wait's beginning, even after a crash.
+pub fn Uptime.begin_wait(edit self, now: Moment) {
+  claim @latest() == (old self).read(now) and @saved_total() == (old self).read(now).total
+
+  @set(@read(now))
+  @save()
+}
+
+fn Uptime.set(edit self, reading: Reading) {
+  @readings.put(only_row, reading)
+  if @origin() != reading.origin() { @origins.put(only_row, reading.origin()) }
+}
+
+// Older data has no count, but the times at which the relay was down.
+pub type Record { last_running: Moment, outages: List<Outage> }
+
+pub Record is store.Row
+
+data Outage { from: Moment, until: Moment }
+
+pub fn Uptime.take_old_record(edit self) -> Record? {
+  record = try @records.get(only_row)
+  @records.remove(only_row)
+  record
+}
+
+pub fn Record.time_run_since(self, since: Moment) -> Duration {
+  var total = @last_running - since
+  for outage in @outages { total -= max(outage.until - max(outage.from, since), 0s) }
+
+  max(total, 0s)
 }
