@@ -24,6 +24,21 @@ type World {
   withdrawn: Int = 0,
 }
 
+fn World.new() -> World {
+  var world = World {}
+  world.state.accounts.put("ann", Account { owner_key: hash("owner") })
+  for name in ["bob", "cy"] {
+    world.ask_as_owner(:add(name, name))
+    friend.record_sign_in(edit world.state, "ann", name, name, world.now)
+  }
+
+  world
+}
+
+fn World.history(self, id: AttemptId) -> Text {
+  explain(@state, id, Moment.epoch()).last() else panic("a report has lines")
+}
+
 fn World.open(edit self) -> AttemptId {
   @opened += 1
   applicant = Applicant { ticket: hash("{@opened}"), contact: "call me", source: "{@opened}" }
@@ -81,18 +96,27 @@ fn World.step(edit self, step: Step) {
 
 test "the history agrees with what the owner and the friends were told" (drawn: Steps) {
   steps: List<Step> = each(drawn, [:opens, :is_approved, :opens, :changes_friends])
-  var world = World {}
-  world.state.accounts.put("ann", Account { owner_key: hash("owner") })
-  for name in ["bob", "cy"] {
-    world.ask_as_owner(:add(name, name))
-    friend.record_sign_in(edit world.state, "ann", name, name, world.now)
-  }
-
+  var world = World()
   for step in steps { world.step(step) }
 
   id = world.open()
-  history = explain(world.state, id, Moment.epoch()).last() else panic("a report has lines")
+  history = world.history(id)
   var counts: List<Int> = [world.opened - 1 - world.withdrawn, world.stopped, world.denied]
   if world.withdrawn > 0 { counts.push(world.withdrawn) }
   expect history.words().filter_map(word => word.to_int()) == counts
+}
+
+test "the history's counts are plain digits, however many attempts there have been" {
+  var world = World()
+  for number in 1..=1_001 {
+    id = world.open()
+    world.step(:objects)
+    if number == 2 {
+      expect world.history(id)
+        == "history 1 other attempt, 1 stopped by the owner, 0 denied by a friend"
+    }
+  }
+
+  expect world.history(("ann", 1_001))
+    == "history 1000 other attempts, 1000 stopped by the owner, 0 denied by a friend"
 }
