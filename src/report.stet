@@ -109,8 +109,9 @@ fn describe_history(state: State, id: AttemptId) -> Text {
     if attempt.is_disputed() { denied += 1 }
   }
 
+  noun = if others == 1 { "attempt" } else { "attempts" }
   withdrawn_note = if withdrawn > 0 { ", {withdrawn} withdrawn" } else { "" }
-  "{others.with_noun("other attempt", "other attempts")}, {stopped} stopped by the owner, {denied} denied by a friend{withdrawn_note}"
+  "{others} other {noun}, {stopped} stopped by the owner, {denied} denied by a friend{withdrawn_note}"
 }
 
 fn approval_times(state: State, account: Name) -> List<Moment> {
