@@ -95,7 +95,7 @@ test "conversations, vouches and the wait outlast a power failure" {
 }
 
 test "when the last vouch and an objection come at once, the objection stands" {
-  with_flags("--wait 1m", () => {
+  with_flags("--wait 2s", () => {
     _ = gather(["bob elm", "cy oak"])
     _ = open_claim("claimant")
     vouch("bob", 1)
@@ -105,7 +105,7 @@ test "when the last vouch and an objection come at once, the objection stands" {
       () => tasks.all(() => ask("cy", "VERDICT 1 yes"), () => ask("ann", "OBJECT")),
     )
     expect verdict is "OK" | "ERR ended" and objection == "OK 1"
-    pass(1m)
+    pass(2s)
     expect report().has("stage ended objected")
   })
 }

@@ -12,10 +12,11 @@ fn recommend(wait: Duration = 72h) -> Text {
   ticket = open_claim("claimant")
   vouch("bob", 1)
   vouch("cy", 2)
-  pass(wait - 1m)
+  margin = min(wait, 1m)
+  pass(wait - margin)
   expect receive("team") == []
   expect ask("team", "APPROVE ann 1 restore") == "ERR early"
-  pass(1m)
+  pass(margin)
   expect receive("team") == ["* RECOMMENDED ann 1 restore"]
   ticket
 }
@@ -35,8 +36,8 @@ test "an approved claimant becomes the owner, and other attempts end" {
 }
 
 test "a recommendation is withdrawn by an objection, a rejection, a new link or a change of mind" {
-  with_flags("--wait 2m", () => {
-    ticket = recommend(2m)
+  with_flags("--wait 4s", () => {
+    ticket = recommend(4s)
     (connection, line, refusal) = each(
       ("ann", "OBJECT", "ended"),
       ("colleague", "REJECT ann 1", "ended"),
@@ -52,8 +53,8 @@ test "a recommendation is withdrawn by an objection, a rejection, a new link or 
 }
 
 test "of an objection and an approval at the same time, exactly one takes effect" {
-  with_flags("--wait 2m", () => {
-    ticket = recommend(2m)
+  with_flags("--wait 4s", () => {
+    ticket = recommend(4s)
     (objection, approval) = simulate(
       only: [],
       () => tasks.all(() => ask("ann", "OBJECT"), () => ask("team", "APPROVE ann 1 restore")),
