@@ -9,20 +9,19 @@ None.
 2. A vouch counts only if that friend and the claimant have each heard from the other in this attempt.
 3. When I object, the recovery stops for good, whatever stage it has reached.
 4. Nothing is recommended until enough independent support has stood for the whole waiting period,
-   with the relay running, so that I can object.
+   with the relay running, so that I can object. A clock change or a pause of over a minute never
+   shortens that time.
 5. A friend counts only if they had signed in before the attempt opened, and recent ones count for less.
 6. What a friend and the claimant say reaches only the two of them.
 7. Nobody acts as me, my friend, the claimant or the team without the key.
 8. The team is never advised `restore` while the relay keeps an attempt on my account in which a
    friend said no.
 9. A call only opens because the relay asked that friend, or because they themselves gave that
-   attempt's code.
-10. An offer by itself adds no support, and never stops or delays the asking of anyone else.
-11. Only its own claimant can withdraw an attempt, and that ends no other.
-12. Once it's withdrawn, an attempt is never recommended or approved.
-13. The relay never tells anyone the name of a device.
-14. No other owner's key can use up the connections that I need to object.
-15. A clock change or a pause of over a minute never shortens my time to object.
+   attempt's code. Such an offer adds no support, and never stops or delays the asking of anyone else.
+10. Only its own claimant can withdraw an attempt. That ends no other, and a withdrawn attempt is
+    never recommended or approved.
+11. The relay never tells anyone the name of a device.
+12. No other owner's key can use up the connections that I need to object.
 
 ## Other rules
 - The relay asks just enough friends to make up the shortfall. It picks the one who would add the
@@ -48,38 +47,31 @@ None.
   nor `unsure` can become `yes`.
 - A `no` isn't a veto. It makes the advice `investigate` in all of the account's attempts, even those
   already recommended, until its own is forgotten, and even if that friend is removed or its own is
-  withdrawn. It changes nothing else in them, and claimants and friends aren't told.
-- Just before `history`, a report has `denied by NAME in attempt N` for each friend who said no in
-  another kept attempt, in order of name. N is the highest such attempt. A withdrawn one is only
-  counted here while the report's own attempt is recommended.
+  withdrawn. It changes nothing else in them, and claimants and friends aren't told. Just before
+  `history`, their reports have `denied by NAME in attempt N` for each such friend, in order of name and
+  with the highest N. A withdrawn attempt only shows there while the report's own is recommended.
 - A claimant can withdraw at any stage. Everyone gets the notices of a rejection, with `withdrawn` for
   `rejected`. Its place is free at once, but it still counts toward its address's claims for the hour.
 - A withdrawn attempt takes no more verdicts or objections, like any that has ended. So a claimant whose
   call goes badly can withdraw before the friend says no, and is then only counted as withdrawn.
 - Apart from a friend's no, reports on the account's other attempts read as if a withdrawn one had never
   been opened. Their `history` ends `, N withdrawn`, if any of the other kept attempts were.
-- When the disk or memory is full, the owner can still object, and friends can still sign in and give
-  verdicts, asked or not. Only a friend who has been asked or has stepped forward in an open attempt
-  can then use a new device, and a message that there's no room to record doesn't count.
-- Codes, offers and withdrawals take none of the disk's reserve. `CODE` still works on a full disk, but
-  `WITHDRAW`, or an offer that would open a call, gets `ERR down`, which closes the connection as it
-  always does.
-- Objections share the disk's small reserve with verdicts and those devices. About 240 verdicts on the
-  largest account use it up, and then nobody can object, though nothing can be approved either. A relay
-  that can't save is still running, so waits go on.
+- When the disk or memory is full, owners and friends can still sign in, the owner can object, friends
+  can give verdicts, asked or not, and `CODE` works. Only a friend who has been asked or has stepped
+  forward in an open attempt can then use a new device, and a message that there's no room to record
+  doesn't count. On a full disk, `WITHDRAW`, or an offer that would open a call, gets `ERR down`.
+- Only objections, verdicts and those devices take from the disk's small reserve. About 240 verdicts on
+  the largest account use it up, and then nobody can object, though nothing can be approved either. A
+  relay that can't save is still running, so waits go on.
 - If support falls short, as when a link comes to light, the attempt goes back to gathering, and the
   wait starts again from the beginning.
-- Time that the relay is down, by a stop or a crash, is added to each wait, with up to a minute more
-  for each outage. Recommendations already made, patience and the 7 days to gather aren't affected.
-- A wait goes by how long the relay has run. After a pause, or a clock that's set with the relay up or
-  down, it carries on with the time that it had left, and its `waiting until` moves to match. README.md
-  has the limit for smaller changes.
+- After a stop, a crash, a pause or a clock change, a wait carries on with the time that it had left,
+  and its `waiting until` moves to match. An outage may add up to a minute more. After the disk has been
+  full, it adds all the time since the relay could last save, but never more than starting again would.
+  Keeping track writes nothing unless an attempt is waiting. Recommendations already made, patience and
+  the 7 days to gather aren't affected.
 - A wait in older data keeps the time that it had. It starts again if that data doesn't say when the
   relay was down, or if there's no room to convert it.
-- Keeping track of outages writes nothing unless an attempt is waiting, and takes none of the disk's
-  reserve, but for a few bytes in the vouch that begins a wait. So an outage after the disk has been
-  full adds all the time since the last saved heartbeat. That can be over a minute too much, but is
-  never more than starting again.
 - An attempt ends if it's short of support 7 days or more after it opened, or as soon as it can't get
   enough. One that couldn't from the start is refused. An ended attempt is forgotten after 90 days,
   and there's no limit on how many are kept.
@@ -104,10 +96,10 @@ None.
   those, but until it does they're told nothing and can't step forward.
 - An account can be enrolled again, with a new key, only while it has no friends. Its attempts keep
   their numbers, and new ones go on from there.
-- A friend or a claimant has one connection, and an owner 8. One more replaces the oldest. An owner can
-  sign in when the disk or memory is full, and that takes none of the reserve.
-- A connection that has been replaced or signed out, or whose attempt has ended, is cut off if its
-  client hasn't taken its last lines within about 2 seconds.
+- A friend or a claimant has one connection, and an owner 8. One more replaces the oldest.
+- A client that has stopped reading is cut off about 2 seconds after its connection is replaced, or
+  after a friend is removed or a claimant's attempt ends. An owner who has stopped reading, and whose
+  key is signed out, stays connected for about a minute, though no more of their requests are run.
 - A report's history counts an attempt as stopped by the owner if `OBJECT`, `ADD` or `REMOVE` ended it.
 - The team is shown the 100 oldest recommendations, and later ones as it deals with those.
 - Names of accounts, friends, households and devices are 1 to 64 of `a-z 0-9 - _ . @ +`. A message is
