@@ -1,24 +1,13 @@
 // A wrong clock or a pause never shortens a wait, and never lengthens a later one.
 import server/scenarios { checkpoint, close, kill, main_host, move_clock, start, wait }
 import ./scene {
-  ask, date, gather, key_in, open_claim, pass, receive, sign_in_team, skip, time_in, vouch,
-  with_flags,
+  ask, date, key_in, no_probation, pass, receive, sign_in_team, skip, time_in, with_flags,
+  with_wait,
 }
 
 with scenarios
 
 const year = 8_760h
-
-// Starts the scene just as attempt 1 on ann's account begins to wait.
-fn with_wait(length: Duration, scene: fn()) {
-  with_flags("--half-after 0s --full-after 0s --wait {length}", () => {
-    _ = gather(["bob elm", "cy oak", "di ash"])
-    _ = open_claim("claimant")
-    vouch("bob", 1)
-    vouch("cy", 2)
-    scene()
-  })
-}
 
 // Kills the relay, and starts it again with its clock this far on.
 fn restart(clock_change: Duration = 0s) {
@@ -59,7 +48,7 @@ fn expect_early() { expect ask("team", "APPROVE ann 1 restore") == "ERR early" }
 
 test "a slow clock at the start, which is then put right, doesn't skip the wait" {
   set_time_limit(120s)
-  with_wait(72h, () => {
+  with_wait("--wait 72h", scene: _ => {
     behind = each(year, 72h)
     pass(1m)
     restart(96h - behind)
@@ -76,7 +65,7 @@ test "a slow clock at the start, which is then put right, doesn't skip the wait"
 type Upset = paused | set_forward | set_back
 
 test "a pause or a clock change leaves the owner the rest of the wait, even after a crash" {
-  with_wait(10m, () => {
+  with_wait("--wait 10m", scene: _ => {
     pass(1m)
     match each(Upset.all) {
       :paused => pause(20m)
@@ -99,7 +88,7 @@ test "a pause or a clock change leaves the owner the rest of the wait, even afte
 }
 
 test "a fast clock at the start, which is then put right, doesn't lengthen later waits" {
-  with_wait(10m, () => {
+  with_wait("{no_probation} --wait 10m", scene: _ => {
     restart(8h)
     wait(5s)
     move_clock(-8h)
@@ -191,7 +180,7 @@ const fast_then_slow: List<Step> = [
 
 test "whatever the clock does, each wait gets its time with the relay running" (drawn: Steps) {
   steps: List<Step> = each(drawn, fast_then_slow)
-  with_flags("--half-after 0s --full-after 0s --wait {drawn_wait}", () => {
+  with_flags("{no_probation} --wait {drawn_wait}", () => {
     var observer = Observer {}
     observer.step(:wait_begins)
     for step in steps {
@@ -207,7 +196,7 @@ test "whatever the clock does, each wait gets its time with the relay running" (
 }
 
 test "the owner is told the new end of the wait when the clock is set" {
-  with_wait(10m, () => {
+  with_wait("--wait 10m", scene: _ => {
     until = time_in(receive("ann").last())
     jump = each(20m, -24h)
     skip(jump)
@@ -218,7 +207,7 @@ test "the owner is told the new end of the wait when the clock is set" {
 }
 
 test "a recommendation stands when the clock is set, and a clock change of 50 seconds counts" {
-  with_wait(1m, () => {
+  with_wait("--wait 1m", scene: _ => {
     skip(50s)
     pass(5s)
     expect receive("team") == ["* RECOMMENDED ann 1 restore"]

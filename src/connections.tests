@@ -4,21 +4,11 @@ import server/scenarios {
   checkpoint, send_sigterm, wait, close, set_disk_fault, stored_rows, write_bytes,
 }
 import ./scene {
-  ask, enroll_ann, fill_disk, key_in, name_friends, open_claim, reserve_size, send, with_relay,
+  ask, enroll_ann, fill_disk, key_in, name_friends, open_claim, reserve_size, send, two_friends,
+  with_attempt, with_relay,
 }
 
 with scenarios
-
-// Opens attempt 1, and gives the scene ann's key. She isn't connected.
-fn with_attempt(scene: fn(Str)) {
-  with_relay(() => {
-    key = enroll_ann()
-    _ = name_friends(["bob elm", "cy oak"])
-    _ = open_claim("claimant")
-    close("ann")
-    scene(key)
-  })
-}
 
 // Returns whether the connection has been replaced. If not, it has to be open, and quiet.
 fn is_replaced(connection: Str) -> Bool {
@@ -32,7 +22,9 @@ fn replaced_among(numbers: [Int]) -> List<Int> { numbers.filter(number => is_rep
 type DiskState = works | is_full | refuses_every_write
 
 test "an owner's ninth connection replaces the oldest, whatever state the disk is in" {
-  with_attempt(key => {
+  with_attempt(friends: two_friends, scene: opened => {
+    key = opened.owner_key
+    close("ann")
     disk = each(DiskState.all)
     if disk is :is_full { fill_disk() }
     if disk is :refuses_every_write {
@@ -111,7 +103,9 @@ test "each key keeps just its newest connections, and never costs another key on
 }
 
 test "of 12 sign-ins at the same time, all get in and 8 stay" {
-  with_attempt(key => {
+  with_attempt(friends: two_friends, scene: opened => {
+    key = opened.owner_key
+    close("ann")
     replies = simulate(only: [], () => tasks.map_index(12, i => send("{i}", "OWNER ann {key}")))
     var stayed = 0
     for number, lines in replies {

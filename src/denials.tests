@@ -1,10 +1,10 @@
 // A friend's "no" counts in every attempt on the account.
 import server/scenarios
-import ./scene { ask, gather, open_claim, pass, skip, receive, vouch, with_flags }
+import ./scene { ask, gather, no_probation, open_claim, pass, receive, skip, vouch, with_flags }
 
 with scenarios
 
-const at_once = "--half-after 0s --full-after 0s --wait 2s"
+const at_once = "{no_probation} --wait 2s"
 
 test "claiming again doesn't wash away a no" {
   with_flags(at_once, () => {

@@ -1,9 +1,6 @@
 // Whoever knows a device's name can sign in as that device, so the relay never gives one.
 import server/scenarios { Checkpoint, close }
-import ./scene {
-  accept_invitation, ask, enroll_ann, invite, key_in, open_claim, pass, receive, send, vouch,
-  with_flags,
-}
+import ./scene { ask, key_in, no_probation, pass, receive, send, with_attempt, with_wait }
 
 with scenarios
 
@@ -17,20 +14,8 @@ const devices: List<Text> = [
   "family-tablet",
 ]
 
-// Opens attempt 1 on ann's account, and gives the scene her friends' keys.
-fn with_attempt(scene: fn([Text])) {
-  with_flags("--half-after 0s --full-after 0s --wait 10m", () => {
-    _ = enroll_ann()
-    var keys = List<Text>()
-    for seat, name in names {
-      keys.push(accept_invitation(name, invite("{name} {["elm", "oak", "ash"][seat]}")))
-      expect ask(name, "FRIEND ann {name} {keys[seat]} {devices[seat]}") == "OK"
-    }
-
-    _ = open_claim("claimant")
-    scene(keys)
-  })
-}
+const friends: List<Text> = ["bob elm {devices[0]}", "cy oak {devices[1]}", "di ash {devices[2]}"]
+const flags = "{no_probation} --wait 10m"
 
 // Returns the lines of an owner's FRIENDS, from the circle on.
 fn ties(owner: Str) -> List<Text> {
@@ -42,8 +27,8 @@ fn links() -> List<Text> {
 }
 
 test "FRIENDS numbers the devices, and a report only says that one is shared" {
-  with_attempt(keys => {
-    expect ask("borrowed", "FRIEND ann cy {keys[1]} {devices[0]}") == "OK"
+  with_attempt(flags, friends, opened => {
+    expect ask("borrowed", "FRIEND ann cy {opened.friend_keys[1]} {devices[0]}") == "OK"
     expect ask("ann", "DEVICE di family-tablet") == "OK"
     expect ties("ann") == [
       "circle bob household elm device 1",
@@ -58,9 +43,7 @@ test "FRIENDS numbers the devices, and a report only says that one is shared" {
 }
 
 test "a friend who has named the same friends learns nothing to sign in with" {
-  with_attempt(keys => {
-    vouch("bob", 1)
-    vouch("cy", 2)
+  with_wait(flags, friends, opened => {
     waiting = ask("team", "ATTEMPTS ann")
     expect waiting.starts_with("OK 1\n1 waiting until ")
 
@@ -74,7 +57,7 @@ test "a friend who has named the same friends learns nothing to sign in with" {
     expect ties("di's own")
       == ["circle bob household bob-flat device 1", "circle cy household cy-flat device 2"]
     for number in 1..=2 {
-      expect ask("di {number}", "FRIEND ann di {keys[2]} {number}") == "OK"
+      expect ask("di {number}", "FRIEND ann di {opened.friend_keys[2]} {number}") == "OK"
     }
 
     expect ask("team", "ATTEMPTS ann") == waiting and links() == []
@@ -130,12 +113,12 @@ const linked_late: List<Step> = [
 
 test "no line that anyone gets, and none in the log, has a device's name" (drawn: Steps) {
   steps: List<Step> = each(drawn, linked_late)
-  with_attempt(keys => {
+  with_attempt(flags, friends, opened => {
     var lines = List<Text>()
     for step in steps {
       if step is :dials_in(seat, _) { close(names[seat]) }
       if step is :wait_passes { pass(10m) }
-      for (connection, request) in requests(step, keys) + listings {
+      for (connection, request) in requests(step, opened.friend_keys) + listings {
         lines.extend(send(connection, request))
       }
 

@@ -2,7 +2,8 @@
 import tasks
 import server/scenarios { close, move_clock, power_loss, set_disk_fault, start }
 import ./scene {
-  ask, converse, gather, open_claim, pass, team_token, vouch, with_flags, with_relay,
+  ask, converse, gather, open_claim, pass, team_token, two_friends, vouch, with_flags, with_relay,
+  with_wait,
 }
 
 with scenarios
@@ -14,18 +15,8 @@ fn report() -> List<Text> {
   ask("team", "REPORT ann 1").lines().map(line => copy line)
 }
 
-// Takes attempt 1 to the start of its wait, and returns its ticket.
-fn begin_waiting() -> Text {
-  _ = gather(["bob elm", "cy oak"])
-  ticket = open_claim("claimant")
-  vouch("bob", 1)
-  vouch("cy", 2)
-  ticket
-}
-
 test "whatever fails, a confirmed objection is kept" {
-  with_flags("--wait 1m", () => {
-    _ = begin_waiting()
+  with_wait("--wait 1m", two_friends, _ => {
     reply = simulate(() => ask("ann", "OBJECT"))
     pass(1m)
     lines = report()
@@ -34,8 +25,7 @@ test "whatever fails, a confirmed objection is kept" {
 }
 
 test "whatever fails, a confirmed withdrawal is kept" {
-  with_flags("--wait 1m", () => {
-    _ = begin_waiting()
+  with_wait("--wait 1m", two_friends, _ => {
     reply = simulate(() => ask("claimant", "WITHDRAW"))
     pass(1m)
     lines = report()
@@ -44,13 +34,12 @@ test "whatever fails, a confirmed withdrawal is kept" {
 }
 
 test "whatever fails, the account changes hands exactly if the approval is saved" {
-  with_flags("--wait 1m", () => {
-    ticket = begin_waiting()
+  with_wait("--wait 1m", two_friends, opened => {
     pass(1m)
     reply = simulate(() => ask("team", "APPROVE ann 1 restore"))
     is_approved = report().has("stage ended approved")
     expect is_approved or reply != "OK"
-    expect (ask("recovered", "OWNER ann {ticket}") == "OK") == is_approved
+    expect (ask("recovered", "OWNER ann {opened.ticket}") == "OK") == is_approved
   })
 }
 

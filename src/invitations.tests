@@ -2,12 +2,13 @@
 import time
 import server/scenarios { checkpoint, move_clock }
 import ./scene {
-  accept_invitation, ask, befriend, enroll_ann, invite, send, sign_in, with_flags, with_relay,
+  accept_invitation, ask, befriend, enroll_ann, invite, no_probation, send, sign_in, with_flags,
+  with_relay,
 }
 
 with scenarios
 
-const at_once = "--half-after 0s --full-after 0s --wait 2s"
+const at_once = "{no_probation} --wait 2s"
 
 // Returns the words of a friend's line in the owner's list.
 fn listed(name: Str) -> List<Text> {

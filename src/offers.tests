@@ -2,24 +2,14 @@
 import tasks
 import server/scenarios { close, kill, move_clock, start }
 import ./scene {
-  accept_invitation, ask, ask_code, befriend, converse, gather, invite, open_claim, pass, skip,
-  receive, send, sign_in_team, vouch, with_flags, with_relay,
+  accept_invitation, ask, ask_code, befriend, converse, gather, gather_support, invite, open_claim,
+  pass, receive, send, sign_in_team, skip, three_friends, vouch, with_attempt, with_relay,
+  with_wait,
 }
 
 with scenarios
 
 const four_friends: List<Text> = ["bob elm", "cy oak", "di ash", "ed yew"]
-
-data Opened { keys: List<Text>, ticket: Text, code: Text }
-
-// Opens attempt 1, in which bob and cy are asked.
-fn with_attempt(flags: Str = "--wait 2s", friends: [Text] = four_friends, scene: fn(Opened)) {
-  with_flags("--half-after 0s --full-after 0s {flags}", () => {
-    keys = gather(friends.map(friend => friend[..]))
-    ticket = open_claim("claimant")
-    scene(Opened { keys, ticket, code: ask_code() })
-  })
-}
 
 fn report() -> List<Text> { ask("team", "REPORT ann 1").lines().map(line => copy line) }
 
@@ -31,7 +21,7 @@ fn catch_up(connections: [Str]) {
 }
 
 test "two friends who weren't asked step forward, talk and vouch" {
-  with_attempt(scene: opened => {
+  with_attempt("--wait 2s", four_friends, opened => {
     for name in ["di", "ed"] { expect receive(name) == ["* CALL 1 unasked"] }
     expect ask("claimant", "SAY 3 hello") == "ERR closed"
     expect send("di", "OFFER 1 {opened.code}") == ["OK", "* CALL 1 here"]
@@ -48,7 +38,7 @@ test "two friends who weren't asked step forward, talk and vouch" {
 }
 
 test "an offer needs that attempt's code, which an asked friend can check too" {
-  with_attempt(scene: opened => {
+  with_attempt("--wait 2s", four_friends, opened => {
     _ = open_claim("impostor")
     expect ask_code("impostor") != opened.code
     before = report()
@@ -84,7 +74,7 @@ test "the relay asks the same friends at the same times, though one has stepped 
 }
 
 test "friends who step forward from one household count as one" {
-  with_attempt(friends: ["bob elm", "cy oak", "di ash", "ed ash"], scene: opened => {
+  with_attempt("--wait 2s", three_friends + ["ed ash"], opened => {
     for (name, call) in [("di", 3), ("ed", 4)] {
       step_forward(name, opened.code)
       vouch(name, call)
@@ -97,21 +87,21 @@ test "friends who step forward from one household count as one" {
 }
 
 test "an offer and the code outlast a crash" {
-  with_attempt(scene: opened => {
+  with_attempt("--wait 2s", four_friends, opened => {
     step_forward("di", opened.code)
     kill()
     start([])
     expect send("back", "RESUME ann 1 {opened.ticket}").has("* CALL 3 away")
     expect ask_code("back") == opened.code
-    expect send("di again", "FRIEND ann di {opened.keys[2]} di-phone") == ["OK", "* CALL 1 here"]
-    expect send("ed again", "FRIEND ann ed {opened.keys[3]} ed-phone") == ["OK", "* CALL 1 unasked"]
+    expect send("di again", "FRIEND ann di {opened.friend_keys[2]} di-phone")
+      == ["OK", "* CALL 1 here"]
+    expect send("ed again", "FRIEND ann ed {opened.friend_keys[3]} ed-phone")
+      == ["OK", "* CALL 1 unasked"]
   })
 }
 
 test "a vouch that's offered during the wait keeps it going when another is taken back" {
-  with_attempt("--wait 10m", scene: opened => {
-    vouch("bob", 1)
-    vouch("cy", 2)
+  with_wait("--wait 10m", four_friends, opened => {
     waiting = ask("team", "ATTEMPTS ann")
     expect waiting.contains("waiting until")
     pass(3m)
@@ -128,9 +118,7 @@ test "a vouch that's offered during the wait keeps it going when another is take
 }
 
 test "a friend can step forward after the recommendation, until the attempt ends" {
-  with_attempt(scene: opened => {
-    vouch("bob", 1)
-    vouch("cy", 2)
+  with_wait("--wait 2s", four_friends, opened => {
     pass(2s)
     step_forward("di", opened.code)
     converse("di", 3)
@@ -142,13 +130,12 @@ test "a friend can step forward after the recommendation, until the attempt ends
 }
 
 test "a friend who wasn't asked can say no, but not yes" {
-  with_attempt(scene: opened => {
+  with_attempt("--wait 2s", four_friends, opened => {
     expect ask("ed", "VERDICT 1 yes") == "ERR closed" and ask("ed", "SAY 1 hello") == "ERR closed"
     expect send("ed", "VERDICT 1 no") == ["OK", "* CALL 1 closed", "* VERDICT 1 no"]
     expect receive("claimant") == []
     expect ask("ed", "OFFER 1 {opened.code}") == "ERR closed"
-    vouch("bob", 1)
-    vouch("cy", 2)
+    gather_support()
     pass(2s)
     expect receive("team") == ["* RECOMMENDED ann 1 investigate"]
     expect report().has("friend ed 0 says that it isn't the owner (stepped forward)")
@@ -156,7 +143,7 @@ test "a friend who wasn't asked can say no, but not yes" {
 }
 
 test "a friend who is unsure before they're asked is passed over, and can leave too few" {
-  with_attempt(scene: opened => {
+  with_attempt("--wait 2s", four_friends, opened => {
     expect ask("di", "VERDICT 1 unsure") == "OK" and ask("bob", "VERDICT 1 no") == "OK"
     expect receive("claimant") == ["* CALL 1 closed", "* CALL 4 here"] and receive("di") == []
     expect report().has("friend di 0 couldn't tell (stepped forward)")
@@ -172,7 +159,7 @@ test "a friend who is unsure before they're asked is passed over, and can leave 
 }
 
 test "a friend who wasn't asked isn't told whether the claimant is connected" {
-  with_attempt(scene: opened => {
+  with_attempt("--wait 2s", four_friends, opened => {
     catch_up(["bob", "di"])
     close("claimant")
     expect receive("bob") == ["* CALL 1 away"] and receive("di") == []
@@ -217,7 +204,7 @@ test "a friend who had signed in can raise the alarm, even if the clock has been
 }
 
 test "of offers and an objection at the same time, the objection stands" {
-  with_attempt(scene: opened => {
+  with_attempt("--wait 2s", four_friends, opened => {
     offer = "OFFER 1 {opened.code}"
     (di, ed, objection) = simulate(
       only: [],
@@ -233,7 +220,7 @@ test "of offers and an objection at the same time, the objection stands" {
 }
 
 test "whatever fails, a confirmed offer is kept" {
-  with_attempt(scene: opened => {
+  with_attempt("--wait 2s", four_friends, opened => {
     reply = simulate(() => ask("di", "OFFER 1 {opened.code}"))
     close("team")
     sign_in_team()

@@ -4,22 +4,11 @@ import server/scenarios {
   stored_rows, wait, write_bytes,
 }
 import ./scene {
-  ask, date, time_in, enroll_ann, fill_disk, name_friends, open_claim, pass, receive, reserve_size,
-  send, sign_in, skip, sign_in_team, vouch, with_flags,
+  ask, date, fill_disk, open_claim, pass, receive, reserve_size, send, sign_in, sign_in_team, skip,
+  three_friends, time_in, two_friends, with_wait,
 }
 
 with scenarios
-
-data Issued { owner: Text, friends: List<Text> }
-
-// Takes attempt 1 to the start of its wait.
-fn begin_waiting() -> Issued {
-  keys = Issued { owner: enroll_ann(), friends: name_friends(["bob elm", "cy oak"]) }
-  _ = open_claim("claimant")
-  vouch("bob", 1)
-  vouch("cy", 2)
-  keys
-}
 
 // Starts the relay once it has been down for this long, and signs the team in again.
 fn start_after(outage: Duration) {
@@ -30,14 +19,13 @@ fn start_after(outage: Duration) {
 }
 
 test "an outage that outlasts the wait leaves the owner the rest of it" {
-  with_flags("--wait 10m", () => {
-    keys = begin_waiting()
+  with_wait("--wait 10m", two_friends, opened => {
     noon = time_in(receive("ann").last()) - 10m
     wait(noon + 4m - date())
     kill()
     start_after(56m)
 
-    until = time_in(send("laptop", "OWNER ann {keys.owner}").last())
+    until = time_in(send("laptop", "OWNER ann {opened.owner_key}").last())
     expect noon + 66m <= until <= noon + 67m
     wait(noon + 65m - date())
     expect ask("team", "APPROVE ann 1 restore") == "ERR early"
@@ -69,8 +57,7 @@ type Interruption { runs: Span, stop: Stop, is_down: Span }
 type Interruptions = List<Interruption> where it.size <= 4
 
 test "each outage adds its length to the wait, and at most a minute more" (drawn: Interruptions) {
-  with_flags("--wait 5h", () => {
-    _ = begin_waiting()
+  with_wait("--wait 5h", two_friends, _ => {
     var until = waiting_until()
     for step in drawn {
       pass(step.runs.time)
@@ -95,12 +82,11 @@ test "each outage adds its length to the wait, and at most a minute more" (drawn
 }
 
 test "after an outage, no verdict or new device brings the recommendation forward" {
-  with_flags("--wait 10m", () => {
-    keys = begin_waiting()
+  with_wait("--wait 10m", two_friends, opened => {
     kill()
     start_after(1h)
     until = waiting_until()
-    expect ask("laptop", "FRIEND ann bob {keys.friends[0]} bob-laptop") == "OK"
+    expect ask("laptop", "FRIEND ann bob {opened.friend_keys[0]} bob-laptop") == "OK"
     expect ask("laptop", "VERDICT 1 yes") == "OK"
     expect waiting_until() == until
     expect_recommended_at(until)
@@ -108,18 +94,14 @@ test "after an outage, no verdict or new device brings the recommendation forwar
 }
 
 test "a wait that begins after an outage isn't lengthened by it, and patience ran on during it" {
-  with_flags("--wait 10m", () => {
-    keys = Issued { owner: enroll_ann(), friends: name_friends(["bob elm", "cy oak", "di ash"]) }
-    _ = open_claim("claimant")
-    vouch("bob", 1)
-    vouch("cy", 2)
+  with_wait("--wait 10m", three_friends, opened => {
     ticket = open_claim("second")
     kill()
     start_after(1h)
     for connection in ["second", "bob", "di"] { close(connection) }
     expect ask("second", "RESUME ann 2 {ticket}") == "OK"
     for (name, seat) in [("bob", 0), ("di", 2)] {
-      sign_in(name, keys.friends[seat])
+      sign_in(name, opened.friend_keys[seat])
       expect ask(name, "SAY 2 Hello") == "OK" and ask("second", "SAY {seat + 1} Hello") == "OK"
       expect ask(name, "VERDICT 2 yes") == "OK"
     }
@@ -130,8 +112,7 @@ test "a wait that begins after an outage isn't lengthened by it, and patience ra
 }
 
 test "a recommendation outlasts an outage" {
-  with_flags("--wait 10m", () => {
-    _ = begin_waiting()
+  with_wait("--wait 10m", two_friends, _ => {
     pass(10m)
     kill()
     start_after(1h)
@@ -140,8 +121,7 @@ test "a recommendation outlasts an outage" {
 }
 
 test "the owner keeps the rest of the wait if the clock went back during the outage" {
-  with_flags("--wait 10h", () => {
-    _ = begin_waiting()
+  with_wait("--wait 10h", two_friends, _ => {
     pass(4h)
     kill()
     start_after(-1h)
@@ -152,8 +132,7 @@ test "the owner keeps the rest of the wait if the clock went back during the out
 
 test "whatever fails after an outage, the owner keeps the rest of the wait" {
   set_time_limit(120s)
-  with_flags("--wait 10m", () => {
-    _ = begin_waiting()
+  with_wait("--wait 10m", two_friends, _ => {
     kill()
     start_after(1h)
     until = waiting_until()
@@ -165,8 +144,7 @@ test "whatever fails after an outage, the owner keeps the rest of the wait" {
 }
 
 test "a wait doesn't end while the relay shuts down, when the owner can't dial in" {
-  with_flags("--wait 10m", () => {
-    _ = begin_waiting()
+  with_wait("--wait 10m", two_friends, _ => {
     until = waiting_until()
     pass(until - date() - 10s)
 
@@ -181,8 +159,7 @@ test "a wait doesn't end while the relay shuts down, when the owner can't dial i
 }
 
 test "an outage counts on a full disk, where keeping track takes none of the reserve" {
-  with_flags("--wait 10h", () => {
-    keys = begin_waiting()
+  with_wait("--wait 10h", two_friends, opened => {
     pass(4h)
     fill_disk()
     (rows, reserve) = (stored_rows(), reserve_size())
@@ -198,7 +175,8 @@ test "an outage counts on a full disk, where keeping track takes none of the res
     expect stored_rows() == rows and reserve_size() >= reserve
     expect ask("team", "APPROVE ann 1 restore") == "ERR early"
     if each(true, false) {
-      expect ask("laptop", "OWNER ann {keys.owner}") == "OK" and ask("laptop", "OBJECT") == "OK 1"
+      expect ask("laptop", "OWNER ann {opened.owner_key}") == "OK"
+        and ask("laptop", "OBJECT") == "OK 1"
     } else {
       main_host().edit_disk(disk => { disk.free_bytes = 1 << 30 })
       pass(2m)
@@ -208,8 +186,7 @@ test "an outage counts on a full disk, where keeping track takes none of the res
 }
 
 test "an objection is saved on a full disk, even as a heartbeat is refused" {
-  with_flags("--wait 10h", () => {
-    _ = begin_waiting()
+  with_wait("--wait 10h", two_friends, _ => {
     fill_disk()
     move_clock(1m)
     wait(each(0..12) * 100ms)
@@ -218,20 +195,18 @@ test "an objection is saved on a full disk, even as a heartbeat is refused" {
 }
 
 test "an outage counts, and the owner can sign in, on a disk that refuses every write" {
-  with_flags("--wait 10m", () => {
-    keys = begin_waiting()
+  with_wait("--wait 10m", two_friends, opened => {
     until = waiting_until()
     set_disk_fault(:full)
     pass(1m)
     kill()
     start_after(1h)
-    expect time_in(send("laptop", "OWNER ann {keys.owner}").last()) >= until + 1h
+    expect time_in(send("laptop", "OWNER ann {opened.owner_key}").last()) >= until + 1h
   })
 }
 
 test "a wait goes on while the relay can't save, but not through a clock change" {
-  with_flags("--wait 10m", () => {
-    _ = begin_waiting()
+  with_wait("--wait 10m", two_friends, _ => {
     until = waiting_until()
     set_disk_fault(each(DiskFault.full, :error))
     expect ask("ann", "ADD di ash") == "ERR down"

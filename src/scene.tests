@@ -7,6 +7,12 @@ import ./main
 
 pub const team_token = "a-token-for-the-recovery-team"
 
+// With these flags, a friend counts in full from the moment that they sign in.
+pub const no_probation = "--half-after 0s --full-after 0s"
+
+pub const two_friends: List<Text> = ["bob elm", "cy oak"]
+pub const three_friends: List<Text> = ["bob elm", "cy oak", "di ash"]
+
 // Starts the relay, with the team signed in on the connection "team".
 pub fn with_relay(scene: fn()) { with_flags("", scene) }
 
@@ -16,6 +22,28 @@ pub fn with_flags(flags: Str, scene: fn()) {
   scenarios.run(main.main, settings: settings, () => {
     sign_in_team()
     scene()
+  })
+}
+
+// What the relay handed out on the way to attempt 1.
+pub data Opened { owner_key: Text, friend_keys: List<Text>, ticket: Text, code: Text }
+
+// Starts the scene just as attempt 1 on ann's account has opened, with the first two friends asked.
+// Everyone is signed in, on the connections "team", "ann", "claimant" and each friend's name.
+pub fn with_attempt(flags: Str = "", friends: [Text] = three_friends, scene: fn(Opened)) {
+  with_flags(flags, () => {
+    owner_key = enroll_ann()
+    friend_keys = name_friends(friends.map(friend => friend[..]))
+    ticket = open_claim("claimant")
+    scene(Opened { owner_key, friend_keys, ticket, code: ask_code() })
+  })
+}
+
+// Like `with_attempt`, but bob and cy have just vouched, so the wait has begun.
+pub fn with_wait(flags: Str = "", friends: [Text] = three_friends, scene: fn(Opened)) {
+  with_attempt(flags, friends, opened => {
+    gather_support()
+    scene(opened)
   })
 }
 
@@ -58,16 +86,19 @@ pub fn enroll_ann() -> Text {
 // Has ann add a friend, written as "bob elm", and returns the invitation.
 pub fn invite(friend: Str) -> Text { key_in(ask("ann", "ADD {friend}")) }
 
-// Signs a friend in from their own phone, on a connection of their own name.
-pub fn sign_in(name: Str, key: Str) {
-  expect ask(name, "FRIEND ann {name} {key} {name}-phone") == "OK"
+// Signs a friend in, from their own phone by default, on a connection of their own name.
+pub fn sign_in(name: Str, key: Str, device: Str? = none) {
+  phone = "{name}-phone"
+  expect ask(name, "FRIEND ann {name} {key} {device else phone}") == "OK"
 }
 
-// Has ann add a friend, who joins and signs in at once. Returns the friend's key.
+// Has ann add a friend, who joins and signs in at once. A third word, as in "bob elm tablet", names
+// a device to use in place of their own phone. Returns the friend's key.
 pub fn befriend(friend: Str) -> ignorable Text {
-  (name, _) = friend.cut(' ')
-  key = accept_invitation(name, invite(friend))
-  sign_in(name, key)
+  words = friend.words().list()
+  name = words[0]
+  key = accept_invitation(name, invite("{name} {words[1]}"))
+  sign_in(name, key, words.get(2))
   key
 }
 
@@ -107,6 +138,11 @@ pub fn converse(name: Str, call: Int, attempt: Int = 1) {
 pub fn vouch(name: Str, call: Int, attempt: Int = 1) {
   converse(name, call, attempt)
   expect ask(name, "VERDICT {attempt} yes") == "OK"
+}
+
+pub fn gather_support(attempt: Int = 1) {
+  vouch("bob", 1, attempt)
+  vouch("cy", 2, attempt)
 }
 
 pub fn date() -> Moment { Moment.from_ms(checkpoint().at) }

@@ -2,22 +2,11 @@
 import tasks
 import server/scenarios { close, kill, start, write_bytes }
 import ./scene {
-  ask, ask_code, converse, enroll_ann, name_friends, open_claim, pass, skip, receive, send, vouch,
-  with_flags,
+  ask, converse, gather_support, open_claim, pass, receive, send, skip, vouch, with_attempt,
+  with_wait,
 }
 
 with scenarios
-
-data Opened { owner_key: Text, ticket: Text }
-
-// Opens attempt 1, in which bob and cy are asked.
-fn with_attempt(wait: Str = "2s", scene: fn(Opened)) {
-  with_flags("--half-after 0s --full-after 0s --wait {wait}", () => {
-    owner_key = enroll_ann()
-    _ = name_friends(["bob elm", "cy oak", "di ash"])
-    scene(Opened { owner_key, ticket: open_claim("claimant") })
-  })
-}
 
 fn report(attempt: Int) -> List<Text> {
   ask("team", "REPORT ann {attempt}").lines().map(line => copy line)
@@ -28,13 +17,8 @@ fn withdraw(connection: Str = "claimant") {
   close(connection)
 }
 
-fn gather_support(attempt: Int = 1) {
-  vouch("bob", 1, attempt)
-  vouch("cy", 2, attempt)
-}
-
 test "a withdrawal ends the attempt, and everyone is told" {
-  with_attempt(scene: opened => {
+  with_attempt("--wait 2s", scene: opened => {
     for name in ["ann", "bob", "cy", "di"] { _ = receive(name) }
     expect send("claimant", "WITHDRAW now") == ["ERR args"]
     farewell = write_bytes("claimant", "WITHDRAW\n", 10s)
@@ -53,8 +37,7 @@ test "a withdrawal ends the attempt, and everyone is told" {
 }
 
 test "a recommended attempt can be withdrawn, and then can't be approved" {
-  with_attempt(scene: opened => {
-    gather_support()
+  with_wait("--wait 2s", scene: opened => {
     pass(2s)
     expect receive("team") == ["* RECOMMENDED ann 1 restore"]
     withdraw()
@@ -66,8 +49,7 @@ test "a recommended attempt can be withdrawn, and then can't be approved" {
 }
 
 test "only the claimant can withdraw, and a withdrawal outlasts a crash" {
-  with_attempt("10m", _ => {
-    gather_support()
+  with_wait("--wait 10m", scene: _ => {
     for name in ["ann", "bob", "team"] { expect ask(name, "WITHDRAW") == "ERR unknown" }
     withdraw()
     kill()
@@ -83,8 +65,8 @@ test "only the claimant can withdraw, and a withdrawal outlasts a crash" {
 fn notices_of(connection: Str, request: Str, stage: Str) -> List<List<Text>> {
   everyone: List<Text> = ["claimant", "ann", "bob", "cy", "di", "team"]
   var notices = List<List<Text>>()
-  with_attempt("10m", _ => {
-    expect ask("di", "OFFER 1 {ask_code()}") == "OK"
+  with_attempt("--wait 10m", scene: opened => {
+    expect ask("di", "OFFER 1 {opened.code}") == "OK"
     if stage == "gathering" { converse("bob", 1) } else { gather_support() }
     if stage == "recommended" { pass(10m) }
     expect report(1)[2].starts_with("stage {stage}")
@@ -105,7 +87,7 @@ test "at any stage, everyone gets the notices of a rejection" {
 }
 
 test "a new attempt starts from nothing, and the withdrawn one isn't held against it" {
-  with_attempt(scene: _ => {
+  with_attempt("--wait 2s", scene: _ => {
     vouch("bob", 1)
     withdraw()
     expect ask("claimant", "CLAIM ann call me").starts_with("OK 2 ")
@@ -119,7 +101,7 @@ test "a new attempt starts from nothing, and the withdrawn one isn't held agains
 }
 
 test "a withdrawal frees its place, and leaves the other attempts alone" {
-  with_attempt(scene: _ => {
+  with_attempt("--wait 2s", scene: _ => {
     for connection in ["second", "third"] { _ = open_claim(connection) }
     expect ask("fourth", "CLAIM ann call me") == "ERR full"
     withdraw("second")
@@ -132,7 +114,7 @@ test "a withdrawal frees its place, and leaves the other attempts alone" {
 }
 
 test "the history counts withdrawn attempts apart, for the 90 days that they're kept" {
-  with_attempt(scene: _ => {
+  with_attempt("--wait 2s", scene: _ => {
     expect ask("ann", "OBJECT") == "OK 1"
     for connection in ["second", "third"] {
       _ = open_claim(connection)
@@ -155,7 +137,7 @@ test "the history counts withdrawn attempts apart, for the 90 days that they're 
 }
 
 test "withdrawing doesn't wash away a no, and the advice is explained" {
-  with_attempt(scene: _ => {
+  with_attempt("--wait 2s", scene: _ => {
     history = "history 0 other attempts, 0 stopped by the owner, 0 denied by a friend, 1 withdrawn"
     doubter = each("cy", "di")
     expect ask(doubter, "VERDICT 1 no") == "OK"
@@ -170,7 +152,7 @@ test "withdrawing doesn't wash away a no, and the advice is explained" {
 }
 
 test "a withdrawn attempt still counts toward its address's 60 claims an hour" {
-  with_attempt(scene: _ => {
+  with_attempt("--wait 2s", scene: _ => {
     withdraw()
     for number in 2..=60 {
       expect ask("claimant", "CLAIM ann call me").starts_with("OK {number} ")
@@ -182,8 +164,7 @@ test "a withdrawn attempt still counts toward its address's 60 claims an hour" {
 }
 
 test "of a withdrawal and an approval at the same time, exactly one takes effect" {
-  with_attempt(scene: opened => {
-    gather_support()
+  with_wait("--wait 2s", scene: opened => {
     pass(2s)
     (withdrawal, approval) = simulate(
       only: [],
