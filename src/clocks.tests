@@ -1,22 +1,12 @@
 // A wrong clock or a pause never shortens a wait, and never lengthens a later one.
-import server/scenarios { checkpoint, close, kill, main_host, move_clock, start, wait }
+import server/scenarios { checkpoint, kill, main_host, move_clock, wait }
 import ./scene {
-  ask, date, key_in, no_probation, pass, receive, sign_in_team, skip, time_in, with_flags,
-  with_wait,
+  ask, date, key_in, no_probation, pass, receive, skip, start_after, time_in, with_flags, with_wait,
 }
 
 with scenarios
 
 const year = 8_760h
-
-// Kills the relay, and starts it again with its clock this far on.
-fn restart(clock_change: Duration = 0s) {
-  kill()
-  move_clock(clock_change)
-  start([])
-  close("team")
-  sign_in_team()
-}
 
 fn pause(length: Duration) {
   main_host().pause(length)
@@ -51,7 +41,8 @@ test "a slow clock at the start, which is then put right, doesn't skip the wait"
   with_wait("--wait 72h", scene: _ => {
     behind = each(year, 72h)
     pass(1m)
-    restart(96h - behind)
+    kill()
+    start_after(96h - behind)
     wait(5s)
     move_clock(behind)
     expect_early()
@@ -76,7 +67,8 @@ test "a pause or a clock change leaves the owner the rest of the wait, even afte
     expect_early()
     if each(false, true) {
       wait(5s)
-      restart()
+      kill()
+      start_after(0s)
       expect_early()
     }
 
@@ -89,7 +81,8 @@ test "a pause or a clock change leaves the owner the rest of the wait, even afte
 
 test "a fast clock at the start, which is then put right, doesn't lengthen later waits" {
   with_wait("{no_probation} --wait 10m", scene: _ => {
-    restart(8h)
+    kill()
+    start_after(8h)
     wait(5s)
     move_clock(-8h)
     nine = date()
@@ -146,7 +139,10 @@ fn Observer.check(edit self) {
 fn Observer.step(edit self, step: Step) {
   match step {
     :clock_is_set(shift) => move_clock(shift.by)
-    :restarts(shift) => restart(shift.by)
+    :restarts(shift) => {
+      kill()
+      start_after(shift.by)
+    }
     :is_paused(for_long) => {
       length = if for_long { 9m } else { 61s }
       pause(length)

@@ -1,6 +1,8 @@
 // A friend's "no" counts in every attempt on the account.
 import server/scenarios
-import ./scene { ask, gather, no_probation, open_claim, pass, receive, skip, vouch, with_flags }
+import ./scene {
+  ask, gather, no_probation, open_claim, pass, receive, report, skip, vouch, with_flags,
+}
 
 with scenarios
 
@@ -18,7 +20,7 @@ test "claiming again doesn't wash away a no" {
     vouch("di", 3, attempt: 2)
     pass(2s)
     expect receive("team") == ["* RECOMMENDED ann 2 investigate"]
-    expect ask("team", "REPORT ann 2").lines().last_items(2) == [
+    expect report(2).last_items(2) == [
       "denied by cy in attempt 1",
       "history 1 other attempt, 0 stopped by the owner, 1 denied by a friend",
     ]
@@ -41,7 +43,7 @@ test "a no in a later attempt changes a recommendation at once, and only the tea
     _ = open_claim("impostor")
     expect ask("bob", "VERDICT 2 no") == "OK"
     expect receive("team") == ["* RECOMMENDED ann 1 investigate"]
-    expect ask("team", "REPORT ann 1").lines().has("support 200 of the 200 points needed")
+    expect report().has("support 200 of the 200 points needed")
     expect receive("claimant") == []
 
     // The relay forgets attempt 2 90 days after it has ended, and the no along with it.

@@ -1,6 +1,6 @@
 // Whoever knows a device's name can sign in as that device, so the relay never gives one.
 import server/scenarios { Checkpoint, close }
-import ./scene { ask, key_in, no_probation, pass, receive, send, with_attempt, with_wait }
+import ./scene { ask, key_in, no_probation, pass, receive, report, send, with_attempt, with_wait }
 
 with scenarios
 
@@ -22,9 +22,7 @@ fn ties(owner: Str) -> List<Text> {
   ask(owner, "FRIENDS").lines()[1..].map(line => "circle {line.cut_text(" circle ").1 else ""}")
 }
 
-fn links() -> List<Text> {
-  ask("team", "REPORT ann 1").lines().filter(line => line.starts_with("link ")).map(it => copy it)
-}
+fn links() -> List<Text> { report().filter(line => line.starts_with("link ")) }
 
 test "FRIENDS numbers the devices, and a report only says that one is shared" {
   with_attempt(flags, friends, opened => {

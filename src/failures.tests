@@ -1,24 +1,18 @@
 // What the relay has confirmed has to hold through crashes, a bad disk and races.
 import tasks
-import server/scenarios { close, move_clock, power_loss, set_disk_fault, start }
+import server/scenarios { power_loss, set_disk_fault, start }
 import ./scene {
-  ask, converse, gather, open_claim, pass, team_token, two_friends, vouch, with_flags, with_relay,
-  with_wait,
+  ask, converse, gather, is_waiting, open_claim, pass, reconnect_team, report, start_after,
+  two_friends, vouch, with_flags, with_relay, with_wait,
 }
 
 with scenarios
-
-// Returns the report on attempt 1, from a new connection, since a crash ends the old ones.
-fn report() -> List<Text> {
-  close("team")
-  expect ask("team", "TEAM {team_token}") == "OK"
-  ask("team", "REPORT ann 1").lines().map(line => copy line)
-}
 
 test "whatever fails, a confirmed objection is kept" {
   with_wait("--wait 1m", two_friends, _ => {
     reply = simulate(() => ask("ann", "OBJECT"))
     pass(1m)
+    reconnect_team()
     lines = report()
     expect lines.has("stage ended objected") or (lines.has("stage recommended") and reply != "OK 1")
   })
@@ -28,6 +22,7 @@ test "whatever fails, a confirmed withdrawal is kept" {
   with_wait("--wait 1m", two_friends, _ => {
     reply = simulate(() => ask("claimant", "WITHDRAW"))
     pass(1m)
+    reconnect_team()
     lines = report()
     expect lines.has("stage ended withdrawn") or (lines.has("stage recommended") and reply != "OK")
   })
@@ -37,6 +32,7 @@ test "whatever fails, the account changes hands exactly if the approval is saved
   with_wait("--wait 1m", two_friends, opened => {
     pass(1m)
     reply = simulate(() => ask("team", "APPROVE ann 1 restore"))
+    reconnect_team()
     is_approved = report().has("stage ended approved")
     expect is_approved or reply != "OK"
     expect (ask("recovered", "OWNER ann {opened.ticket}") == "OK") == is_approved
@@ -44,7 +40,7 @@ test "whatever fails, the account changes hands exactly if the approval is saved
 }
 
 // This fault fails every write, even one to the space that the store reserves for objections.
-// sessions.tests has a disk that's merely full.
+// full_store.tests has a disk that's merely full.
 test "an objection that can't be saved isn't confirmed, and can be sent again" {
   with_relay(() => {
     key = scene.enroll_ann()
@@ -74,10 +70,9 @@ test "conversations, vouches and the wait outlast a power failure" {
     expect ask("cy again", "VERDICT 1 yes") == "OK"
 
     power_loss()
-    move_clock(72h)
-    start([])
+    start_after(72h)
     pass(72h - 1m)
-    expect report().any(line => line.starts_with("stage waiting"))
+    expect is_waiting()
     pass(1m)
     expect report().has("stage recommended")
   })

@@ -1,14 +1,11 @@
 // Each flag of the policy, at a value that isn't its default.
-import server/scenarios { close, kill, start }
+import server/scenarios { kill, start }
 import ./scene {
-  ask, befriend, enroll_ann, gather, open_claim, pass, receive, sign_in_team, vouch, with_flags,
+  ask, befriend, enroll_ann, gather, is_waiting, open_claim, pass, receive, reconnect_team, report,
+  vouch, with_flags,
 }
 
 with scenarios
-
-fn is_reported(line: Str, attempt: Int = 1) -> Bool {
-  ask("team", "REPORT ann {attempt}").lines().any(each => each.starts_with(line))
-}
 
 test "with --needed 3, two independent friends aren't enough" {
   set_time_limit(120s)
@@ -18,9 +15,9 @@ test "with --needed 3, two independent friends aren't enough" {
     vouch("bob", 1)
     vouch("cy", 2)
     pass(72h)
-    expect is_reported("stage gathering") and is_reported("support 200 of the 300 points needed")
+    expect report().has("stage gathering") and report().has("support 200 of the 300 points needed")
     vouch("di", 3)
-    expect is_reported("stage waiting")
+    expect is_waiting()
 
     expect ask("ann", "REMOVE di") == "OK 1"
     expect ask("again", "CLAIM ann call me") == "ERR few"
@@ -55,7 +52,7 @@ test "--half-after and --full-after say how long a new friend counts for less" {
     }
 
     _ = open_claim("claimant")
-    expect ask("team", "REPORT ann 1").lines().filter(line => line.starts_with("friend ")) == [
+    expect report().filter(line => line.starts_with("friend ")) == [
       "friend bob 0 was asked, and hasn't given a verdict",
       "friend cy 0 was asked, and hasn't given a verdict",
       "friend di 0 wasn't asked (named recently, so counts for half)",
@@ -73,14 +70,13 @@ test "an attempt keeps its flags when the relay is restarted with others" {
     for index, name in ["bob", "cy", "di"] { vouch(name, index + 1) }
     kill()
     start(["--listen", "127.0.0.1:8090", "--wait", "1h"])
-    close("team")
-    sign_in_team()
+    reconnect_team()
 
     _ = open_claim("second")
-    expect is_reported("support 0 of the 200 points needed", attempt: 2)
+    expect report(2).has("support 0 of the 200 points needed")
     pass(100h - 1m)
-    expect is_reported("stage waiting") and is_reported("support 300 of the 300 points needed")
+    expect is_waiting() and report().has("support 300 of the 300 points needed")
     pass(1m)
-    expect is_reported("stage recommended")
+    expect report().has("stage recommended")
   })
 }

@@ -1,6 +1,8 @@
 // The relay on a disk that has run out of space. test/full_memory.py has one that's out of memory.
 import server/scenarios { close }
-import ./scene { ask, ask_code, fill_disk, gather, open_claim, pass, receive, vouch, with_flags }
+import ./scene {
+  ask, ask_code, fill_disk, gather, gather_support, open_claim, pass, receive, report, with_flags,
+}
 
 with scenarios
 
@@ -9,23 +11,18 @@ with scenarios
 fn recommend_and_fill_disk() -> List<Text> {
   keys = gather(["bob elm", "cy oak", "di ash"])
   _ = open_claim("claimant")
-  vouch("bob", 1)
-  vouch("cy", 2)
+  gather_support()
   pass(1m)
   _ = open_claim("stranger")
   fill_disk()
   keys
 }
 
-fn is_reported(line: Str, attempt: Int = 1) -> Bool {
-  ask("team", "REPORT ann {attempt}").lines().has(line)
-}
-
 test "on a full disk, a friend who vouched can sign in from a new device, which is recorded" {
   with_flags("--wait 1m", () => {
     keys = recommend_and_fill_disk()
     expect ask("laptop", "FRIEND ann bob {keys[0]} cy-phone") == "OK"
-    expect is_reported("link bob and cy share a device") and is_reported("stage gathering")
+    expect report().has("link bob and cy share a device") and report().has("stage gathering")
   })
 }
 
@@ -56,7 +53,7 @@ test "on a full disk, codes are told and checked, and an unasked friend can say 
     code = ask_code("stranger")
     expect ask("bob", "OFFER 2 {code}") == "OK" and ask("di", "OFFER 1 {code}") == "ERR wrong"
     expect ask("di", "OFFER 2 {code}") == "ERR down"
-    expect is_reported("friend di 0 wasn't asked", attempt: 2)
+    expect report(2).has("friend di 0 wasn't asked")
 
     expect ask("phone", "FRIEND ann di {keys[2]} di-phone") == "OK"
     expect ask("phone", "VERDICT 1 no") == "OK"
@@ -110,7 +107,7 @@ test "whatever happens on a full disk, a friend can take back a vouch" (steps: S
 
     name = each("bob", "cy")
     expect ask(name, "VERDICT 1 no") == "OK"
-    expect is_reported("friend {name} 0 says that it isn't the owner")
-      and is_reported("advice none")
+    expect report().has("friend {name} 0 says that it isn't the owner")
+      and report().has("advice none")
   })
 }

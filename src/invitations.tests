@@ -2,8 +2,8 @@
 import time
 import server/scenarios { checkpoint, move_clock }
 import ./scene {
-  accept_invitation, ask, befriend, enroll_ann, invite, no_probation, send, sign_in, with_flags,
-  with_relay,
+  accept_invitation, ask, befriend, enroll_ann, invite, no_probation, report, send, sign_in,
+  with_flags, with_relay,
 }
 
 with scenarios
@@ -52,9 +52,7 @@ test "a friend who first signs in during an attempt has no say in it" {
 
     sign_in("bob", accept_invitation("bob", invitation))
     expect ask("bob", "VERDICT 1 yes") == "ERR closed"
-    expect ask("team", "REPORT ann 1")
-      .lines()
-      .has("friend bob 0 wasn't asked (hadn't signed in when the attempt opened)")
+    expect report().has("friend bob 0 wasn't asked (hadn't signed in when the attempt opened)")
   })
 }
 

@@ -3,15 +3,13 @@ import tasks
 import server/scenarios { close, kill, move_clock, start }
 import ./scene {
   accept_invitation, ask, ask_code, befriend, converse, gather, gather_support, invite, open_claim,
-  pass, receive, send, sign_in_team, skip, three_friends, vouch, with_attempt, with_relay,
+  pass, receive, reconnect_team, report, send, skip, three_friends, vouch, with_attempt, with_relay,
   with_wait,
 }
 
 with scenarios
 
 const four_friends: List<Text> = ["bob elm", "cy oak", "di ash", "ed yew"]
-
-fn report() -> List<Text> { ask("team", "REPORT ann 1").lines().map(line => copy line) }
 
 fn step_forward(name: Str, code: Str) { expect ask(name, "OFFER 1 {code}") == "OK" }
 
@@ -222,8 +220,7 @@ test "of offers and an objection at the same time, the objection stands" {
 test "whatever fails, a confirmed offer is kept" {
   with_attempt("--wait 2s", four_friends, opened => {
     reply = simulate(() => ask("di", "OFFER 1 {opened.code}"))
-    close("team")
-    sign_in_team()
+    reconnect_team()
     expect report().has("friend di 0 hasn't given a verdict (stepped forward)")
       or (report().has("friend di 0 wasn't asked") and reply != "OK")
   })

@@ -1,22 +1,14 @@
 // Time that the relay is down doesn't count toward a wait.
 import server/scenarios {
-  DiskFault, close, kill, main_host, move_clock, power_loss, send_sigterm, set_disk_fault, start,
+  DiskFault, close, kill, main_host, move_clock, power_loss, send_sigterm, set_disk_fault,
   stored_rows, wait, write_bytes,
 }
 import ./scene {
-  ask, date, fill_disk, open_claim, pass, receive, reserve_size, send, sign_in, sign_in_team, skip,
-  three_friends, time_in, two_friends, with_wait,
+  ask, date, fill_disk, open_claim, pass, receive, reconnect_team, reserve_size, send, sign_in,
+  skip, start_after, three_friends, time_in, two_friends, waiting_until, with_wait,
 }
 
 with scenarios
-
-// Starts the relay once it has been down for this long, and signs the team in again.
-fn start_after(outage: Duration) {
-  move_clock(outage)
-  start([])
-  close("team")
-  sign_in_team()
-}
 
 test "an outage that outlasts the wait leaves the owner the rest of it" {
   with_wait("--wait 10m", two_friends, opened => {
@@ -32,10 +24,6 @@ test "an outage that outlasts the wait leaves the owner the rest of it" {
     wait(until - date())
     expect receive("team") == ["* RECOMMENDED ann 1 restore"]
   })
-}
-
-fn waiting_until(attempt: Int = 1) -> Moment {
-  time_in(ask("team", "REPORT ann {attempt}").lines().first_where(it => it.starts_with("stage ")))
 }
 
 fn expect_recommended_at(until: Moment) {
@@ -137,8 +125,7 @@ test "whatever fails after an outage, the owner keeps the rest of the wait" {
     start_after(1h)
     until = waiting_until()
     simulate(() => pass(40s))
-    close("team")
-    sign_in_team()
+    reconnect_team()
     expect waiting_until() >= until
   })
 }

@@ -1,7 +1,7 @@
 // Helpers for tests that run the real main on a simulated network, disk and clock.
 import time
 import server/scenarios {
-  checkpoint, close, main_host, move_clock, wait, write_bytes, write_bytes_until,
+  checkpoint, close, main_host, move_clock, start, wait, write_bytes, write_bytes_until,
 }
 import ./main
 
@@ -48,6 +48,19 @@ pub fn with_wait(flags: Str = "", friends: [Text] = three_friends, scene: fn(Ope
 }
 
 pub fn sign_in_team() { expect ask("team", "TEAM {team_token}") == "OK" }
+
+// Gives the team a new connection, for when a crash or a fault may have ended the last one.
+pub fn reconnect_team() {
+  close("team")
+  sign_in_team()
+}
+
+// Starts a relay that has stopped, with its clock this far on, and signs the team in again.
+pub fn start_after(outage: Duration) {
+  move_clock(outage)
+  start([])
+  reconnect_team()
+}
 
 // Sends a line on the named connection, which stays open, and returns every line that arrives.
 pub fn send(connection: Str, line: Str) -> List<Text> {
@@ -145,6 +158,19 @@ pub fn gather_support(attempt: Int = 1) {
   vouch("cy", 2, attempt)
 }
 
+// Returns the lines of the team's report on one of ann's attempts, beginning with the reply's own.
+pub fn report(attempt: Int = 1) -> List<Text> {
+  ask("team", "REPORT ann {attempt}").lines().map(line => copy line)
+}
+
+pub fn is_waiting() -> Bool {
+  report().any(line => line.starts_with("stage waiting until "))
+}
+
+pub fn waiting_until(attempt: Int = 1) -> Moment {
+  time_in(report(attempt).first_where(line => line.starts_with("stage ")))
+}
+
 pub fn date() -> Moment { Moment.from_ms(checkpoint().at) }
 
 pub fn time_in(line: Str?) -> Moment {
@@ -172,8 +198,7 @@ pub fn fill_disk() {
   // The store's file may have some room left at its end.
   var count = 0
   while ask("team", "ENROLL user-{count}") != "ERR down" { count += 1 }
-  close("team")
-  sign_in_team()
+  reconnect_team()
 }
 
 pub fn reserve_size() -> Size {

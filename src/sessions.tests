@@ -1,5 +1,5 @@
-// Runs requests on the real store, over a disk that has run out of space. A scene's full disk fails
-// every write, but this one lets the store use the space that it has set aside.
+// Runs requests straight on the real store, with no connections, over a disk that has run out of
+// space. full_store.tests plays whole scenes on such a disk.
 import system { FakeDisk }
 import server/saved_state
 import ./access_keys { hash }

@@ -1,7 +1,8 @@
 import tasks
 import server/scenarios
 import ./scene {
-  ask, befriend, gather, open_claim, pass, skip, receive, send, vouch, with_flags, with_relay,
+  ask, befriend, gather, open_claim, pass, receive, report, send, skip, vouch, with_flags,
+  with_relay,
 }
 
 with scenarios
@@ -86,25 +87,24 @@ test "the report says what each friend counted for, and why" {
 
     expect ask("team", "APPROVE ann 1 restore") == "ERR changed"
     expect ask("team", "REPORT ann 3") == "ERR missing"
-    expect ask("team", "REPORT ann 1").lines().filter(line => not line.starts_with("opened 2027-"))
-      == [
-        "OK 16",
-        "advice investigate - independent friends vouched, but a friend says it isn't the owner",
-        "stage recommended",
-        "contact call 555 0100",
-        "support 200 of the 200 points needed",
-        "friend bob 100 vouched after a two-way conversation",
-        "friend cy 0 vouched, but counts as one with bob",
-        "friend di 0 says that it isn't the owner",
-        "friend ed 0 couldn't tell",
-        "friend flo 50 vouched after a two-way conversation (named recently, so counts for half)",
-        "friend gus 50 vouched after a two-way conversation (named recently, so counts for half)",
-        "friend hal 0 wasn't asked (named too recently to count)",
-        "link bob and cy share a device",
-        "link di and ed share household ash",
-        "denied by bob in attempt 2",
-        "history 1 other attempt, 0 stopped by the owner, 1 denied by a friend",
-      ]
+    expect report().filter(line => not line.starts_with("opened 2027-")) == [
+      "OK 16",
+      "advice investigate - independent friends vouched, but a friend says it isn't the owner",
+      "stage recommended",
+      "contact call 555 0100",
+      "support 200 of the 200 points needed",
+      "friend bob 100 vouched after a two-way conversation",
+      "friend cy 0 vouched, but counts as one with bob",
+      "friend di 0 says that it isn't the owner",
+      "friend ed 0 couldn't tell",
+      "friend flo 50 vouched after a two-way conversation (named recently, so counts for half)",
+      "friend gus 50 vouched after a two-way conversation (named recently, so counts for half)",
+      "friend hal 0 wasn't asked (named too recently to count)",
+      "link bob and cy share a device",
+      "link di and ed share household ash",
+      "denied by bob in attempt 2",
+      "history 1 other attempt, 0 stopped by the owner, 1 denied by a friend",
+    ]
   })
 }
 
@@ -114,7 +114,7 @@ test "the report counts an attempt that the owner stopped by changing friends" {
     _ = open_claim("impostor")
     expect ask("ann", each("REMOVE bob", "ADD ed yew")).starts_with("OK 1")
     _ = open_claim("impostor again")
-    expect ask("team", "REPORT ann 2").lines().last()
+    expect report(2).last()
       == "history 1 other attempt, 1 stopped by the owner, 0 denied by a friend"
   })
 }

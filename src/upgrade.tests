@@ -1,10 +1,10 @@
 // Starts the relay on stores that earlier builds wrote, with --half-after 0s --full-after 0s.
 import time
-import server/scenarios { checkpoint, close, kill, move_clock, start }
+import server/scenarios { checkpoint, kill, move_clock, start }
 import ./main
 import ./scene {
-  date, accept_invitation, ask, ask_code, pass, skip, receive, send, sign_in, sign_in_team,
-  team_token, time_in,
+  accept_invitation, ask, ask_code, date, pass, receive, report, send, sign_in, sign_in_team, skip,
+  start_after, team_token, time_in,
 }
 
 with scenarios
@@ -40,7 +40,7 @@ fn with_store(first: [u8], second: [u8], scene: fn(Moment)) {
     started = time.parse("2027-01-09T20:00:00Z") else panic("it's a time")
     move_clock(started - Moment.from_ms(checkpoint().at))
     start([])
-    expect ask("team", "TEAM {team_token}") == "OK"
+    sign_in_team()
     scene(started)
   })
 }
@@ -71,7 +71,7 @@ test "in old data, friends who had signed in count from when they were named" {
 test "in old data, an open attempt keeps its weights" {
   with_old_store(_ => {
     sign_in("di", accept_invitation("di", di_invitation))
-    lines = ask("team", "REPORT ann 1").lines().map(line => copy line)
+    lines = report()
     expect lines.has("support 200 of the 200 points needed")
       and lines.has("friend di 0 wasn't asked")
   })
@@ -121,9 +121,7 @@ test "a wait from before the count keeps the time that it had, and is only credi
   with_store(journal_before_count, spare_journal_before_count, started => {
     if each(false, true) {
       kill()
-      start([])
-      close("team")
-      sign_in_team()
+      start_after(0s)
     }
 
     until = time_in(ask("team", "ATTEMPTS ann"))

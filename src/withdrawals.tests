@@ -2,15 +2,11 @@
 import tasks
 import server/scenarios { close, kill, start, write_bytes }
 import ./scene {
-  ask, converse, gather_support, open_claim, pass, receive, send, skip, vouch, with_attempt,
+  ask, converse, gather_support, open_claim, pass, receive, report, send, skip, vouch, with_attempt,
   with_wait,
 }
 
 with scenarios
-
-fn report(attempt: Int) -> List<Text> {
-  ask("team", "REPORT ann {attempt}").lines().map(line => copy line)
-}
 
 fn withdraw(connection: Str = "claimant") {
   expect ask(connection, "WITHDRAW") == "OK"
