@@ -1,20 +1,16 @@
 // Opens, denies, withdraws, ends and forgets attempts on two accounts in any order, and checks all
 // that the team is told against a list of the "no"s.
 import server/saved_state
-import ./access_keys { hash }
-import ./accounts { Account }
-import ./attempts { Party }
+import ./bench { Bench }
 import ./claimant
-import ./friend
 import ./notices
-import ./owner
-import ./protocol { OwnerRequest }
 import ./report
-import ./running { run_until }
-import ./state { Advice, Applicant, State }
+import ./state { Advice }
 import ./support { Policy }
 import ./team
 import ./words { AttemptId }
+
+const policy = Policy { half_after: 0s, full_after: 0s, wait: 1s }
 
 type Who = ann | zed
 type Doubter = first | second | both
@@ -30,75 +26,51 @@ type Step =
 type Steps = List<Step> where it.size <= 12
 
 type World {
-  state: State = State {},
-  now: Moment = Moment.epoch(),
-  count: Int = 0,
+  bench: Bench = Bench {},
+  friend_count: Int = 0,
   denials: List<(AttemptId, Text)> = [],
   withdrawn: List<AttemptId> = [],
 }
 
-fn World.ask_as_owner(edit self, account: Str, request: OwnerRequest) {
-  var tx = saved_state.fake_tx("", @now)
-  _ = owner.run(edit @state, edit tx, account, request)
-}
-
 // Each friend's name sorts before those who were named earlier.
 fn World.add_friend(edit self, account: Str) {
-  @count += 1
-  name = "f{99 - @count}"
-  @ask_as_owner(account, :add(name, name))
-  friend.record_sign_in(edit @state, account, name, name, @now)
-}
-
-fn World.open(edit self, account: Str) -> AttemptId {
-  @count += 1
-  applicant = Applicant { ticket: hash("{@count}"), contact: "call me", source: "{@count}" }
-  policy = Policy { half_after: 0s, full_after: 0s, wait: 1s }
-  claimant.open_case(edit @state, account, applicant, policy, @now)
-}
-
-fn World.recommend(edit self, account: Str) {
-  id = @open(account)
-  for seat in 0..2 {
-    for to in Party.all { @state.apply(id, :delivered(seat, to), @now) }
-    @state.apply(id, :verdict(seat, :yes), @now)
-  }
-
-  @now += 1s
-  run_until(edit @state, @now)
-  @state.apply(id, :time_passed, @now)
+  @friend_count += 1
+  @bench.befriend(account, "f{99 - @friend_count}")
 }
 
 fn World.step(edit self, step: Step) {
   match step {
-    :is_recommended(who) => @recommend(who.name)
+    :is_recommended(who) => {
+      id = @bench.open(who.name, policy)
+      @bench.recommend(id)
+    }
     :is_denied(who, doubter) => {
-      id = @open(who.name)
+      id = @bench.open(who.name, policy)
       for seat in 0..2 {
         if doubter is not :both and Int(doubter) != seat { continue }
-        @state.apply(id, :verdict(seat, :no), @now)
-        @denials.push((id, @state.account(who.name).friends[seat].name))
+        @bench.state.apply(id, :verdict(seat, :no), @bench.now)
+        @denials.push((id, @bench.state.account(who.name).friends[seat].name))
       }
     }
     :is_doubted(who) => {
-      id = @open(who.name)
-      @state.apply(id, :verdict(0, :unsure), @now)
+      id = @bench.open(who.name, policy)
+      @bench.state.apply(id, :verdict(0, :unsure), @bench.now)
     }
-    :withdraws_latest(who) => if @state.open_cases(who.name).last() is some((latest, _)) {
+    :withdraws_latest(who) => if @bench.state.open_cases(who.name).last() is some((latest, _)) {
       id = copy latest
-      expect claimant.run(edit @state, id, :withdraw, @now) == "OK"
+      expect claimant.run(edit @bench.state, id, :withdraw, @bench.now) == "OK"
       @withdrawn.push(id)
     }
     :replaces_friend(who) => {
-      oldest = copy @state.account(who.name).friends[0].name
-      @ask_as_owner(who.name, :remove(oldest))
+      oldest = copy @bench.state.account(who.name).friends[0].name
+      @bench.ask_as_owner(who.name, :remove(oldest))
       @add_friend(who.name)
     }
     :sixty_days_pass => {
-      @now += 1_440h
-      for id in @state.cases.all().keys() { @state.forget_if_expired(id, @now) }
+      @bench.now += 1_440h
+      for id in @bench.state.cases.all().keys() { @bench.state.forget_if_expired(id, @bench.now) }
 
-      kept = @state.cases.all().keys()
+      kept = @bench.state.cases.all().keys()
       @denials.retain(((id, _)) => kept.has(id))
     }
   }
@@ -106,7 +78,7 @@ fn World.step(edit self, step: Step) {
 
 fn World.check(self, id: AttemptId) {
   denials = @denials.filter(((other, _)) => other.0 == id.0)
-  lines = report.explain(@state, id, Moment.epoch())
+  lines = report.explain(@bench.state, id, Moment.epoch())
   is_recommended = lines.has("stage recommended")
   var highest = Map<Text, Int>()
   for (other, name) in denials {
@@ -119,10 +91,10 @@ fn World.check(self, id: AttemptId) {
   if not is_recommended { return }
   advice = if denials.is_empty() { Advice.restore } else { Advice.investigate }
   expect lines[0].starts_with("advice {advice.name} ")
-  expect notices.board(@state, :team("tess"), Moment.epoch()).get("RECOMMENDED {id.0} {id.1}")
+  expect notices.board(@bench.state, :team("tess"), Moment.epoch()).get("RECOMMENDED {id.0} {id.1}")
     == advice.name
   for named in Advice.all {
-    var draft = copy @state, tx = saved_state.fake_tx("", @now)
+    var draft = copy @bench.state, tx = saved_state.fake_tx("", @bench.now)
     reply = team.run(edit draft, edit tx, "tess", :approve(id, named)) catch e { "ERR {e.name}" }
 
     expect reply == if named == advice { "OK" } else { "ERR changed" }
@@ -140,12 +112,12 @@ test "the team is told to investigate exactly while a no on that account is kept
   steps: List<Step> = each(drawn, denied_and_withdrawn)
   var world = World {}
   for who in Who.all {
-    world.state.accounts.put(who.name, Account { owner_key: hash("owner") })
+    world.bench.enroll(who.name)
     for _ in 0..3 { world.add_friend(who.name) }
   }
 
   for step in steps + [:is_recommended(:ann)] {
     world.step(step)
-    for id in world.state.cases.all().keys() { world.check(id) }
+    for id in world.bench.state.cases.all().keys() { world.check(id) }
   }
 }

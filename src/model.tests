@@ -5,13 +5,13 @@ import server/saved_state
 import ./access_keys
 import ./accounts { Account }
 import ./attempts { Party }
+import ./bench { run_until }
 import ./claimant
 import ./friend
 import ./owner
 import ./protocol { FriendRequest }
 import ./refusal { Refusal }
 import ./report
-import ./running { run_until }
 import ./state { Applicant, State }
 import ./support { Policy }
 import ./witnesses { Verdict }

@@ -1,8 +1,8 @@
 // These tests break each rule in `State.rules` on purpose, which the commands never do.
 import ./access_keys { hash }
 import ./attempts { Party }
+import ./bench { run_until }
 import ./claimant
-import ./running { run_until }
 import ./support { Policy }
 
 const start = Moment.epoch() + 720h
