@@ -2,7 +2,7 @@
 """Has one owner sign in more often than the relay has room for, and then another owner object."""
 import resource
 
-from relay import Client, running
+from relay import Client, running, vouch
 
 SOURCE = "127.0.4.1"  # The other scripts need the ports of 127.0.0.1.
 
@@ -21,11 +21,7 @@ with running("--half-after 0s --full-after 0s --wait 10m".split()) as relay:
 
     claimant = Client("CLAIM ann call me")
     for call, friend in enumerate(friends, 1):
-        friend.ask("SAY 1 Hello")
-        claimant.await_notice(f"FROM {call} Hello")
-        claimant.ask(f"SAY {call} Hello")
-        friend.await_notice("VERDICT 1 wanted")
-        friend.ask("VERDICT 1 yes")
+        vouch(friend, claimant, call)
 
     crowd = [Client(f"OWNER zed {zed_key}", source=SOURCE) for _ in range(16_000)]
     Client(f"OWNER ann {ann_key}", source=SOURCE).ask("OBJECT", "OK 1")

@@ -3,7 +3,7 @@
 import itertools
 import os
 
-from relay import Client, running
+from relay import Client, running, vouch
 
 os.environ["STET_MEMORY"] = "48M"
 
@@ -39,13 +39,7 @@ with running("--half-after 0s --full-after 0s --wait 1s".split()) as relay:
     owner, (bob_key, cy_key, di_key) = enroll(team, "ann", ["bob", "cy", "di"])
     claimant = Client("CLAIM ann call me")
     for call, greeting in enumerate([f"bob {bob_key} bob-phone", f"cy {cy_key} cy-phone"], 1):
-        friend = Client(f"FRIEND ann {greeting}")
-        friend.ask("SAY 1 Hello")
-        claimant.await_notice(f"FROM {call} Hello")
-        claimant.ask(f"SAY {call} Hello")
-        friend.await_notice("VERDICT 1 wanted")
-        friend.ask("VERDICT 1 yes")
-    del friend  # Both have now hung up.
+        vouch(Client(f"FRIEND ann {greeting}"), claimant, call)  # The friend then hangs up.
 
     team.await_notice("RECOMMENDED ann 1 restore")
     offer = f"OFFER 1 {claimant.key('CODE')}"

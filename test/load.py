@@ -3,7 +3,7 @@
 import time
 from concurrent.futures import ThreadPoolExecutor
 
-from relay import Client, running
+from relay import Client, running, vouch
 
 ACCOUNTS = 120
 FLAGS = "--half-after 0s --full-after 0s --wait 1s".split()
@@ -17,14 +17,6 @@ def sign_in(owner, account, name, home):
     invitation = owner.key(f"ADD {name} {home}")
     key = Client(f"JOIN {account} {name} {invitation}").welcome[-1]
     return key, Client(f"FRIEND {account} {name} {key} {name}")
-
-
-def vouch(friend, attempt, claimant, call, text):
-    friend.ask(f"SAY {attempt} {text}")
-    claimant.await_notice(f"FROM {call} {text}")
-    claimant.ask(f"SAY {call} {text}")
-    friend.await_notice(f"VERDICT {attempt} wanted")
-    friend.ask(f"VERDICT {attempt} yes")
 
 
 def withdraw_and_claim(claimant, claim):
@@ -46,7 +38,7 @@ def ordinary(number, key):
     friends = [sign_in(owner, account, f"f{i}", f"home-{i}")[1] for i in range(2)]
     claimant = Client(f"CLAIM {account} call me", source=f"127.0.1.{number % 250 + 1}")
     for seat, friend in enumerate(friends):
-        vouch(friend, 1, claimant, seat + 1, "Hello")
+        vouch(friend, claimant, seat + 1)
     return owner, friends, claimant  # They stay connected.
 
 
@@ -64,7 +56,7 @@ def largest(team):
     Client(claim, source="127.0.3.1", expected="ERR full")
     for attempt, claimant in enumerate(claimants, 1):
         for seat in range(2):
-            vouch(friends[seat], attempt, claimant, seat + 1, "é" * 1000)
+            vouch(friends[seat], claimant, seat + 1, attempt, "é" * 1000)
 
     # Everyone else steps forward in every attempt, by an offer or by an unasked verdict.
     codes = timed("30 CODEs", lambda: [claimant.key("CODE") for claimant in claimants])

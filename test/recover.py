@@ -6,7 +6,7 @@ import ssl
 import subprocess
 import time
 
-from relay import Client, running
+from relay import Client, running, vouch
 
 subprocess.run(
     "openssl req -x509 -newkey ec -pkeyopt ec_paramgen_curve:prime256v1 -nodes -subj /CN=relay"
@@ -29,14 +29,7 @@ with running(flags) as relay:
     owner.await_notice("ATTEMPT 1 gathering")
     friends[1].ask("SAY 1 Hello?", "ERR closed")
     for call in [1, 3]:
-        friend = friends[call - 1]
-        friend.ask("SAY 1 Where did we meet?")
-        claimant.await_notice(f"FROM {call} Where did we meet?")
-        friend.ask("VERDICT 1 yes", "ERR silent")
-        claimant.ask(f"SAY {call} On the night ferry.")
-        friend.await_notice("VERDICT 1 wanted")
-        last_vouch = time.time()
-        friend.ask("VERDICT 1 yes")
+        last_vouch = vouch(friends[call - 1], claimant, call)
 
 stopped = time.time()
 time.sleep(2)  # The relay is down for as long as the whole wait.

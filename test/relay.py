@@ -4,6 +4,7 @@ import os
 import secrets
 import socket
 import subprocess
+import time
 
 PORT = int(os.environ["PORT"])
 
@@ -58,3 +59,15 @@ class Client:
         while notice not in self.notices:
             self.notices.append(self.read_line().removeprefix("* "))
         self.notices.remove(notice)
+
+
+def vouch(friend, claimant, call, attempt=1, text="Hello"):
+    """Has the friend talk with the claimant and vouch. Returns the time just before the vouch."""
+    friend.ask(f"SAY {attempt} {text}")
+    claimant.await_notice(f"FROM {call} {text}")
+    friend.ask(f"VERDICT {attempt} yes", "ERR silent")
+    claimant.ask(f"SAY {call} {text}")
+    friend.await_notice(f"VERDICT {attempt} wanted")
+    before = time.time()
+    friend.ask(f"VERDICT {attempt} yes")
+    return before
