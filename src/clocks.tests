@@ -1,7 +1,8 @@
 // A wrong clock or a pause never shortens a wait, and never lengthens a later one.
-import server/scenarios { checkpoint, kill, main_host, move_clock, wait }
+import server/scenarios { checkpoint, kill, main_host, move_clock, start, wait }
 import ./scene {
-  ask, date, key_in, no_probation, pass, receive, skip, start_after, time_in, with_flags, with_wait,
+  ask, date, key_in, no_probation, pass, receive, reconnect_team, skip, start_after, time_in,
+  with_flags, with_wait,
 }
 
 with scenarios
@@ -95,6 +96,23 @@ test "a fast clock at the start, which is then put right, doesn't lengthen later
     expect_early()
     wait(nine + 13m - date())
     expect receive("team") == ["* RECOMMENDED ann 1 restore", "* RECOMMENDED zed 1 restore"]
+  })
+}
+
+test "a short wait that begins after a long one ends first, and on time" {
+  with_wait("{no_probation} --wait 10m", scene: _ => {
+    kill()
+    start([
+      "--listen", "127.0.0.1:8090", "--half-after", "0s", "--full-after", "0s", "--wait", "1m",
+    ])
+    reconnect_team()
+    prepare("zed")
+    begin_wait("zed")
+    wait(59s)
+    expect receive("team") == []
+    wait(1s)
+    expect receive("team") == ["* RECOMMENDED zed 1 restore"]
+    expect_early()
   })
 }
 

@@ -4,8 +4,8 @@ import server/scenarios {
   checkpoint, send_sigterm, wait, close, set_disk_fault, stored_rows, write_bytes,
 }
 import ./scene {
-  ask, enroll_ann, fill_disk, key_in, name_friends, open_claim, reserve_size, send, two_friends,
-  with_attempt, with_relay,
+  ask, enroll_ann, fill_disk, key_in, name_friends, open_claim, pass, reserve_size, send,
+  two_friends, with_attempt, with_relay, with_wait,
 }
 
 with scenarios
@@ -46,6 +46,32 @@ test "an owner's ninth connection replaces the oldest, whatever state the disk i
 
     expect stored_rows() == rows and reserve_size() >= reserve
     expect ask("2", "OBJECT") == if disk is :refuses_every_write { "ERR down" } else { "OK 1" }
+  })
+}
+
+test "an approval signs out all 8 of the owner's connections, and the new key gets 8 of its own" {
+  with_wait("--wait 10m", scene: opened => {
+    close("ann")
+    for number in 1..=8 {
+      expect ask("old {number}", "OWNER ann {opened.owner_key}") == "OK"
+    }
+
+    pass(10m)
+    since = checkpoint()
+    expect ask("team", "APPROVE ann 1 restore") == "OK"
+    for number in 1..=8 {
+      last = write_bytes("old {number}", "", 100ms)
+      expect last.bytes().ends_with("ERR denied\n") and last.is_closed()
+    }
+
+    expect since.was_logged(`"tess" approved attempt 1 on ann`)
+    for number in 1..=8 {
+      expect ask("{number}", "OWNER ann {opened.ticket}") == "OK"
+      expect ask("{number}", "OBJECT") == "OK 0"
+    }
+
+    expect ask("9", "OWNER ann {opened.ticket}") == "OK"
+    expect replaced_among([1, 2, 3, 4, 5, 6, 7, 8, 9]) == [1]
   })
 }
 
@@ -117,6 +143,13 @@ test "of 12 sign-ins at the same time, all get in and 8 stay" {
   })
 }
 
+// Finds out by stopping the relay, since a shutdown waits for a connection that's being written to.
+fn is_any_client_stalled() -> Bool {
+  since = checkpoint()
+  send_sigterm()
+  checkpoint().at - since.at >= 1_000
+}
+
 type Dismissal =
   | owner_is_replaced
   | friend_is_replaced
@@ -143,10 +176,18 @@ test "a connection that has lost its place is closed, even if its client has sto
     wait(1s)
     for connection in connections { expect ask(connection, request).starts_with("OK") }
     wait(5s)
+    expect is_any_client_stalled() == connections.is_empty()
+  })
+}
 
-    // A shutdown waits for any connection that's still being written to.
-    since = checkpoint()
-    send_sigterm()
-    expect (checkpoint().at - since.at < 1_000) == not connections.is_empty()
+test "an owner who is signed out, and has stopped reading, stays connected for about a minute" {
+  with_wait("--wait 2s", scene: _ => {
+    pass(2s)
+    _ = write_bytes("ann", "\n".repeat(12_000), 0s)
+    wait(1s)
+    expect ask("team", "APPROVE ann 1 restore") == "OK"
+    (time, is_connected) = each((50s, true), (65s, false))
+    wait(time)
+    expect is_any_client_stalled() == is_connected
   })
 }

@@ -3,7 +3,7 @@ import tasks
 import server/scenarios {
   checkpoint, close, count_writes_containing, power_loss, send_sigterm, start, write_bytes,
 }
-import ./scene { ask, enroll_ann, key_in, with_relay }
+import ./scene { ask, enroll_ann, key_in, report, with_attempt, with_relay }
 
 with scenarios
 
@@ -40,6 +40,19 @@ test "a bad request is told why, and only an overlong one closes the connection"
     reply = write_bytes("team", "{"a".repeat(3_000)}\n", 1s)
     expect reply.bytes() == "ERR long\n"
     expect reply.is_closed()
+  })
+}
+
+test "a name may have 64 bytes and a contact 256, and no more" {
+  with_attempt(scene: _ => {
+    _ = key_in(ask("team", "ENROLL {"a".repeat(64)}"))
+    expect ask("team", "ENROLL {"a".repeat(65)}") == "ERR bad"
+
+    contact = "é".repeat(128)
+    expect ask("longest", "CLAIM ann {contact}").starts_with("OK 2 ")
+    expect report(2).has("contact {contact}")
+    reply = write_bytes("too long", "CLAIM ann {contact}a\n", 1s)
+    expect reply.bytes() == "ERR bad\n" and reply.is_closed()
   })
 }
 

@@ -69,6 +69,16 @@ test "each outage adds its length to the wait, and at most a minute more" (drawn
   })
 }
 
+test "an hour's outage adds under 61 minutes, however long after a heartbeat it begins" {
+  with_wait("--wait 10m", scene: _ => {
+    until = waiting_until()
+    wait(until - 10m + each(29s, 59s, 85s) - date())
+    kill()
+    start_after(1h)
+    expect until + 60m <= time_in(ask("team", "ATTEMPTS ann")) <= until + 61m
+  })
+}
+
 test "after an outage, no verdict or new device brings the recommendation forward" {
   with_wait("--wait 10m", two_friends, opened => {
     kill()

@@ -1,5 +1,7 @@
 import server/scenarios { close, write_bytes }
-import ./scene { ask, enroll_ann, key_in, name_friends, open_claim, with_relay }
+import ./scene {
+  ask, enroll_ann, key_in, name_friends, open_claim, receive, with_attempt, with_relay,
+}
 
 with scenarios
 
@@ -40,6 +42,14 @@ test "an account has at most 16 friends, with 48 ties each" {
     expect ask("ann", "ADD bob home") == "ERR full"
     for i in 1..48 { expect ask("ann", "DEVICE friend-0 phone-{i}") == "OK" }
     expect ask("ann", "DEVICE friend-0 tablet") == "ERR full"
+  })
+}
+
+test "words after OBJECT are ignored, though not after another request" {
+  with_attempt(scene: _ => {
+    expect ask("ann", "FRIENDS please") == "ERR args"
+    expect ask("ann", "OBJECT that is not me") == "OK 1"
+    expect receive("claimant").last() == "* ATTEMPT 1 ended objected"
   })
 }
 

@@ -1,8 +1,8 @@
 import tasks
-import server/scenarios
+import server/scenarios { checkpoint, write_bytes }
 import ./scene {
-  ask, befriend, gather, open_claim, pass, receive, report, send, skip, vouch, with_flags,
-  with_relay,
+  accept_invitation, ask, befriend, gather, gather_support, invite, open_claim, pass, receive,
+  report, send, sign_in, skip, vouch, with_attempt, with_flags, with_relay,
 }
 
 with scenarios
@@ -11,8 +11,7 @@ with scenarios
 fn recommend(wait: Duration = 72h) -> Text {
   _ = gather(["bob elm", "cy oak", "di ash"])
   ticket = open_claim("claimant")
-  vouch("bob", 1)
-  vouch("cy", 2)
+  gather_support()
   margin = min(wait, 1m)
   pass(wait - margin)
   expect receive("team") == []
@@ -33,6 +32,42 @@ test "an approved claimant becomes the owner, and other attempts end" {
     expect receive("impostor").last() == "* ATTEMPT 2 ended superseded"
     expect receive("ann").last() == "ERR denied"
     expect ask("recovered", "OWNER ann {ticket}") == "OK"
+  })
+}
+
+test "an invitation outlives an approval, and the recovered owner can see it and remove the friend" {
+  with_flags("--wait 10m", () => {
+    _ = gather(["bob elm", "cy oak", "di ash"])
+    invitation = invite("ed yew")
+    ticket = open_claim("claimant")
+    gather_support()
+    pass(10m)
+    expect ask("team", "APPROVE ann 1 restore") == "OK"
+
+    expect ask("recovered", "OWNER ann {ticket}") == "OK"
+    expect ask("recovered", "FRIENDS").lines()[4].starts_with("ed invited ")
+    sign_in("ed", accept_invitation("ed", invitation))
+    expect ask("recovered", "REMOVE ed") == "OK 0"
+    last = write_bytes("ed", "", 100ms)
+    expect last.bytes() == "ERR denied\n" and last.is_closed()
+  })
+}
+
+test "the team is told why a request is refused, and a rejection is logged once" {
+  with_attempt(scene: _ => {
+    since = checkpoint()
+    for (request, reply) in [
+      ("ATTEMPTS nobody", "ERR missing"),
+      ("REJECT ann 9", "ERR missing"),
+      ("APPROVE ann 1 maybe", "ERR bad"),
+      ("REJECT ann 1", "OK"),
+      ("REJECT ann 1", "ERR ended"),
+      ("ATTEMPTS ann", "OK 0"),
+    ] {
+      expect ask("team", request) == reply
+    }
+
+    expect since.log_lines().count(line => line.contains(`"tess" rejected attempt 1 on ann`)) == 1
   })
 }
 
@@ -60,8 +95,8 @@ test "of an objection and an approval at the same time, exactly one takes effect
       only: [],
       () => tasks.all(() => ask("ann", "OBJECT"), () => ask("team", "APPROVE ann 1 restore")),
     )
-    sign_in = ask("recovered", "OWNER ann {ticket}")
-    expect (objection, approval, sign_in) is ("OK 1", "ERR ended", "ERR denied")
+    welcome = ask("recovered", "OWNER ann {ticket}")
+    expect (objection, approval, welcome) is ("OK 1", "ERR ended", "ERR denied")
       | ("ERR denied", "OK", "OK")
   })
 }
