@@ -15,7 +15,7 @@ import ./claimant
 import ./friend
 import ./greetings { Setup }
 import ./owner
-import ./owner_lines { Lines, OwnerLines }
+import ./owner_slots { OwnerSlots, Slots }
 import ./private_replies
 import ./requests
 import ./sessions
@@ -118,7 +118,7 @@ fn main() {
   team_tokens = config.tokens_from_env("TEAM_TOKENS")
   identity = options.load_identity()
   data: Path = options.data?.path() else "data"
-  with saved_state.Store = database.open_in(data, saved_state.Options {}), OwnerLines = Lines() {
+  with saved_state.Store = database.open_in(data, saved_state.Options {}), OwnerSlots = Slots() {
     database.upkeep().run(() => {
       setup = Setup { team_tokens, policy: options.policy(), first_reading: timers.start() }
       serve(options.listen, setup, identity)

@@ -7,7 +7,7 @@ import ./attempts { Party }
 import ./callers { Caller, has_key }
 import ./calls
 import ./notices { Board }
-import ./owner_lines { Line }
+import ./owner_slots { Slot }
 import ./protocol { max_line_size, text_of }
 import ./refusal { Refusal }
 import ./requests
@@ -56,12 +56,12 @@ pub fn serve(edit connection: Connection, caller: Caller, welcome: Str, first_or
   }
 
   presence = pick_up(caller)
-  own_line: Line? = if caller is :owner(_, key) { owner_lines.open(key) } else { none }
+  slot: Slot? = if caller is :owner(_, key) { owner_slots.occupy(key) } else { none }
   connection.send("{welcome}\n")
   tasks.cancel_when(
-    () => attend(edit connection, caller, presence, own_line, first_origin),
+    () => attend(edit connection, caller, presence, slot, first_origin),
     () => {
-      if own_line is some(own) {
+      if slot is some(own) {
         own.wait_until_replaced()
       } else {
         wait_until_dismissed(caller, presence)
@@ -92,14 +92,14 @@ fn attend(
   edit connection: Connection,
   caller: Caller,
   presence: Presence?,
-  own_line: Line?,
+  slot: Slot?,
   first_origin: Moment,
 ) {
   var shown = Board()
   loop {
     is_last = send_notices(edit connection, caller, edit shown, first_origin)
     if presence is some(present) { deliver_messages(edit connection, present) }
-    if is_replaced(own_line) { fail Refusal.replaced }
+    if is_replaced(slot) { fail Refusal.replaced }
     if is_last { return connection.flush() }
 
     news = database.watch(saved => {
@@ -108,12 +108,12 @@ fn attend(
         or (presence is some(present) and saved.switchboard.undelivered(present.session) != [])
     })
 
-    if own_line is some(own) { own.wake_when_replaced(news.key) }
+    if slot is some(own) { own.wake_when_replaced(news.key) }
     connection.mark_idle()
     line = connection.read_line_or(
       max_line_size,
       news.key,
-      () => news.is_due() or is_replaced(own_line),
+      () => news.is_due() or is_replaced(slot),
     ) else continue
     reply = respond(caller, line) catch Refusal(reason) {
       if reason is :denied { fail reason }
@@ -129,7 +129,7 @@ fn board_for(saved: State, caller: Caller, first_origin: Moment) -> Board {
   notices.board(saved, caller, saved.uptime.origin() else first_origin)
 }
 
-fn is_replaced(line: Line?) -> Bool { line is some(own) and own.is_replaced() }
+fn is_replaced(slot: Slot?) -> Bool { slot is some(own) and own.is_replaced() }
 
 // Returns true if there will be no more.
 fn send_notices(
