@@ -1,6 +1,5 @@
 // Who is on a connection, and whether their key is still good.
 import ./access_keys { KeyHash }
-import ./attempts { Party }
 import ./refusal { Refusal }
 import ./state { State }
 import ./words { AttemptId, Name }
@@ -42,13 +41,4 @@ pub fn Caller.is_valid(self, state: State) -> Bool {
 // A claimant has nothing more to do or to hear once the attempt has ended.
 pub fn Caller.is_finished(self, state: State) -> Bool {
   self is :claimant(id, _) and state.cases.get(id) is some(case) and not case.attempt.is_open()
-}
-
-// Returns the key and the side of someone who can be on a call.
-pub fn Caller.as_party(self) -> (KeyHash, Party)? {
-  match self {
-    :team(_) | :owner(_, _) => none
-    :friend(_, _, key) => (key, :friend)
-    :claimant(_, ticket) => (ticket, :claimant)
-  }
 }

@@ -2,44 +2,16 @@
 import error
 import tasks
 import server/listener { Connection }
-import ./access_keys
-import ./attempts { Party }
+import server/saved_state { Watch }
 import ./callers { Caller, has_key }
 import ./calls
 import ./notices { Board }
-import ./owner_slots { Slot }
+import ./places { Place, Presence }
 import ./protocol { max_line_size, text_of }
 import ./refusal { Refusal }
 import ./requests
 import ./state { State, database }
-import ./switchboard { Session, Switchboard }
-
-// How long a client that has lost its place has to read its last lines. If one that had stopped
-// reading could linger, a single key could fill the relay with those.
-pub const time_to_leave = 2s
-
-// Friends and claimants have a place on the switchboard for as long as they're connected.
-unique type Presence { session: Session, side: Party } cleanup hang_up(session)
-
-fn pick_up(caller: Caller) -> Presence? {
-  (key, side) = try caller.as_party()
-  presence = Presence { session: Session { key, id: access_keys.generate() }, side }
-  state.change((draft, tx) => {
-    tx.allow_when_full()
-    draft.switchboard.connect(presence.session)
-  })
-
-  presence
-}
-
-fn hang_up(session: Session) {
-  state.change((draft, tx) => {
-    tx.allow_when_full()
-    draft.switchboard.disconnect(session)
-  }) catch e {
-    Log.line("can't record that a caller has hung up: {e}")
-  }
-}
+import ./switchboard { Switchboard }
 
 pub fn serve(edit connection: Connection, caller: Caller, welcome: Str, first_origin: Moment) {
   // Notices are only worked out for this caller, and only while their key is good.
@@ -55,66 +27,31 @@ pub fn serve(edit connection: Connection, caller: Caller, welcome: Str, first_or
     }
   }
 
-  presence = pick_up(caller)
-  slot: Slot? = if caller is :owner(_, key) { owner_slots.occupy(key) } else { none }
+  place = places.occupy(caller)
   connection.send("{welcome}\n")
   tasks.cancel_when(
-    () => attend(edit connection, caller, presence, slot, first_origin),
-    () => {
-      if slot is some(own) {
-        own.wait_until_replaced()
-      } else {
-        wait_until_dismissed(caller, presence)
-      }
-
-      _ = tasks.sleep(time_to_leave)
-    },
+    () => attend(edit connection, caller, place, first_origin),
+    () => place.wait_for_cut_off(caller),
   )
 }
 
-fn wait_until_dismissed(caller: Caller, presence: Presence?) {
-  while not is_dismissed(database.state(), caller, presence) {
-    news = database.watch(saved => is_dismissed(saved, caller, presence)) catch _ {
-      panic("the tables are in memory")
-    }
-
-    if not news.key.wait_until(forever, () => news.is_due()) { return }
-  }
-}
-
-fn is_dismissed(saved: State, caller: Caller, presence: Presence?) -> Bool {
-  not caller.is_valid(saved)
-    or caller.is_finished(saved)
-    or (presence is some(present) and saved.switchboard.undelivered(present.session) is none)
-}
-
-fn attend(
-  edit connection: Connection,
-  caller: Caller,
-  presence: Presence?,
-  slot: Slot?,
-  first_origin: Moment,
-) {
+// Ends when the caller's key is no longer good, when a newer connection has taken their place, or
+// when a claimant has been told that the attempt has ended.
+fn attend(edit connection: Connection, caller: Caller, place: Place, first_origin: Moment) {
   var shown = Board()
   loop {
     is_last = send_notices(edit connection, caller, edit shown, first_origin)
-    if presence is some(present) { deliver_messages(edit connection, present) }
-    if is_replaced(slot) { fail Refusal.replaced }
+    if place.is_replaced(database.state()) { fail Refusal.replaced }
+    if place is :party(presence) { deliver_messages(edit connection, presence) }
     if is_last { return connection.flush() }
 
     news = database.watch(saved => {
       not caller.is_valid(saved)
         or board_for(saved, caller, first_origin) != shown
-        or (presence is some(present) and saved.switchboard.undelivered(present.session) != [])
+        or (place is :party(presence) and saved.switchboard.undelivered(presence.session) != [])
     })
 
-    if slot is some(own) { own.wake_when_replaced(news.key) }
-    connection.mark_idle()
-    line = connection.read_line_or(
-      max_line_size,
-      news.key,
-      () => news.is_due() or is_replaced(slot),
-    ) else continue
+    line = read_line_or_news(edit connection, place, news) else continue
     reply = respond(caller, line) catch Refusal(reason) {
       if reason is :denied { fail reason }
       "ERR {reason.name}"
@@ -124,12 +61,21 @@ fn attend(
   }
 }
 
+// Returns none if there's news first. An owner's slot isn't in the store, so it's watched apart.
+fn read_line_or_news(edit connection: Connection, place: Place, news: Watch) -> List<u8>? {
+  if place is :owner(slot) { slot.wake_when_replaced(news.key) }
+  connection.mark_idle()
+  connection.read_line_or(
+    max_line_size,
+    news.key,
+    () => news.is_due() or (place is :owner(slot) and slot.is_replaced()),
+  )
+}
+
 // A store that has refused every change since the relay started has no origin of its own.
 fn board_for(saved: State, caller: Caller, first_origin: Moment) -> Board {
   notices.board(saved, caller, saved.uptime.origin() else first_origin)
 }
-
-fn is_replaced(slot: Slot?) -> Bool { slot is some(own) and own.is_replaced() }
 
 // Returns true if there will be no more.
 fn send_notices(
@@ -157,7 +103,7 @@ fn deliver_messages(edit connection: Connection, presence: Presence) {
       and any Switchboard.undelivered(_, _) returned waiting { waiting == delivered }
   }
 
-  messages = database.state().switchboard.undelivered(presence.session) else fail Refusal.replaced
+  messages = database.state().switchboard.undelivered(presence.session) else return
   if messages.is_empty() { return }
   for message in messages {
     number = calls.number_for(presence.side, message.attempt, message.seat)

@@ -4,6 +4,7 @@ import net
 import tls
 import server/listener { Connection }
 import ./greetings { Setup }
+import ./places
 import ./protocol { max_line_size, text_of }
 import ./refusal { Refusal }
 import ./sessions
@@ -23,7 +24,7 @@ pub fn handle_connection(edit connection: Connection, setup: Setup, identity: tl
   }
 
   converse(edit connection, setup) catch e {
-    connection.write_timeout = sessions.time_to_leave
+    connection.write_timeout = places.time_to_leave
     match e {
       Refusal(reason) => connection.send("ERR {reason.name}\n")
       error.Error(failure) => {
