@@ -12,12 +12,11 @@ import ./protocol { Greeting }
 import ./refusal { Refusal }
 import ./state { Applicant, database }
 import ./support { Policy }
-import ./uptime { Reading }
 
 // A claim needs no key, so this slows down anyone who is fishing for accounts.
 const claims = rate.Rate { name: "claims", n: 60, per: 1h }
 
-pub data Setup { team_tokens: config.Tokens, policy: Policy, first_reading: Reading }
+pub data Setup { team_tokens: config.Tokens, policy: Policy }
 
 // Returns the reply to the greeting, and the caller if the connection is to stay open.
 pub fn admit(connection: Connection, greeting: Greeting, setup: Setup) -> (Text, Caller?) {

@@ -25,6 +25,7 @@ import ./switchboard { Switchboard }
 import ./talk
 import ./team
 import ./timers
+import ./uptime { Startup }
 
 // Lets friends vouch for someone who is locked out. TEAM_TOKENS holds the recovery team's tokens,
 // as name:token pairs with commas between them.
@@ -105,7 +106,7 @@ fn serve(address: net.Address, setup: Setup, identity: tls.Identity?) {
     port => Console.line("listening on {address.line_with_port(port)}"),
     connection => talk.handle_connection(edit connection, setup, identity),
     talk.send_goodbye,
-    background: () => timers.run(setup.first_reading),
+    background: timers.run,
   )
   if not has_listened { tasks.quit(1) }
 }
@@ -116,12 +117,12 @@ fn main() {
   system.private_file_modes()
   options = cli.read<Options>("vouch")
   team_tokens = config.tokens_from_env("TEAM_TOKENS")
+  setup = Setup { team_tokens, policy: options.policy() }
   identity = options.load_identity()
   data: Path = options.data?.path() else "data"
   with saved_state.Store = database.open_in(data, saved_state.Options {}), OwnerSlots = Slots() {
     database.upkeep().run(() => {
-      setup = Setup { team_tokens, policy: options.policy(), first_reading: timers.start() }
-      serve(options.listen, setup, identity)
+      with Startup = timers.start() { serve(options.listen, setup, identity) }
     })
   }
 }

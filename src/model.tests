@@ -151,7 +151,7 @@ fn why_no_offer(person: Person, is_right: Bool) -> Refusal? {
 }
 
 fn World.report(self, id: AttemptId) -> List<Text> {
-  report.explain(@state, id, @state.uptime.read(@now).origin())
+  report.explain(@state, id, @state.uptime.origin_at(@now))
 }
 
 // Notes whom the relay has asked, and checks who it says stepped forward.

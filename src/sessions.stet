@@ -13,7 +13,7 @@ import ./requests
 import ./state { State, database }
 import ./switchboard { Switchboard }
 
-pub fn serve(edit connection: Connection, caller: Caller, welcome: Str, first_origin: Moment) {
+pub fn serve(edit connection: Connection, caller: Caller, welcome: Str) {
   // Notices are only worked out for this caller, and only while their key is good.
   claim before notices.board(saved, reader, _) { reader == caller and has_key(caller, saved) }
   claim before requests.answer(_, _, asker, _) { asker == caller }
@@ -30,24 +30,24 @@ pub fn serve(edit connection: Connection, caller: Caller, welcome: Str, first_or
   place = places.occupy(caller)
   connection.send("{welcome}\n")
   tasks.cancel_when(
-    () => attend(edit connection, caller, place, first_origin),
+    () => attend(edit connection, caller, place),
     () => place.wait_for_cut_off(caller),
   )
 }
 
 // Ends when the caller's key is no longer good, when a newer connection has taken their place, or
 // when a claimant has been told that the attempt has ended.
-fn attend(edit connection: Connection, caller: Caller, place: Place, first_origin: Moment) {
+fn attend(edit connection: Connection, caller: Caller, place: Place) {
   var shown = Board()
   loop {
-    is_last = send_notices(edit connection, caller, edit shown, first_origin)
+    is_last = send_notices(edit connection, caller, edit shown)
     if place.is_replaced(database.state()) { fail Refusal.replaced }
     if place is :party(presence) { deliver_messages(edit connection, presence) }
     if is_last { return connection.flush() }
 
     news = database.watch(saved => {
       not caller.is_valid(saved)
-        or board_for(saved, caller, first_origin) != shown
+        or board_for(saved, caller) != shown
         or (place is :party(presence) and saved.switchboard.undelivered(presence.session) != [])
     })
 
@@ -72,21 +72,15 @@ fn read_line_or_news(edit connection: Connection, place: Place, news: Watch) -> 
   )
 }
 
-// A store that has refused every change since the relay started has no origin of its own.
-fn board_for(saved: State, caller: Caller, first_origin: Moment) -> Board {
-  notices.board(saved, caller, saved.uptime.origin() else first_origin)
+fn board_for(saved: State, caller: Caller) -> Board {
+  notices.board(saved, caller, saved.uptime.origin_at_last_reading())
 }
 
 // Returns true if there will be no more.
-fn send_notices(
-  edit connection: Connection,
-  caller: Caller,
-  edit shown: Board,
-  first_origin: Moment,
-) -> Bool {
+fn send_notices(edit connection: Connection, caller: Caller, edit shown: Board) -> Bool {
   saved = database.state()
   caller.check(saved)
-  current = board_for(saved, caller, first_origin)
+  current = board_for(saved, caller)
   is_last = caller.is_finished(saved)
   connection.send(notices.changes(shown, current))
   shown = current

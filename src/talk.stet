@@ -38,7 +38,7 @@ pub fn handle_connection(edit connection: Connection, setup: Setup, identity: tl
 
 // Any failure here ends the connection.
 fn converse(edit connection: Connection, setup: Setup) {
-  claim before sessions.serve(_, caller, _, _) {
+  claim before sessions.serve(_, caller, _) {
     any greetings.admit(_, _, _) returned admission { admission.1 == caller }
   }
 
@@ -47,7 +47,7 @@ fn converse(edit connection: Connection, setup: Setup) {
   (welcome, admitted) = greetings.admit(connection, greeting, setup)
   caller = admitted else return connection.send("{welcome}\n")
   connection.idle_timeout = forever
-  sessions.serve(edit connection, caller, welcome, setup.first_reading.origin())
+  sessions.serve(edit connection, caller, welcome)
 }
 
 pub fn send_goodbye(socket: net.Conn, reason: listener.EndReason) {

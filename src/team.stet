@@ -22,7 +22,7 @@ pub fn run(edit state: State, edit tx: Tx, member: Str, request: TeamRequest) ->
   claim if succeeds { state.may_follow(old state, tx.now) }
   claim if succeeds and (old state).is_valid() { state.is_valid() }
 
-  origin = state.uptime.read(tx.now).origin()
+  origin = state.uptime.origin_at(tx.now)
   match request {
     :enroll(account) => enroll(edit state, account)
     :attempts(account) => {

@@ -3,7 +3,7 @@ import tasks
 import server/jobs
 import server/saved_state { Tx }
 import ./state { State, database }
-import ./uptime { Reading }
+import ./uptime { Reading, Startup }
 import ./words { AttemptId }
 
 const tick = 1s
@@ -14,7 +14,8 @@ const heartbeat = 30s
 const retry_after = 10s
 const max_waits_per_change = 100
 
-// Call this once, as the relay starts. It works whatever state the disk is in.
+// Call this once, as the relay starts, for its first reading. It works whatever state the disk is
+// in.
 pub fn start() -> Reading {
   state.change((draft, _) => draft.carry_over_old_waits()) catch e {
     Log.line("any waits in older data will start again: {e}")
@@ -25,19 +26,19 @@ pub fn start() -> Reading {
 }
 
 // Once the relay is told to stop, the owner can't dial in, so it counts as down.
-pub fn run(first_reading: Reading) {
+pub fn run() {
   tasks.cancel_when(
     () => { _ = Signal.wait_for_term() },
     () => {
-      _ = tasks.all(() => keep_count(first_reading), send_heartbeats, end_waits, meet_deadlines)
+      _ = tasks.all(keep_count, send_heartbeats, end_waits, meet_deadlines)
     },
   )
 }
 
 // A tick saves nothing, but a store whose disk is failing refuses it all the same. The relay is
 // still running then, so the next tick that gets through makes up for those that were missed.
-fn keep_count(first_reading: Reading) {
-  var latest = first_reading, missed = 0s
+fn keep_count() {
+  var latest = Startup.first_reading(), missed = 0s
   loop {
     is_refused = state.change((draft, tx) => {
       tx.allow_when_full()

@@ -29,6 +29,16 @@ pub fn Reading.advance(self, now: Moment) -> Reading {
 // set. Adding a total to this gives the time at which the count will reach it.
 pub fn Reading.origin(self) -> Moment { @at - @total }
 
+// The reading that was taken as the relay started. It isn't in the store, since a store whose disk
+// is failing may have refused every change since then.
+pub port Startup {
+  first_reading() pure -> Reading
+}
+
+pub Reading is Startup {
+  fn first_reading(self) -> Reading { self }
+}
+
 const only_row = 0
 
 pub type Uptime {
@@ -42,10 +52,8 @@ pub Uptime is store.Tables
 
 pub fn Uptime.new() -> Uptime { Uptime {} }
 
-// These two return none until there has been a reading since the relay started.
+// Returns none until the store has taken a reading since the relay started.
 pub fn Uptime.latest(self) -> Reading? { @readings.get(only_row) }
-
-pub fn Uptime.origin(self) -> Moment? { @origins.get(only_row) }
 
 pub fn Uptime.saved_total(self) -> Duration { @totals.get(only_row) else 0s }
 
@@ -55,6 +63,15 @@ pub fn Uptime.read(self, now: Moment) -> Reading {
   claim if @latest() is some(reading) { result == reading.advance(now) }
 
   (@latest() else Reading { at: now, total: @saved_total() }).advance(now)
+}
+
+// A reply gives a wait's end by the clock as it is now.
+pub fn Uptime.origin_at(self, now: Moment) -> Moment { @read(now).origin() }
+
+// Notices give it as of the last reading, which only differs for a second after a pause or a clock
+// change. If they read the clock, every connection would have to work them out again at each tick.
+pub fn Uptime.origin_at_last_reading(self) -> Moment {
+  @origins.get(only_row) else Startup.first_reading().origin()
 }
 
 // Takes a new reading. The relay has run for `missed` since the reading `since`, without being able
@@ -83,7 +100,7 @@ pub fn Uptime.begin_wait(edit self, now: Moment) {
 
 fn Uptime.set(edit self, reading: Reading) {
   @readings.put(only_row, reading)
-  if @origin() != reading.origin() { @origins.put(only_row, reading.origin()) }
+  if @origins.get(only_row) != reading.origin() { @origins.put(only_row, reading.origin()) }
 }
 
 // Older data has no count, but the times at which the relay was down.
