@@ -20,7 +20,7 @@ pub type Ending =
 
 pub type Stage =
   | gathering
-  | waiting(since: Moment)
+  | waiting(since: Moment)  // This is by the clock. The wait itself goes by `wait_began`.
   | recommended(at: Moment)
   | ended(Ending, at: Moment)
 
@@ -47,7 +47,9 @@ pub type Attempt {
   pub readonly stage: Stage = :gathering,
   pub readonly knows_sign_ins: Bool = false,  // Older attempts may be wrong about who `had_joined`.
 
-  // How long the relay had run when the latest wait began. Older data doesn't say.
+  // How long the relay had run when the latest wait began. A date can't time a wait, since the
+  // clock may be set. But older data has only the stage's `since`, so that's kept to work this out
+  // from.
   pub readonly wait_began: Duration? = none,
 }
   // Every vouch came after a two-way conversation.

@@ -9,12 +9,13 @@ import ./owner
 import ./protocol { OwnerRequest }
 import ./state { Applicant, State }
 import ./support { Policy }
+import ./ticker { Ticker }
 import ./words { AttemptId }
 
 // Has the relay run without a break until `now`.
 pub fn run_until(edit state: State, now: Moment) {
-  latest = state.uptime.latest() else state.uptime.read(now)
-  state.uptime.tick(latest, now - latest.at, now)
+  last = state.uptime.latest() else state.uptime.read(now)
+  Ticker { last, missed: now - last.at }.tick(edit state.uptime, now)
 }
 
 // A State, and the time by its clock.

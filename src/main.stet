@@ -24,8 +24,9 @@ import ./state { State, database }
 import ./switchboard { Switchboard }
 import ./talk
 import ./team
+import ./ticker { Ticker }
 import ./timers
-import ./uptime { Startup }
+import ./uptime { Startup, Uptime }
 
 // Lets friends vouch for someone who is locked out. TEAM_TOKENS holds the recovery team's tokens,
 // as name:token pairs with commas between them.
@@ -78,6 +79,9 @@ claim never uses State.apply except [
   timers.step,
   timers.end_first_waits,
 ]
+
+// Nothing else can move the count of running time.
+claim never uses Uptime.set except [Ticker.tick, Uptime.begin_wait]
 
 // There's no other way to post a message, to read one, or to have one count as delivered.
 claim never uses Switchboard.post except [requests.answer]

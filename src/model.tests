@@ -14,6 +14,7 @@ import ./refusal { Refusal }
 import ./report
 import ./state { Applicant, State }
 import ./support { Policy }
+import ./ticker { Ticker }
 import ./witnesses { Verdict }
 import ./words { AttemptId }
 
@@ -124,7 +125,7 @@ fn World.step(edit self) {
       jump = sim.one_of([61s, -61s, 36h, -36h])
       @now += jump
       @enough_since = @enough_since.map(since => since + jump)
-      @state.uptime.tick(@state.uptime.latest() else @state.uptime.read(@now), 0s, @now)
+      Ticker { last: @state.uptime.read(@now) }.tick(edit @state.uptime, @now)
       @state.apply(("ann", 1), :time_passed, @now)
     }
     else => {

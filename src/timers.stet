@@ -3,10 +3,9 @@ import tasks
 import server/jobs
 import server/saved_state { Tx }
 import ./state { State, database }
-import ./uptime { Reading, Startup }
+import ./ticker
+import ./uptime { Reading }
 import ./words { AttemptId }
-
-const tick = 1s
 
 // An outage is measured from the last heartbeat, and may only be a minute too long.
 const heartbeat = 30s
@@ -14,8 +13,7 @@ const heartbeat = 30s
 const retry_after = 10s
 const max_waits_per_change = 100
 
-// Call this once, as the relay starts, for its first reading. It works whatever state the disk is
-// in.
+// Call this once, as the relay starts. Returns its first reading, whatever state the disk is in.
 pub fn start() -> Reading {
   state.change((draft, _) => draft.carry_over_old_waits()) catch e {
     Log.line("any waits in older data will start again: {e}")
@@ -30,41 +28,16 @@ pub fn run() {
   tasks.cancel_when(
     () => { _ = Signal.wait_for_term() },
     () => {
-      _ = tasks.all(keep_count, send_heartbeats, end_waits, meet_deadlines)
+      _ = tasks.all(ticker.run, send_heartbeats, end_waits, meet_deadlines)
     },
   )
-}
-
-// A tick saves nothing, but a store whose disk is failing refuses it all the same. The relay is
-// still running then, so the next tick that gets through makes up for those that were missed.
-fn keep_count() {
-  var latest = Startup.first_reading(), missed = 0s
-  loop {
-    is_refused = state.change((draft, tx) => {
-      tx.allow_when_full()
-      draft.uptime.tick(latest, missed, tx.now)
-      false
-    }) catch _ {
-      true
-    }
-
-    if database.state().uptime.latest() is some(newer) and (newer != latest or not is_refused) {
-      (latest, missed) = (newer, 0s)
-    }
-
-    fell_asleep = Clock.monotonic()
-    if tasks.sleep(tick) is not :woke { return }
-    if is_refused {
-      missed += uptime.running_part(Clock.monotonic() - fell_asleep).round_down(1ms)
-    }
-  }
 }
 
 // Saves the count, while any attempt waits. A full disk refuses these changes, which leaves the
 // reserve to objections.
 fn send_heartbeats() {
   var last = Clock.monotonic()
-  while tasks.sleep(tick) is :woke {
+  while tasks.sleep(ticker.interval) is :woke {
     now = Clock.monotonic()
     if now - last < heartbeat or database.state().first_wait_end() is none { continue }
     last = now
@@ -76,7 +49,7 @@ fn send_heartbeats() {
 
 fn end_waits() {
   loop {
-    var nap = min(time_to_first_end() else tick, tick)
+    var nap = min(time_to_first_end() else ticker.interval, ticker.interval)
     if nap <= 0s {
       state.change((draft, tx) => end_first_waits(edit draft, tx.now)) catch e {
         Log.line("can't record that a wait is over: {e}")

@@ -1,5 +1,5 @@
 // Counts how long the relay has been running, since that's when an owner can object. Waits are
-// measured by this count, and not by the machine's clock.
+// measured by this count, and not by the machine's clock. ticker.stet keeps it going.
 import server/store
 
 // The relay looks at the clock every second. If it finds that more than this has passed, it was
@@ -74,17 +74,6 @@ pub fn Uptime.origin_at_last_reading(self) -> Moment {
   @origins.get(only_row) else Startup.first_reading().origin()
 }
 
-// Takes a new reading. The relay has run for `missed` since the reading `since`, without being able
-// to take one. That only counts if there's been no later one, at which a wait may have begun.
-pub fn Uptime.tick(edit self, since: Reading, missed: Duration, now: Moment) {
-  claim if (old self).latest() is some(later) and later != since { @latest() == later.advance(now) }
-  claim if missed == 0s { @latest() == ((old self).latest() else since).advance(now) }
-
-  latest = @latest() else since
-  caught_up = Reading { at: since.at + missed, total: since.total + missed }
-  @set((if latest == since { caught_up } else { latest }).advance(now))
-}
-
 // If this is never saved, the next start takes all the time since the last one for an outage.
 pub fn Uptime.save(edit self) {
   if @latest() is some(reading) { @totals.put(only_row, reading.total) }
@@ -98,7 +87,7 @@ pub fn Uptime.begin_wait(edit self, now: Moment) {
   @save()
 }
 
-fn Uptime.set(edit self, reading: Reading) {
+pub fn Uptime.set(edit self, reading: Reading) {
   @readings.put(only_row, reading)
   if @origins.get(only_row) != reading.origin() { @origins.put(only_row, reading.origin()) }
 }
