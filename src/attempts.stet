@@ -366,7 +366,8 @@ fn Attempt.end(edit self, ending: Ending, now: Moment) { @stage = :ended(ending,
 // with the count, unless it has been carried over.
 pub fn Attempt.wait_end(self) -> Duration { (@wait_began else 0s) + @policy.wait }
 
-// Credits a wait from older data with the time that it had before the relay began its count.
+// Credits a wait from older data with the time that it had before the relay began its count. The
+// count starts from 0, so a wait that was already under way began below that.
 pub fn Attempt.carry_over(edit self, time_had: Duration) {
   claim identical(self, Attempt { ..old self, wait_began: @wait_began })
   claim if old @wait_began is not none { @wait_began == old @wait_began }

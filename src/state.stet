@@ -135,19 +135,6 @@ pub fn State.first_wait_end(self) -> Duration? {
   (try first.first()).attempt.wait_end()
 }
 
-pub fn State.carry_over_old_waits(edit self) {
-  record = @uptime.take_old_record() else return
-  for id in @cases.all_by(it => it.waiting).keys() {
-    invariant @has_moved_on_from(old self)
-    invariant if (old self).is_valid() { @is_valid() }
-
-    var case = @case(id)
-    :waiting(since) = case.attempt.stage else panic("it's indexed as waiting")
-    case.attempt.carry_over(record.time_run_since(since))
-    @cases.put(id, case)
-  }
-}
-
 // The row is only written if the event changes it, so that most messages never touch the disk.
 pub fn State.apply(edit self, id: AttemptId, event: Event, now: Moment) {
   // The event reaches this attempt, and nothing else changes, but that a new wait is noted.

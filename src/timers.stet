@@ -2,6 +2,7 @@
 import tasks
 import server/jobs
 import server/saved_state { Tx }
+import ./older_data
 import ./state { State, database }
 import ./ticker
 import ./uptime { Reading }
@@ -15,7 +16,7 @@ const max_waits_per_change = 100
 
 // Call this once, as the relay starts. Returns its first reading, whatever state the disk is in.
 pub fn start() -> Reading {
-  state.change((draft, _) => draft.carry_over_old_waits()) catch e {
+  state.change((draft, _) => older_data.carry_over_waits(edit draft)) catch e {
     Log.line("any waits in older data will start again: {e}")
   }
 

@@ -12,8 +12,8 @@ with scenarios
 // This is from before first sign-ins and outages were saved. On ann's account, bob and cy had
 // signed in and di was only invited, and attempt 1 had just begun to wait. On zed's, cy said no in
 // attempt 1, and then attempt 2 was recommended.
-const journal: [u8] = embed "../test/old_store/state.0"
-const spare_journal: [u8] = embed "../test/old_store/state.1"
+const journal_before_sign_ins: [u8] = embed "../test/store_before_sign_ins/state.0"
+const spare_journal_before_sign_ins: [u8] = embed "../test/store_before_sign_ins/state.1"
 
 const ann_key = "5e233b702c3674e1e38dbf60ed6915c6"
 const di_invitation = "0fcb8b66266c0a559e5eaa9597baf521"
@@ -45,15 +45,15 @@ fn with_store(first: [u8], second: [u8], scene: fn(Moment)) {
   })
 }
 
-fn with_old_store(scene: fn(Moment)) {
-  with_store(journal, spare_journal, started => {
+fn with_store_before_sign_ins(scene: fn(Moment)) {
+  with_store(journal_before_sign_ins, spare_journal_before_sign_ins, started => {
     expect ask("ann", "OWNER ann {ann_key}") == "OK"
     scene(started)
   })
 }
 
 test "in old data, friends who had signed in count from when they were named" {
-  with_old_store(_ => {
+  with_store_before_sign_ins(_ => {
     expect ask("ann", "FRIENDS").lines().map(line => line.cut_text(" circle ").0) == [
       "OK 3",
       "bob joined 2027-01-08T19:47:22.339Z named 2027-01-08T19:47:22.339Z",
@@ -69,7 +69,7 @@ test "in old data, friends who had signed in count from when they were named" {
 }
 
 test "in old data, an open attempt keeps its weights" {
-  with_old_store(_ => {
+  with_store_before_sign_ins(_ => {
     sign_in("di", accept_invitation("di", di_invitation))
     lines = report()
     expect lines.has("support 200 of the 200 points needed")
@@ -79,7 +79,7 @@ test "in old data, an open attempt keeps its weights" {
 
 test "in old data, the wait starts again" {
   set_time_limit(120s)
-  with_old_store(started => {
+  with_store_before_sign_ins(started => {
     until = time.parse(ask("team", "ATTEMPTS ann").words().last() else "")
     expect until is some(end) and started + 72h <= end < started + 72h + 1s
     pass(72h - 1m)
@@ -90,14 +90,14 @@ test "in old data, the wait starts again" {
 }
 
 test "in old data, a recommendation stands, and an earlier no counts in it" {
-  with_old_store(_ => {
+  with_store_before_sign_ins(_ => {
     expect send("colleague", "TEAM {team_token}") == ["OK", "* RECOMMENDED zed 2 investigate"]
     expect ask("team", "APPROVE zed 2 investigate") == "OK"
   })
 }
 
 test "in old data, a friend who hadn't signed in has no say, though the attempt kept their weight" {
-  with_old_store(_ => {
+  with_store_before_sign_ins(_ => {
     expect send("di", "FRIEND ann di {accept_invitation("di", di_invitation)} di-phone") == ["OK"]
     for line in ["OFFER 1 000000", "VERDICT 1 no"] { expect send("di", line) == ["ERR closed"] }
 

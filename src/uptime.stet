@@ -1,6 +1,7 @@
 // Counts how long the relay has been running, since that's when an owner can object. Waits are
 // measured by this count, and not by the machine's clock. ticker.stet keeps it going.
 import server/store
+import ./older_data { OldDowntime }
 
 // The relay looks at the clock every second. If it finds that more than this has passed, it was
 // paused or the clock was set forward.
@@ -45,10 +46,10 @@ pub type Uptime {
   readings: store.Table<Int, Reading, store.Unsaved> = store.Table(),
   origins: store.Table<Int, Moment, store.Unsaved> = store.Table(),  // Notices watch just this.
   totals: store.Table<Int, Duration> = store.Table(),  // The next start counts on from this.
-  records: store.Table<Int, Record> = store.Table(),  // Only older data has one.
+  old_downtime: store.Table<Int, OldDowntime> = store.Table(),  // Only older stores have a row.
 }
 
-pub Uptime is store.Tables
+pub Uptime is store.Tables { old_downtime as "records" }
 
 pub fn Uptime.new() -> Uptime { Uptime {} }
 
@@ -92,22 +93,8 @@ pub fn Uptime.set(edit self, reading: Reading) {
   if @origins.get(only_row) != reading.origin() { @origins.put(only_row, reading.origin()) }
 }
 
-// Older data has no count, but the times at which the relay was down.
-pub type Record { last_running: Moment, outages: List<Outage> }
-
-pub Record is store.Row
-
-data Outage { from: Moment, until: Moment }
-
-pub fn Uptime.take_old_record(edit self) -> Record? {
-  record = try @records.get(only_row)
-  @records.remove(only_row)
-  record
-}
-
-pub fn Record.time_run_since(self, since: Moment) -> Duration {
-  var total = @last_running - since
-  for outage in @outages { total -= max(outage.until - max(outage.from, since), 0s) }
-
-  max(total, 0s)
+pub fn Uptime.take_old_downtime(edit self) -> OldDowntime? {
+  downtime = try @old_downtime.get(only_row)
+  @old_downtime.remove(only_row)
+  downtime
 }
