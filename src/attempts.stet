@@ -45,7 +45,7 @@ pub type Attempt {
   pub readonly witnesses: List<Witness>,  // The account's friends, by seat.
   pub readonly links: List<Link>,
   pub readonly stage: Stage = :gathering,
-  pub readonly knows_sign_ins: Bool = false,  // Older attempts may be wrong about who `had_joined`.
+  pub readonly knows_sign_ins: Bool = false,  // This is only false in older data.
 
   // How long the relay had run when the latest wait began. A date can't time a wait, since the
   // clock may be set. But older data has only the stage's `since`, so that's kept to work this out
@@ -117,17 +117,6 @@ pub fn Attempt.is_disputed(self) -> Bool {
 }
 
 pub fn Attempt.is_withdrawn(self) -> Bool { @stage is :ended(:withdrawn, _) }
-
-// Whether a friend who first signed in at `joined` is told nothing of this attempt, and has no say.
-// The oldest attempts have `had_joined` for everyone, and the relay may still ask any of them.
-pub fn Attempt.leaves_out(self, witness: Witness, joined: Moment?) -> Bool {
-  claim if not witness.had_joined and not witness.is_taking_part() { result }
-  claim if @knows_sign_ins and witness.had_joined { not result }
-  claim if witness.had_joined and joined is some(at) and at <= @opened { not result }
-
-  was_in_time = @knows_sign_ins or (joined is some(at) and at <= @opened)
-  not witness.is_taking_part() and not (witness.had_joined and was_in_time)
-}
 
 // `running` is how long the relay has run, which is all that a wait goes by.
 pub fn Attempt.apply(edit self, event: Event, now: Moment, running: Duration) {

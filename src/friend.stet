@@ -2,8 +2,9 @@
 import server/saved_state { Tx }
 import ./access_keys { KeyHash }
 import ./accounts { Friend }
-import ./attempts
+import ./attempts { Attempt }
 import ./calls
+import ./older_data
 import ./protocol { FriendRequest }
 import ./refusal { Refusal }
 import ./state { State }
@@ -75,18 +76,44 @@ pub fn run(
     :say(number, text) =>
       calls.say(edit state, :claimant, Message { attempt: (account, number), seat, text })
     :verdict(number, verdict) => {
-      if state.leaves_out((account, number), seat) { fail Refusal.closed }
+      case = state.case((account, number))
+      if is_left_out(state, account, case.attempt, seat) { fail Refusal.closed }
       tx.allow_when_full()
       state.apply((account, number), :verdict(seat, verdict), tx.now)
     }
     :offer(number, code) => {
-      if state.leaves_out((account, number), seat) { fail Refusal.closed }
-      has_code = state.case((account, number)).code() == code
+      case = state.case((account, number))
+      if is_left_out(state, account, case.attempt, seat) { fail Refusal.closed }
+      has_code = case.code() == code
       state.apply((account, number), :offer(seat, has_code), tx.now)
     }
   }
 
   "OK"
+}
+
+// Whether the friend in this seat is told nothing of an open attempt, and has no say in witness.
+// That's one who hadn't signed in when it opened, unless the relay has asked them, as it may in
+// older data.
+pub fn is_left_out(state: State, account: Name, attempt: Attempt, seat: Int) -> Bool {
+  spec own = attempt.witnesses.get(seat)
+  claim if attempt.is_open()
+      and own is some(witness)
+      and not witness.had_joined
+      and not witness.is_taking_part() {
+    result
+  }
+
+  claim if attempt.knows_sign_ins and own is some(witness) and witness.had_joined { not result }
+  claim if own is some(witness)
+      and witness.had_joined
+      and state.joined(account, witness.name) is some(at) {
+    at > attempt.opened or not result
+  }
+
+  witness = attempt.witnesses.get(seat) else return false
+  if not attempt.is_open() or witness.is_taking_part() { return false }
+  not witness.had_joined or older_data.signed_in_too_late(state, account, attempt, witness.name)
 }
 
 // Returns the friend's new key.

@@ -8,6 +8,7 @@ import ./attempts { Attempt }
 import ./callers { Caller }
 import ./calls
 import ./circles { Seat }
+import ./friend
 import ./state { Case, State }
 import ./witnesses { Witness, has_open_call }
 import ./words { AttemptId, Name }
@@ -49,15 +50,15 @@ fn friend_view(state: State, account: Name, name: Name) -> List<FriendView> {
   claim every i, (id, case) in state.open_cases(account) {
     result[i].number == id.1
       and result[i].own == part_in(case, name)
-      and result[i].is_left_out == is_left_out_of(case, name, state.joined(account, name))
+      and result[i].is_left_out == is_left_out_of(state, account, case, name)
       and result[i].is_claimant_here
         == (is_on_call_in(case, name) and is_connected(state, case.applicant.ticket))
   }
 
-  joined = state.joined(account, name)
   state.open_cases(account).map(((id, case)) => {
-    own = copy case.attempt.witnesses.first_where(each => each.name == name)
-    is_left_out = own is some(witness) and case.attempt.leaves_out(witness, joined)
+    seat = case.attempt.witnesses.find_where(each => each.name == name)
+    own = seat.map(at => copy case.attempt.witnesses[at])
+    is_left_out = seat is some(at) and friend.is_left_out(state, account, case.attempt, at)
     is_claimant_here = own is some(witness)
       and witness.is_on_call()
       and state.switchboard.is_connected(case.applicant.ticket)

@@ -1,6 +1,8 @@
 // What's only needed for stores that earlier builds wrote. Nothing here affects a new store.
 import server/store
+import ./attempts { Attempt }
 import ./state { State }
+import ./words { Name }
 
 // Before the relay counted its running time, it saved the times at which it had been down.
 pub type OldDowntime { last_running: Moment, outages: List<OldOutage> }
@@ -30,4 +32,12 @@ pub fn carry_over_waits(edit state: State) {
     case.attempt.carry_over(downtime.time_run_since(since))
     state.cases.put(id, case)
   }
+}
+
+// An attempt from before there were codes may have `had_joined` for a friend who hadn't, since the
+// oldest have it for everyone. So for those attempts, the date in the account has to agree.
+pub fn signed_in_too_late(state: State, account: Name, attempt: Attempt, friend: Name) -> Bool {
+  if attempt.knows_sign_ins { return false }
+  joined = state.joined(account, friend) else return true
+  joined > attempt.opened
 }

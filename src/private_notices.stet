@@ -54,8 +54,7 @@ spec fn alike_to_friend(
     (other_id, other) = second[i]
     id == other_id
       and part_in(case, name) == part_in(other, name)
-      and is_left_out_of(case, name, a.joined(account, name))
-        == is_left_out_of(other, name, b.joined(account, name))
+      and is_left_out_of(a, account, case, name) == is_left_out_of(b, account, other, name)
       and (not is_on_call_in(case, name)
         or is_connected(a, case.applicant.ticket) == is_connected(b, other.applicant.ticket))
   }
@@ -65,8 +64,9 @@ spec fn part_in(case: Case, name: Name) -> Witness? {
   case.attempt.witnesses.first_where(witness => witness.name == name)
 }
 
-spec fn is_left_out_of(case: Case, name: Name, joined: Moment?) -> Bool {
-  part_in(case, name) is some(witness) and case.attempt.leaves_out(witness, joined)
+spec fn is_left_out_of(state: State, account: Name, case: Case, name: Name) -> Bool {
+  case.attempt.witnesses.find_where(witness => witness.name == name) is some(seat)
+    and friend.is_left_out(state, account, case.attempt, seat)
 }
 
 spec fn is_on_call_in(case: Case, name: Name) -> Bool {

@@ -63,8 +63,12 @@ spec fn alike_to_friend(a: State, b: State, account: Name, name: Name) -> Bool {
     and b.accounts.row(account)?.seat_of(name) == seat
     and every number: Int {
       own_call(a, (account, number), seat) == own_call(b, (account, number), seat)
-        and a.leaves_out((account, number), seat) == b.leaves_out((account, number), seat)
+        and is_left_out_of(a, (account, number), seat) == is_left_out_of(b, (account, number), seat)
     }
+}
+
+spec fn is_left_out_of(state: State, id: AttemptId, seat: Seat) -> Bool {
+  state.cases.row(id) is some(case) and friend.is_left_out(state, id.0, case.attempt, seat)
 }
 
 // All that a friend learns of an attempt's code is whether it's the one that they gave.

@@ -7,7 +7,7 @@ import server/store
 import ./access_keys { KeyHash }
 import ./accounts { Account, Friend }
 import ./attempts { Attempt, Event }
-import ./circles { Seat, Tie }
+import ./circles { Tie }
 import ./codes { Code }
 import ./refusal { Refusal }
 import ./switchboard { Switchboard }
@@ -88,14 +88,6 @@ pub fn State.joined(self, account: Name, name: Name) -> Moment? {
 }
 
 pub fn State.case(self, id: AttemptId) -> Case { @cases.get(id) else fail Refusal.missing }
-
-// Whether this attempt is open, and the friend in this seat has no say in it.
-pub fn State.leaves_out(self, id: AttemptId, seat: Seat) -> Bool {
-  @cases.get(id) is some(case)
-    and case.attempt.is_open()
-    and case.attempt.witnesses.get(seat) is some(witness)
-    and case.attempt.leaves_out(witness, @joined(id.0, witness.name))
-}
 
 // Whether a friend said no in any of the account's attempts that the relay still keeps.
 pub spec fn State.keeps_a_no(self, account: Name) -> Bool {
