@@ -92,9 +92,17 @@ spec fn has_enough_support(attempt: Attempt, outlook: Outlook) -> Bool {
   points(attempt.witnesses, outlook) >= attempt.policy.friends_needed * 100
 }
 
-// Whether the attempt is waiting, and has had all its time once the relay has run for this long.
-pub spec fn is_wait_over(attempt: Attempt, running: Duration) -> Bool {
-  attempt.stage is :waiting(_) and running >= (attempt.wait_began else 0s) + attempt.policy.wait
+spec fn is_wait_over(attempt: Attempt, running: Duration) -> Bool {
+  end_of_wait(attempt) is some(end) and running >= end
+}
+
+// How long the relay will have run when this attempt's wait is over, or none if it isn't waiting.
+pub spec fn end_of_wait(attempt: Attempt) -> Duration? {
+  if attempt.stage is :waiting(_) {
+    (attempt.wait_began else 0s) + attempt.policy.wait
+  } else {
+    none
+  }
 }
 
 spec fn is_decision(event: Event) -> Bool {

@@ -6,7 +6,7 @@ import server/saved_state { Tx }
 import server/store
 import ./access_keys { KeyHash }
 import ./accounts { Account, Friend }
-import ./attempts { Attempt, Event }
+import ./attempts { Attempt, Event, end_of_wait }
 import ./circles { Tie }
 import ./codes { Code }
 import ./refusal { Refusal }
@@ -123,6 +123,13 @@ pub fn State.open_cases(self, account: Name) -> List<(AttemptId, Case)> {
 
 // Returns how long the relay will have run when the next wait is over.
 pub fn State.first_wait_end(self) -> Duration? {
+  // It's never later than the end of any wait.
+  claim every id: AttemptId {
+    if @cases.row(id) is some(case) and end_of_wait(case.attempt) is some(end) {
+      result is some(first) and first <= end
+    }
+  }
+
   first = @cases.all_by(it => it.waiting).limit(1).values()
   (try first.first()).attempt.wait_end()
 }

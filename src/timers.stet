@@ -2,6 +2,7 @@
 import tasks
 import server/jobs
 import server/saved_state { Tx }
+import ./attempts { end_of_wait }
 import ./older_data
 import ./state { State, database }
 import ./ticker
@@ -50,7 +51,7 @@ fn send_heartbeats() {
 
 fn end_waits() {
   loop {
-    var nap = min(time_to_first_end() else ticker.interval, ticker.interval)
+    var nap = time_to_sleep(database.state(), Clock.now())
     if nap <= 0s {
       state.change((draft, tx) => end_first_waits(edit draft, tx.now)) catch e {
         Log.line("can't record that a wait is over: {e}")
@@ -62,9 +63,17 @@ fn end_waits() {
   }
 }
 
-fn time_to_first_end() -> Duration? {
-  saved = database.state()
-  (try saved.first_wait_end()) - saved.uptime.read(Clock.now()).total
+// Returns how long the timer may sleep. A wait may begin meanwhile, so it's never over a tick.
+fn time_to_sleep(saved: State, now: Moment) -> Duration {
+  // The timer's next deadline is never later than the end of any wait.
+  claim every id: AttemptId {
+    if saved.cases.row(id) is some(case) and end_of_wait(case.attempt) is some(end) {
+      result <= end - saved.uptime.read(now).total
+    }
+  }
+
+  end = saved.first_wait_end() else return ticker.interval
+  min(end - saved.uptime.read(now).total, ticker.interval)
 }
 
 fn end_first_waits(edit state: State, now: Moment) {
