@@ -50,11 +50,10 @@ pub type Attempt {
   pub readonly witnesses: List<Witness>,  // The account's friends, by seat.
   pub readonly links: List<Link>,
   pub readonly stage: Stage = :gathering,
-  pub readonly knows_sign_ins: Bool = false,  // This is only false in older data.
+  pub readonly knows_sign_ins: Bool = false,  // Older data's `had_joined`s may be wrong.
 
-  // How long the relay had run when the latest wait began. A date can't time a wait, since the
-  // clock may be set. But older data has only the stage's `since`, so that's kept to work this out
-  // from.
+  // How long the relay had run when the latest wait began, which setting the clock can't upset.
+  // Older data has only the stage's `since`, which is kept so that this can be worked out from it.
   pub readonly wait_began: Duration? = none,
 }
   // Every vouch came after a two-way conversation.

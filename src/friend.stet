@@ -92,9 +92,9 @@ pub fn run(
   "OK"
 }
 
-// Whether the friend in this seat is told nothing of an open attempt, and has no say in witness.
-// That's one who hadn't signed in when it opened, unless the relay has asked them, as it may in
-// older data.
+// Whether the friend in this seat is told nothing of an open attempt, and has no say in it. That's
+// one who hadn't signed in when it opened, unless the relay has asked them, as it may in older
+// data.
 pub fn is_left_out(state: State, account: Name, attempt: Attempt, seat: Int) -> Bool {
   spec own = attempt.witnesses.get(seat)
   claim if attempt.is_open()
