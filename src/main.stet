@@ -87,6 +87,7 @@ claim never uses Uptime.set except [Ticker.tick, Uptime.begin_wait]
 claim never uses Switchboard.post except [requests.answer]
 claim never uses Switchboard.undelivered except [sessions.serve]
 claim never uses calls.confirm_delivery except [sessions.deliver_messages]
+claim never uses sessions.deliver_messages except [sessions.attend]
 
 fn Options.policy(self) -> Policy {
   Policy {

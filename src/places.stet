@@ -4,8 +4,9 @@ import ./access_keys { KeyHash }
 import ./attempts { Party }
 import ./callers { Caller }
 import ./owner_slots { Slot }
+import ./refusal { Refusal }
 import ./state { State, database }
-import ./switchboard { Session }
+import ./switchboard { Message, Session }
 
 // How long a client that has lost its place has to read its last lines. If one that had stopped
 // reading could linger, a single key could fill the relay with those.
@@ -29,11 +30,12 @@ pub fn occupy(caller: Caller) -> Place {
   }
 }
 
-pub fn Place.is_replaced(self, saved: State) -> Bool {
+// Fails if a newer connection has taken this place. Otherwise returns the messages waiting there.
+pub fn Place.collect(self) -> List<Message> {
   match self {
-    :team => false
-    :owner(slot) => slot.is_replaced()
-    :party(presence) => presence.is_replaced(saved)
+    :team => []
+    :owner(slot) => if slot.is_replaced() { fail Refusal.replaced } else { [] }
+    :party(presence) => presence.inbox(database.state()) else fail Refusal.replaced
   }
 }
 
@@ -48,7 +50,7 @@ pub fn Place.wait_for_cut_off(self, caller: Caller) {
     :party(presence) => wait_until(
       saved => not caller.is_valid(saved)
         or caller.is_finished(saved)
-        or presence.is_replaced(saved)
+        or presence.inbox(saved) is none
     )
   }
 
@@ -62,8 +64,9 @@ fn wait_until(is_so: pure fn(State) -> Bool) {
   }
 }
 
-fn Presence.is_replaced(self, saved: State) -> Bool {
-  saved.switchboard.undelivered(@session) is none
+// Returns none once it has been replaced.
+pub fn Presence.inbox(self, saved: State) -> List<Message>? {
+  saved.switchboard.undelivered(@session)
 }
 
 fn pick_up(key: KeyHash, side: Party) -> Presence {

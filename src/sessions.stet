@@ -11,7 +11,7 @@ import ./protocol { max_line_size, text_of }
 import ./refusal { Refusal }
 import ./requests
 import ./state { State, database }
-import ./switchboard { Switchboard }
+import ./switchboard { Message, Switchboard }
 
 pub fn serve(edit connection: Connection, caller: Caller, welcome: Str) {
   // Notices are only worked out for this caller, and only while their key is good.
@@ -19,7 +19,7 @@ pub fn serve(edit connection: Connection, caller: Caller, welcome: Str) {
   claim before requests.answer(_, _, asker, _) { asker == caller }
 
   // Only this caller's own inbox is read out to them.
-  claim before deliver_messages(_, present) {
+  claim before deliver_messages(_, present, _) {
     match caller {
       :friend(_, _, key) => present.session.key == key and present.side is :friend
       :claimant(_, ticket) => present.session.key == ticket and present.side is :claimant
@@ -38,17 +38,24 @@ pub fn serve(edit connection: Connection, caller: Caller, welcome: Str) {
 // Ends when the caller's key is no longer good, when a newer connection has taken their place, or
 // when a claimant has been told that the attempt has ended.
 fn attend(edit connection: Connection, caller: Caller, place: Place) {
+  // What's delivered is what was waiting in this place's own inbox.
+  claim before deliver_messages(_, presence, messages) {
+    any Switchboard.undelivered(_, session) returned waiting {
+      session == presence.session and waiting == messages
+    }
+  }
+
   var shown = Board()
   loop {
     is_last = send_notices(edit connection, caller, edit shown)
-    if place.is_replaced(database.state()) { fail Refusal.replaced }
-    if place is :party(presence) { deliver_messages(edit connection, presence) }
+    messages = place.collect()
+    if place is :party(presence) { deliver_messages(edit connection, presence, messages) }
     if is_last { return connection.flush() }
 
     news = database.watch(saved => {
       not caller.is_valid(saved)
         or board_for(saved, caller) != shown
-        or (place is :party(presence) and saved.switchboard.undelivered(presence.session) != [])
+        or (place is :party(presence) and presence.inbox(saved) != [])
     })
 
     line = read_line_or_news(edit connection, place, news) else continue
@@ -87,17 +94,12 @@ fn send_notices(edit connection: Connection, caller: Caller, edit shown: Board) 
   is_last
 }
 
-fn deliver_messages(edit connection: Connection, presence: Presence) {
-  claim before Switchboard.undelivered(_, session) { session == presence.session }
-
-  // A delivery is only recorded for what was in that inbox, and once it has been written out.
+fn deliver_messages(edit connection: Connection, presence: Presence, messages: [Message]) {
+  // A delivery is only recorded for those messages, and once they have been written out.
   claim before calls.confirm_delivery(_, _, side, delivered, _) {
-    side == presence.side
-      and Connection.flush returned _
-      and any Switchboard.undelivered(_, _) returned waiting { waiting == delivered }
+    side == presence.side and Connection.flush returned _ and delivered == messages
   }
 
-  messages = database.state().switchboard.undelivered(presence.session) else return
   if messages.is_empty() { return }
   for message in messages {
     number = calls.number_for(presence.side, message.attempt, message.seat)
