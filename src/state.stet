@@ -161,6 +161,13 @@ pub fn State.apply(edit self, id: AttemptId, event: Event, now: Moment) {
     succeeds
   }
 
+  // This follows from the above, and keeps the proof of an approval short.
+  claim if succeeds and event is :approval {
+    (old @cases).row(id)?.attempt.stage is some(:recommended(_))
+      and @cases.row(id) is some(case)
+      and case.attempt.stage == :ended(:approved, now)
+  }
+
   claim if (old self).is_valid() and event is not :regrouped(_) { @is_valid() }
 
   case = @case(id)
